@@ -1,0 +1,17 @@
+# Notes
+
+## Open questions about the spec
+- **Should a picture outlive its connection, or be shared between two?** The spec speaks of one tool, and of no accounts. So a picture belongs to the connection that uploaded it, and nobody else can see or change it.
+- **Should a move also redo calls that have finished?** The spec replaces only unfinished ones, so a finished answer stands. It names the revision of the boxes that it was made for, and the tool can open a new call.
+- **Is a very small crop better than none?** The spec gives no smallest size. If only a tight crop keeps the required subjects clear of the buttons, that's the answer.
+- **What does a subject that isn't required get?** It's kept whole and clear where that doesn't make the crop smaller, and the answer names it otherwise.
+- **Does the server lay out text?** It has no fonts, so a call describes its caption by the size of the box that the words need.
+
+## Rules that must always hold
+1. Every crop lies inside the picture, and has exactly the proportions that I asked for.
+2. A required subject is never cut, and neither a button nor the caption covers any of it.
+3. My caption has the size that I asked for, is wholly on screen, and is under no button.
+4. I'm told that a shape is impossible only when it really is.
+5. Once my move is confirmed, I never get an answer that was made for the old boxes.
+6. While I'm connected, each call ends exactly once, and a replaced call names the successor that carries on its work.
+7. A picture is analyzed once, however many shapes I ask for and however often I move a box.
