@@ -1,0 +1,3 @@
+# One Picture, Many Crops
+
+A TCP server that chooses crops and caption positions for many picture shapes at once.

@@ -1,0 +1,29 @@
+// Rectangles, measured from the top left corner, in a picture's cells or a frame's pixels.
+import json { Json }
+
+pub const max_side = 8192
+
+pub type Length = Int where 1 <= it <= max_side
+pub type Offset = Int where 0 <= it < max_side
+
+pub data Extent is Json { width: Length, height: Length }
+pub data Rect is Json { x: Offset, y: Offset, width: Length, height: Length }
+
+pub fn Extent.area(self) -> Int { @width * @height }
+
+pub fn Extent.holds(self, rect: Rect) -> Bool {
+  rect.right() <= @width and rect.bottom() <= @height
+}
+
+// The first column that's past the rectangle.
+pub fn Rect.right(self) -> Int { @x + @width }
+
+// The first row that's past the rectangle.
+pub fn Rect.bottom(self) -> Int { @y + @height }
+
+test "a rectangle may touch the edge, but not cross it" {
+  extent = Extent { width: 4, height: 3 }
+  expect extent.holds(Rect { x: 1, y: 1, width: 3, height: 2 })
+  expect not extent.holds(Rect { x: 2, y: 1, width: 3, height: 2 })
+  expect not extent.holds(Rect { x: 1, y: 2, width: 3, height: 2 })
+}

@@ -1,0 +1,103 @@
+// These tests run the real main on a simulated network and clock.
+import codec
+import json
+import server/scenarios { checkpoint, send_sigterm, wait, write_bytes }
+
+with scenarios
+
+fn with_server(scenario: fn()) {
+  scenarios.run(main, settings: ["--listen", "127.0.0.1:8090"], scenario)
+}
+
+// Sends the requests at once on the named connection, and returns the lines that come back.
+fn send(connection: Str, requests: [Str]) -> List<Text> {
+  var text = ""
+  for request in requests { text.add("{request}\n") }
+
+  write_bytes(connection, text, 1s).bytes().utf8_lossy().lines().map(line => copy line)
+}
+
+// Returns the reason that a request is refused for.
+fn refusal(connection: Str, request: Str) -> Text {
+  [line] = send(connection, [request]) else panic("a request gets one reply")
+  reply = json.parse(line)
+  expect reply.at("type").text() == "refused"
+  reply.at("reason").text()
+}
+
+// Requests are written without the server's own types, so that a change to the wire shows here.
+fn object(members: [(Str, Str)]) -> Text {
+  "\{" + members.map(((name, value)) => "{json.quote(name)}:{value}").join(",") + "}"
+}
+
+fn rect(x: Int, y: Int, width: Int, height: Int) -> Text {
+  "\{\"x\":{x},\"y\":{y},\"width\":{width},\"height\":{height}}"
+}
+
+fn extent(width: Int, height: Int) -> Text { "\{\"width\":{width},\"height\":{height}}" }
+
+fn subject(name: Str, box: Str) -> Text { "\{\"name\":\"{name}\",\"box\":{box}}" }
+
+// A request to upload a blank grid of 96 cells.
+fn upload(picture: Str, subjects: [Str], size: Str = `{"width":12,"height":8}`) -> Text {
+  object([
+    ("type", `"upload"`),
+    ("picture", json.quote(picture)),
+    ("size", size),
+    ("brightness", json.quote(codec.base64(List.filled(96, u8(0))))),
+    ("subjects", "[{subjects.join(",")}]"),
+  ])
+}
+
+const uploaded = `{"type":"uploaded","picture":"beach","revision":1}`
+
+test "a picture's name is taken only on its own connection" {
+  with_server(() => {
+    expect send("a", [upload("beach", [])]) == [uploaded]
+    expect refusal("a", upload("beach", [])) == "picture_exists"
+    expect send("b", [upload("beach", [])]) == [uploaded]
+  })
+}
+
+test "a bad upload is refused, and leaves nothing behind" {
+  with_server(() => {
+    ann = subject("ann", rect(10, 6, 2, 2))
+    expect refusal("a", upload("beach", [], extent(12, 9))) == "wrong_grid_size"
+    expect refusal("a", upload("beach", [], extent(4097, 4096))) == "too_many_cells"
+    expect refusal("a", upload("beach", [], extent(0, 8))) == "bad_request"
+    expect refusal("a", upload("beach", [subject("ann", rect(11, 6, 2, 2))])) == "outside_picture"
+    expect refusal("a", upload("beach", [subject("ann", rect(-1, 6, 2, 2))])) == "bad_request"
+    expect refusal("a", upload("beach", [ann, ann])) == "duplicate_subject"
+    expect refusal("a", upload("beach", [ann]).replace("subjects", "subject")) == "bad_request"
+    expect send("a", [upload("beach", [ann])]) == [uploaded]
+  })
+}
+
+test "a line that isn't JSON ends the connection" {
+  with_server(() => {
+    reply = write_bytes("a", "hello\n{upload("beach", [])}\n", 1s)
+    expect reply.bytes() == `{"type":"bye","reason":"not_json"}` + "\n"
+    expect reply.is_closed()
+  })
+}
+
+test "a client may be silent for half an hour" {
+  with_server(() => {
+    expect send("a", [upload("beach", [])]) == [uploaded]
+    wait(29m)
+    expect send("a", []).is_empty()
+    wait(2m)
+    expect send("a", []) == [`{"type":"bye","reason":"idle"}`]
+  })
+}
+
+test "a shutdown says goodbye, and doesn't wait for an idle client" {
+  with_server(() => {
+    expect send("a", [upload("beach", [])]) == [uploaded]
+    since = checkpoint()
+    send_sigterm()
+    expect since.exit_codes() == [0]
+    expect checkpoint().at - since.at < 1000
+    expect send("a", []) == [`{"type":"bye","reason":"shutting_down"}`]
+  })
+}

@@ -1,0 +1,48 @@
+// The messages on the wire. Each is a JSON object on a line of its own.
+import json { Json }
+import ./geometry { Extent, Rect }
+
+pub const max_cells = 4096 * 4096
+const max_subjects = 32
+
+// This is room for the largest grid in base64, even from a writer that escapes every slash.
+pub const max_line_size = 3 * max_cells
+
+pub type Name = Text where 1 <= it.size <= 100
+
+pub data Subject is Json { name: Name, box: Rect, required: Bool = true }
+pub type Subjects = List<Subject> where it.size <= max_subjects
+
+pub type Request = upload(Upload)
+pub Request is Json { tag = :member("type") }
+
+// `brightness` has a byte for each cell, row by row from the top.
+pub data Upload { picture: Name, size: Extent, brightness: List<u8>, subjects: Subjects = [] }
+
+pub type Message = uploaded(Revised) | refused(Refused) | bye(Bye)
+pub Message is Json { tag = :member("type") }
+
+pub data Revised { picture: Name, revision: Int }
+pub data Refused { reason: Refusal, message: Text }
+pub data Bye { reason: ByeReason }
+
+pub type ByeReason = not_json | line_too_long | idle | server_full | shutting_down
+
+pub table Refusal   | message: Str {
+  bad_request       | "the request is malformed"
+  too_many_cells    | "the picture has too many cells"
+  wrong_grid_size   | "brightness must have one byte for each cell"
+  outside_picture   | "a subject's box must lie inside the picture"
+  duplicate_subject | "two subjects have the same name"
+  picture_exists    | "a picture already has that name"
+  too_many_pictures | "this connection has no room for the picture"
+}
+
+pub fn refusal_message(reason: Refusal) -> Message {
+  :refused(Refused { reason, message: reason.message })
+}
+
+// Unknown fields are errors, since a misspelled one could otherwise leave a subject unprotected.
+pub fn parse(line: [u8]) -> Request fails json.Error { json.decode_strict<Request>(line) }
+
+pub fn Message.line(self) -> Text { json.encode(self) + "\n" }
