@@ -1,15 +1,16 @@
 // An uploaded picture, and the boxes around its subjects.
-import ./geometry { Extent }
+import ./detail { DetailMap }
 import ./protocol { Refusal, Subjects, Upload }
 
 pub type Picture {
-  pub readonly size: Extent,
+  pub readonly detail: Frozen<DetailMap>,  // A copy of a Picture shares this.
   pub readonly subjects: Subjects,
   pub readonly revision: Int = 1,
 }
 
+// Checks an upload and analyzes it. The grid itself isn't kept.
 pub fn Picture.new(upload: Upload) -> Picture fails Refusal {
-  if upload.size.area() > protocol.max_cells { fail Refusal.too_many_cells }
+  if upload.size.area() > detail.max_cells { fail Refusal.too_many_cells }
   if upload.brightness.size != upload.size.area() { fail Refusal.wrong_grid_size }
   for at, subject in upload.subjects {
     if not upload.size.holds(subject.box) { fail Refusal.outside_picture }
@@ -18,5 +19,10 @@ pub fn Picture.new(upload: Upload) -> Picture fails Refusal {
     }
   }
 
-  Picture { size: upload.size, subjects: upload.subjects }
+  Picture {
+    detail: Frozen.of(detail.analyze(upload.size, upload.brightness)),
+    subjects: upload.subjects,
+  }
 }
+
+pub fn Picture.cells(self) -> Int { @detail.size.area() }

@@ -1,12 +1,12 @@
 // The messages on the wire. Each is a JSON object on a line of its own.
 import json { Json }
+import ./detail
 import ./geometry { Extent, Rect }
 
-pub const max_cells = 4096 * 4096
 const max_subjects = 32
 
 // This is room for the largest grid in base64, even from a writer that escapes every slash.
-pub const max_line_size = 3 * max_cells
+pub const max_line_size = 3 * detail.max_cells
 
 pub type Name = Text where 1 <= it.size <= 100
 
@@ -36,6 +36,7 @@ pub table Refusal   | message: Str {
   duplicate_subject | "two subjects have the same name"
   picture_exists    | "a picture already has that name"
   too_many_pictures | "this connection has no room for the picture"
+  server_busy       | "the server can't take the picture now"
 }
 
 pub fn refusal_message(reason: Refusal) -> Message {

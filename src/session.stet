@@ -1,10 +1,11 @@
 // What one connection has uploaded. No connection can see another's session.
 import shared_state { SharedState, Table, Visitor }
+import ./detail
 import ./picture { Picture }
 import ./protocol { Message, Name, Refusal, Revised }
 
 const max_pictures = 256
-pub const max_total_cells = 4 * protocol.max_cells
+pub const max_total_cells = 4 * detail.max_cells
 
 pub shared port Shared = SharedState<Session>
 
@@ -16,12 +17,12 @@ pub fn new() -> SharedState<Session> { shared_state.new(Session {}, Session.visi
 
 pub fn Session.add_picture(edit self, name: Name, take added: Picture) -> Message fails Refusal {
   if @pictures.has(name) { fail Refusal.picture_exists }
-  if @pictures.size() >= max_pictures or @total_cells + added.size.area() > max_total_cells {
+  if @pictures.size() >= max_pictures or @total_cells + added.cells() > max_total_cells {
     fail Refusal.too_many_pictures
   }
 
   reply = Revised { picture: name, revision: added.revision }
-  @total_cells += added.size.area()
+  @total_cells += added.cells()
   @pictures.put(name, added)
   :uploaded(reply)
 }

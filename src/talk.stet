@@ -1,6 +1,8 @@
 // Handles one connection: it reads each request, and sends the reply.
+import cores
 import net
 import shared_state
+import server/config
 import server/listener
 import ./picture { Picture }
 import ./protocol { Bye, ByeReason, Message, Refusal, Refused, Request }
@@ -37,7 +39,9 @@ fn answer(line: [u8]) -> Message? {
 fn run(request: Request) -> Message fails Refusal {
   match request {
     :upload(upload) => {
-      added = Picture(upload)
+      // The analysis keeps four bytes for each cell.
+      if not config.has_memory_for_growth(4 * upload.brightness.size) { fail Refusal.server_busy }
+      added = cores.compute(() => Picture(upload)) else fail Refusal.server_busy
       shared_state.change(Shared, (state, _) => state.add_picture(upload.picture, added))
     }
   }
