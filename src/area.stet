@@ -1,0 +1,91 @@
+// Sets of whole-numbered positions, held as rectangles, so that a search can rule out many at once.
+
+// The numbers from `first` to `last`. There are none if `last` is the smaller.
+pub data Span { first: Int, last: Int }
+
+pub fn Span.has(self, n: Int) -> Bool { @first <= n <= @last }
+
+pub fn Span.is_empty(self) -> Bool { @last < @first }
+
+pub fn Span.common(self, other: Span) -> Span {
+  Span { first: max(@first, other.first), last: min(@last, other.last) }
+}
+
+// Returns the numbers n for which `base + n * step` is in this span.
+pub fn Span.solve(self, base: Int, step: Int) -> Span {
+  require step > 0
+  claim every n: Int { result.has(n) == (@first <= base + n * step <= @last) }
+
+  Span { first: (@first - base).ceil_div(step), last: (@last - base).floor_div(step) }
+}
+
+pub data Area { xs: Span, ys: Span }
+
+pub fn Area.has(self, x: Int, y: Int) -> Bool { @xs.has(x) and @ys.has(y) }
+
+pub fn Area.is_empty(self) -> Bool { @xs.is_empty() or @ys.is_empty() }
+
+fn Area.common(self, other: Area) -> Area {
+  Area { xs: @xs.common(other.xs), ys: @ys.common(other.ys) }
+}
+
+pub spec fn is_in(areas: [Area], x: Int, y: Int) -> Bool {
+  any area in areas { area.has(x, y) }
+}
+
+// Returns the positions of `areas` that aren't in any obstacle.
+pub fn without(take areas: List<Area>, obstacles: [Area]) -> List<Area> {
+  claim every x: Int, y: Int {
+    is_in(result, x, y) == (is_in(old areas, x, y) and not is_in(obstacles, x, y))
+  }
+
+  var free = areas
+  for at, obstacle in obstacles {
+    invariant every x: Int, y: Int {
+      is_in(free, x, y) == (is_in(old areas, x, y) and not is_in(obstacles[..at], x, y))
+    }
+
+    free = cut_out(free, obstacle)
+  }
+
+  free
+}
+
+fn cut_out(areas: [Area], obstacle: Area) -> List<Area> {
+  claim every x: Int, y: Int {
+    is_in(result, x, y) == (is_in(areas, x, y) and not obstacle.has(x, y))
+  }
+
+  var rest = List<Area>()
+  for at, area in areas {
+    invariant every x: Int, y: Int {
+      is_in(rest, x, y) == (is_in(areas[..at], x, y) and not obstacle.has(x, y))
+    }
+
+    add_outside(edit rest, area, obstacle)
+  }
+
+  rest
+}
+
+// Adds the parts of `area` that are above, below, left of and right of the obstacle.
+fn add_outside(edit areas: List<Area>, area: Area, obstacle: Area) {
+  claim every x: Int, y: Int {
+    is_in(areas, x, y) == (is_in(old areas, x, y) or (area.has(x, y) and not obstacle.has(x, y)))
+  }
+
+  hole = area.common(obstacle)
+  if hole.is_empty() { return add(edit areas, area) }
+  add(edit areas, Area { xs: area.xs, ys: Span { ..area.ys, last: hole.ys.first - 1 } })
+  add(edit areas, Area { xs: area.xs, ys: Span { ..area.ys, first: hole.ys.last + 1 } })
+  add(edit areas, Area { xs: Span { ..area.xs, last: hole.xs.first - 1 }, ys: hole.ys })
+  add(edit areas, Area { xs: Span { ..area.xs, first: hole.xs.last + 1 }, ys: hole.ys })
+}
+
+fn add(edit areas: List<Area>, area: Area) {
+  claim every x: Int, y: Int {
+    is_in(areas, x, y) == (is_in(old areas, x, y) or area.has(x, y))
+  }
+
+  if not area.is_empty() { areas.push(area) }
+}
