@@ -25,12 +25,16 @@ pub fn Area.has(self, x: Int, y: Int) -> Bool { @xs.has(x) and @ys.has(y) }
 
 pub fn Area.is_empty(self) -> Bool { @xs.is_empty() or @ys.is_empty() }
 
-fn Area.common(self, other: Area) -> Area {
+pub fn Area.common(self, other: Area) -> Area {
   Area { xs: @xs.common(other.xs), ys: @ys.common(other.ys) }
 }
 
 pub spec fn is_in(areas: [Area], x: Int, y: Int) -> Bool {
   any area in areas { area.has(x, y) }
+}
+
+pub fn only(area: Area) -> List<Area> {
+  if area.is_empty() { [] } else { [area] }
 }
 
 // Returns the positions of `areas` that aren't in any obstacle.

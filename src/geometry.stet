@@ -15,6 +15,12 @@ pub fn Extent.holds(self, rect: Rect) -> Bool {
   rect.right() <= @width and rect.bottom() <= @height
 }
 
+pub fn Extent.at(self, x: Offset, y: Offset) -> Rect {
+  Rect { x, y, width: @width, height: @height }
+}
+
+pub fn Rect.size(self) -> Extent { Extent { width: @width, height: @height } }
+
 // The first column that's past the rectangle.
 pub fn Rect.right(self) -> Int { @x + @width }
 

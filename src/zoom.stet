@@ -1,0 +1,155 @@
+// Where a crop of one size may go, and where its caption may go.
+//
+// A cell seldom covers a whole number of pixels. So the two are compared in *ticks*, a unit that's
+// small enough for both to be whole, and nothing is ever rounded.
+import ./area { Area, Span, is_in }
+import ./geometry { Extent, Rect }
+import ./rules { Shape, covers, is_inside, is_whole, overlaps }
+
+// A crop's size in cells, and the size in pixels of the frame that it fills. Across, a cell is
+// `frame.width` ticks and a pixel is `crop.width` ticks. Down, they're the heights.
+pub data Zoom { crop: Extent, frame: Extent }
+
+// Returns the positions, in ticks from the picture's corner, where an overlay would cover the box.
+pub fn Zoom.hiding(self, overlay: Extent, box: Rect) -> Area {
+  Area {
+    xs: Span {
+      first: box.x * @frame.width - overlay.width * @crop.width + 1,
+      last: box.right() * @frame.width - 1,
+    },
+    ys: Span {
+      first: box.y * @frame.height - overlay.height * @crop.height + 1,
+      last: box.bottom() * @frame.height - 1,
+    },
+  }
+}
+
+// Returns every position of the crop that's in the picture, holds the boxes, and leaves them clear
+// of the buttons.
+pub fn Zoom.crop_positions(self, picture: Extent, buttons: [Rect], boxes: [Rect]) -> List<Area> {
+  claim every x: Int, y: Int {
+    if is_in(result, x, y) { 0 <= x < picture.width and 0 <= y < picture.height }
+  }
+
+  claim every crop: Rect {
+    if crop.size() == @crop {
+      is_in(result, crop.x, crop.y)
+        == (is_inside(crop, picture) and every box in boxes {
+          is_whole(box, crop) and every button in buttons { not covers(button, box, crop, @frame) }
+        })
+    }
+  }
+
+  bounds = holding(@crop, picture, boxes)
+  var free = area.only(bounds)
+  for at, box in boxes {
+    invariant every x: Int, y: Int {
+      if is_in(free, x, y) { bounds.has(x, y) }
+    }
+
+    invariant every crop: Rect {
+      if crop.size() == @crop {
+        is_in(free, crop.x, crop.y)
+          == (bounds.has(crop.x, crop.y) and every done in boxes[..at] {
+            every button in buttons { not covers(button, done, crop, @frame) }
+          })
+      }
+    }
+
+    free = area.without(free, buttons.map(button => @crops_hiding(button, box)))
+  }
+
+  free
+}
+
+fn Zoom.crops_hiding(self, button: Rect, box: Rect) -> Area {
+  claim every crop: Rect {
+    if crop.size() == @crop {
+      result.has(crop.x, crop.y) == covers(button, box, crop, @frame)
+    }
+  }
+
+  ticks = @hiding(button.size(), box)
+  Area {
+    xs: ticks.xs.solve(button.x * @crop.width, @frame.width),
+    ys: ticks.ys.solve(button.y * @crop.height, @frame.height),
+  }
+}
+
+// Returns the positions where something of this size is inside `room`, with each box inside it.
+fn holding(size: Extent, room: Extent, boxes: [Rect]) -> Area {
+  claim every x: Int, y: Int {
+    if result.has(x, y) { inside(size, room).has(x, y) }
+  }
+
+  claim every crop: Rect {
+    if crop.size() == size {
+      result.has(crop.x, crop.y)
+        == (is_inside(crop, room) and every box in boxes { is_whole(box, crop) })
+    }
+  }
+
+  var positions = inside(size, room)
+  for box in boxes {
+    positions = positions.common(Area {
+      xs: Span { first: box.right() - size.width, last: box.x },
+      ys: Span { first: box.bottom() - size.height, last: box.y },
+    })
+  }
+
+  positions
+}
+
+fn inside(size: Extent, room: Extent) -> Area {
+  Area {
+    xs: Span { first: 0, last: room.width - size.width },
+    ys: Span { first: 0, last: room.height - size.height },
+  }
+}
+
+// Returns every position in the frame where a caption of this size is under no button.
+pub fn readable_positions(size: Extent, shape: Shape) -> List<Area> {
+  claim every x: Int, y: Int {
+    if is_in(result, x, y) { 0 <= x < shape.frame.width and 0 <= y < shape.frame.height }
+  }
+
+  claim every caption: Rect {
+    if caption.size() == size {
+      is_in(result, caption.x, caption.y)
+        == (is_inside(caption, shape.frame)
+          and every button in shape.buttons { not overlaps(caption, button) })
+    }
+  }
+
+  under_buttons = shape.buttons.map(button => Area {
+    xs: Span { first: button.x - size.width + 1, last: button.right() - 1 },
+    ys: Span { first: button.y - size.height + 1, last: button.bottom() - 1 },
+  })
+
+  area.without(area.only(inside(size, shape.frame)), under_buttons)
+}
+
+test "a button that only touches a box doesn't cover it" {
+  // A cell is 2.5 pixels wide, so the button's five pixels are the crop's first two cells.
+  scale = Zoom { crop: Extent { width: 4, height: 4 }, frame: Extent { width: 10, height: 10 } }
+  picture = Extent { width: 12, height: 4 }
+  box = Rect { x: 6, y: 0, width: 1, height: 1 }
+  [beside] = scale.crop_positions(picture, [Rect { x: 0, y: 0, width: 5, height: 10 }], [box])
+    else panic("one area")
+  expect beside.xs == Span { first: 3, last: 4 }
+
+  [further] = scale.crop_positions(picture, [Rect { x: 0, y: 0, width: 6, height: 10 }], [box])
+    else panic("one area")
+  expect further.xs == Span { first: 3, last: 3 }
+}
+
+test "a caption fits exactly between two buttons" {
+  shape = Shape {
+    frame: Extent { width: 10, height: 10 },
+    buttons: [Rect { x: 0, y: 0, width: 10, height: 3 }, Rect { x: 0, y: 5, width: 10, height: 5 }],
+  }
+
+  expect readable_positions(Extent { width: 8, height: 2 }, shape)
+    == [Area { xs: Span { first: 0, last: 2 }, ys: Span { first: 3, last: 3 } }]
+  expect readable_positions(Extent { width: 8, height: 3 }, shape).is_empty()
+}
