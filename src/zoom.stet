@@ -11,7 +11,7 @@ import ./rules { Shape, covers, is_inside, is_whole, overlaps }
 pub data Zoom { crop: Extent, frame: Extent }
 
 // Returns the positions, in ticks from the picture's corner, where an overlay would cover the box.
-pub fn Zoom.hiding(self, overlay: Extent, box: Rect) -> Area {
+fn Zoom.hiding(self, overlay: Extent, box: Rect) -> Area {
   Area {
     xs: Span {
       first: box.x * @frame.width - overlay.width * @crop.width + 1,
@@ -22,6 +22,29 @@ pub fn Zoom.hiding(self, overlay: Extent, box: Rect) -> Area {
       last: box.bottom() * @frame.height - 1,
     },
   }
+}
+
+// Returns every position in the picture, in ticks, where an overlay would cover none of the boxes.
+pub fn Zoom.clear_positions(self, overlay: Extent, picture: Extent, boxes: [Rect]) -> List<Area> {
+  claim every crop: Rect, drawn: Rect {
+    if crop.size() == @crop
+        and drawn.size() == overlay
+        and is_inside(crop, picture)
+        and is_inside(drawn, @frame) {
+      is_in(
+        result,
+        crop.x * @frame.width + drawn.x * @crop.width,
+        crop.y * @frame.height + drawn.y * @crop.height,
+      ) == every box in boxes { not covers(drawn, box, crop, @frame) }
+    }
+  }
+
+  everywhere = Area {
+    xs: Span { first: 0, last: picture.width * @frame.width },
+    ys: Span { first: 0, last: picture.height * @frame.height },
+  }
+
+  area.without([everywhere], boxes.map(box => @hiding(overlay, box)))
 }
 
 // Returns every position of the crop that's in the picture, holds the boxes, and leaves them clear

@@ -1,0 +1,128 @@
+// A slow, plain model of the rules, for small worlds. It paints the screen one dot at a time, and
+// shares no arithmetic with the code or with its claims.
+import ./geometry { Extent, Rect }
+import ./rules { Layout, Shape }
+
+pub data World { picture: Extent, shape: Shape, boxes: List<Rect> }
+
+// Numbers from which to build a world. Nearly every choice of them gives a different one.
+pub type Dice = [u8; 48]
+
+type Roller { dice: Dice, used: Int = 0 }
+
+fn Roller.below(edit self, limit: Int) -> Int {
+  @used += 1
+  Int(@dice[@used - 1]) % limit
+}
+
+fn Roller.size_up_to(edit self, width: Int, height: Int) -> Extent {
+  Extent { width: 1 + @below(width), height: 1 + @below(height) }
+}
+
+fn Roller.rects(edit self, room: Extent) -> List<Rect> {
+  var rects = List<Rect>()
+  for _ in 0..@below(4) {
+    size = @size_up_to(room.width.ceil_div(3), room.height.ceil_div(3))
+    rects.push(size.at(@below(room.width - size.width + 1), @below(room.height - size.height + 1)))
+  }
+
+  rects
+}
+
+pub fn world(dice: Dice) -> World {
+  var roller = Roller { dice }
+  picture = roller.size_up_to(10, 10)
+  ratio = roller.size_up_to(3, 3)
+  times = 1 + roller.below(4)
+  frame = Extent { width: ratio.width * times, height: ratio.height * times }
+  caption: Extent? = if roller.below(5) == 4 {
+    none
+  } else {
+    roller.size_up_to(frame.width, frame.height.ceil_div(2))
+  }
+
+  World {
+    picture,
+    shape: Shape { frame, caption, buttons: roller.rects(frame) },
+    boxes: roller.rects(picture),
+  }
+}
+
+// Every layout whose crop is in the picture and in proportion, and whose caption is on screen and
+// under no button.
+pub fn layouts(picture: Extent, shape: Shape) -> List<Layout> {
+  var captions: List<Rect?> = [none]
+  if shape.caption is some(size) {
+    captions = []
+    for caption in placements(size, shape.frame) {
+      if not shape.buttons.any(button => share_a_pixel(button, caption)) { captions.push(caption) }
+    }
+  }
+
+  var all = List<Layout>()
+  for width in 1..=picture.width {
+    for height in 1..=picture.height {
+      if F64(width) / F64(height) != F64(shape.frame.width) / F64(shape.frame.height) { continue }
+      for crop in placements(Extent { width, height }, picture) {
+        for caption in captions { all.push(Layout { crop, caption }) }
+      }
+    }
+  }
+
+  all
+}
+
+fn placements(size: Extent, room: Extent) -> List<Rect> {
+  var all = List<Rect>()
+  for x in 0..room.width - size.width + 1 {
+    for y in 0..room.height - size.height + 1 { all.push(size.at(x, y)) }
+  }
+
+  all
+}
+
+fn has_point(rect: Rect, x: Int, y: Int) -> Bool {
+  0 <= x - rect.x < rect.width and 0 <= y - rect.y < rect.height
+}
+
+fn share_a_pixel(a: Rect, b: Rect) -> Bool {
+  for x in a.x..a.x + a.width {
+    for y in a.y..a.y + a.height {
+      if has_point(b, x, y) { return true }
+    }
+  }
+
+  false
+}
+
+// Whether every dot of the box can be seen. There are so many dots that each is in just one cell
+// and one pixel.
+pub fn shows(layout: Layout, shape: Shape, box: Rect) -> Bool {
+  crop = layout.crop
+  if not has_point(crop, box.x, box.y)
+      or not has_point(crop, box.x + box.width - 1, box.y + box.height - 1) {
+    return false
+  }
+
+  columns = pixels_showing(box.x - crop.x, box.width, crop.width, shape.frame.width)
+  rows = pixels_showing(box.y - crop.y, box.height, crop.height, shape.frame.height)
+  for x in columns {
+    for y in rows {
+      if shape.buttons.any(button => has_point(button, x, y)) { return false }
+      if layout.caption is some(caption) and has_point(caption, x, y) { return false }
+    }
+  }
+
+  true
+}
+
+fn pixels_showing(first_cell: Int, cell_count: Int, crop: Int, frame: Int) -> Set<Int> {
+  var pixels = Set<Int>()
+  for dot in first_cell * frame..(first_cell + cell_count) * frame { pixels.add(dot / crop) }
+
+  pixels
+}
+
+pub fn safe_layouts(picture: Extent, shape: Shape, boxes: [Rect]) -> List<Layout> {
+  layouts(picture, shape).filter(layout => boxes.all(box => shows(layout, shape, box)))
+}

@@ -1,0 +1,166 @@
+// Finds a safe layout whenever there is one, with no regard to how it looks.
+import ./area { Area, Span, is_in }
+import ./geometry { Extent, Length, Offset, Rect }
+import ./rules { Layout, Shape, is_safe }
+import ./zoom { Zoom }
+
+// Returns a safe layout with the largest crop that any has.
+pub fn largest(picture: Extent, shape: Shape, boxes: [Rect]) -> Layout? {
+  claim if result is some(found) { is_safe(found, picture, shape, boxes) }
+  claim every other: Layout {
+    if is_safe(other, picture, shape, boxes) {
+      result is some(found) and other.crop.width <= found.crop.width
+    }
+  }
+
+  // A size that fails says nothing about the next, since the buttons shrink with the crop.
+  for width in reverse 1..picture.width + 1 {
+    invariant every other: Layout {
+      if is_safe(other, picture, shape, boxes) { other.crop.width < width }
+    }
+
+    size = in_proportion(width, shape.frame) else continue
+    if of_size(size, picture, shape, boxes) is some(found) { return found }
+  }
+
+  none
+}
+
+// Returns the size with this width and the frame's proportions, if its height is whole.
+fn in_proportion(width: Length, frame: Extent) -> Extent? {
+  claim every size: Extent {
+    (result == size)
+      == (size.width == width and size.width * frame.height == size.height * frame.width)
+  }
+
+  if width * frame.height % frame.width != 0 { return none }
+  Extent { width, height: try Length.of(width * frame.height / frame.width) }
+}
+
+// Returns a safe layout whose crop has this size.
+pub fn of_size(size: Extent, picture: Extent, shape: Shape, boxes: [Rect]) -> Layout? {
+  proved require size.width * shape.frame.height == size.height * shape.frame.width
+  claim if result is some(found) {
+    is_safe(found, picture, shape, boxes) and found.crop.size() == size
+  }
+
+  claim every other: Layout {
+    if is_safe(other, picture, shape, boxes) and other.crop.size() == size { result is not none }
+  }
+
+  scale = Zoom { crop: size, frame: shape.frame }
+  crops = scale.crop_positions(picture, shape.buttons, boxes)
+  first = try crops.first_where(positions => not positions.is_empty())
+  caption = shape.caption
+    else return Layout { crop: size.at(first.xs.first, first.ys.first), caption: none }
+
+  captions = zoom.readable_positions(caption, shape)
+  clear = scale.clear_positions(caption, picture, boxes)
+
+  // Every safe layout is among the pairs that are searched.
+  prove every other: Layout {
+    if is_safe(other, picture, shape, boxes) and other.crop.size() == size {
+      other.caption is some(drawn)
+        and are_paired(
+          Offsets { cell: other.crop.x, pixel: drawn.x },
+          Offsets { cell: other.crop.y, pixel: drawn.y },
+          scale,
+          crops,
+          captions,
+          clear,
+        )
+    }
+  }
+
+  (across, down) = try pair_up(scale, crops, captions, clear)
+  Layout { crop: size.at(across.cell, down.cell), caption: caption.at(across.pixel, down.pixel) }
+}
+
+// Along one axis, where the crop is in the picture, and where the caption is in the frame.
+data Offsets { cell: Offset, pixel: Offset }
+
+// How far that puts the caption from the picture's edge.
+spec fn Offsets.ticks(self, per_cell: Length, per_pixel: Length) -> Int {
+  @cell * per_cell + @pixel * per_pixel
+}
+
+// Picks a position from `crops` and one from `captions` that put the caption in `clear`. Within one
+// area of each, the two axes don't affect each other.
+fn pair_up(scale: Zoom, crops: [Area], captions: [Area], clear: [Area]) -> (Offsets, Offsets)? {
+  claim if result is some((across, down)) {
+    are_paired(across, down, scale, crops, captions, clear)
+  }
+
+  claim every across: Offsets, down: Offsets {
+    if are_paired(across, down, scale, crops, captions, clear) { result is not none }
+  }
+
+  Zoom { crop: size, frame } = scale
+  for crop in crops {
+    for caption in captions {
+      for ticks in clear {
+        across = align(crop.xs, caption.xs, ticks.xs, frame.width, size.width) else continue
+        down = align(crop.ys, caption.ys, ticks.ys, frame.height, size.height) else continue
+        return (across, down)
+      }
+    }
+  }
+
+  none
+}
+
+spec fn are_paired(
+  across: Offsets,
+  down: Offsets,
+  scale: Zoom,
+  crops: [Area],
+  captions: [Area],
+  clear: [Area],
+) -> Bool {
+  is_in(crops, across.cell, down.cell)
+    and is_in(captions, across.pixel, down.pixel)
+    and is_in(
+      clear,
+      across.ticks(scale.frame.width, scale.crop.width),
+      down.ticks(scale.frame.height, scale.crop.height),
+    )
+}
+
+// Picks one of the cells and one of the pixels, so that together they come to one of the ticks.
+fn align(cells: Span, pixels: Span, ticks: Span, per_cell: Length, per_pixel: Length) -> Offsets? {
+  claim if result is some(found) {
+    cells.has(found.cell)
+      and pixels.has(found.pixel)
+      and ticks.has(found.ticks(per_cell, per_pixel))
+  }
+
+  claim every other: Offsets {
+    if cells.has(other.cell)
+        and pixels.has(other.pixel)
+        and ticks.has(other.ticks(per_cell, per_pixel)) {
+      result is not none
+    }
+  }
+
+  in_reach = Span {
+    first: ticks.first - pixels.last * per_pixel,
+    last: ticks.last - pixels.first * per_pixel,
+  }
+
+  // The first of these works, unless `ticks` is narrow enough to fall between two pixels.
+  candidates = cells.common(in_reach.solve(0, per_cell))
+  for cell in candidates.first..candidates.last + 1 {
+    invariant every other: Offsets {
+      if cells.has(other.cell)
+          and pixels.has(other.pixel)
+          and ticks.has(other.ticks(per_cell, per_pixel)) {
+        candidates.has(other.cell) and other.cell >= cell
+      }
+    }
+
+    fitting = pixels.common(ticks.solve(cell * per_cell, per_pixel))
+    if not fitting.is_empty() { return Offsets { cell, pixel: fitting.first } }
+  }
+
+  none
+}
