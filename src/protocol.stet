@@ -28,6 +28,14 @@ pub data Bye { reason: ByeReason }
 
 pub type ByeReason = not_json | line_too_long | idle | server_full | shutting_down
 
+// Why a shape is impossible.
+pub table Hindrance     | message: Str {
+  picture_too_small     | "no crop of whole cells in the picture has exactly those proportions"
+  subjects_would_be_cut | "no crop with those proportions holds all the required subjects"
+  buttons_would_cover   | "in every crop that holds them, a button covers a required subject"
+  no_room_for_caption   | "the caption fits nowhere that's clear of buttons and required subjects"
+}
+
 pub table Refusal   | message: Str {
   bad_request       | "the request is malformed"
   too_many_cells    | "the picture has too many cells"

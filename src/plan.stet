@@ -1,0 +1,73 @@
+// Answers one call: it gives a layout for a shape, or says why there can't be one.
+import ./detail { DetailMap }
+import ./geometry { Extent, Rect }
+import ./protocol { Hindrance, Name, Subject }
+import ./rules { Layout, Shape, is_safe, keeps }
+import ./search
+
+// `lost` names the optional subjects that are cut, covered or left out.
+pub type Outcome = placed(layout: Layout, lost: List<Name>) | impossible(Hindrance)
+
+pub spec fn is_acceptable(
+  layout: Layout,
+  picture: Extent,
+  shape: Shape,
+  subjects: [Subject],
+) -> Bool {
+  is_safe(layout, picture, shape, []) and every subject in subjects {
+    if subject.required { keeps(layout, shape, subject.box) }
+  }
+}
+
+pub fn choose(map: DetailMap, shape: Shape, subjects: [Subject]) -> Outcome {
+  claim if result is :placed(layout, _) { is_acceptable(layout, map.size, shape, subjects) }
+
+  // No subject is harmed without the answer saying so.
+  claim if result is :placed(layout, lost) {
+    every subject in subjects { keeps(layout, shape, subject.box) or lost.has(subject.name) }
+  }
+
+  // If any layout would do, the call gets one, and its crop is no smaller.
+  claim every other: Layout {
+    if is_acceptable(other, map.size, shape, subjects) {
+      result is :placed(layout, _) and other.crop.width <= layout.crop.width
+    }
+  }
+
+  required = subjects.filter(subject => subject.required).map(subject => subject.box)
+  largest = search.largest(map.size, shape, required)
+    else return :impossible(diagnose(map.size, shape, required))
+
+  var layout = largest, kept = required, lost = List<Name>()
+  for at, subject in subjects {
+    invariant is_safe(layout, map.size, shape, kept) and layout.crop.size() == largest.crop.size()
+    invariant every each in subjects {
+      if each.required { kept.has(each.box) }
+    }
+
+    invariant every done in subjects[..at] { kept.has(done.box) or lost.has(done.name) }
+
+    if subject.required { continue }
+    kept.push(subject.box)
+    if search.of_size(largest.crop.size(), map.size, shape, kept) is some(found) {
+      layout = found
+    } else {
+      _ = kept.pop()
+      lost.push(subject.name)
+    }
+  }
+
+  :placed(layout, lost)
+}
+
+// Adds the demands of an impossible call one at a time, and blames the first that can't be met.
+fn diagnose(picture: Extent, shape: Shape, required: [Rect]) -> Hindrance {
+  bare = Shape { frame: shape.frame }
+  if search.largest(picture, bare, []) is none { return :picture_too_small }
+  if search.largest(picture, bare, required) is none { return :subjects_would_be_cut }
+  if search.largest(picture, Shape { ..shape, caption: none }, required) is none {
+    return :buttons_would_cover
+  }
+
+  :no_room_for_caption
+}
