@@ -2,6 +2,7 @@
 import json { Json }
 import ./detail
 import ./geometry { Extent, Rect }
+import ./rules { Shape }
 
 const max_subjects = 32
 
@@ -19,12 +20,42 @@ pub Request is Json { tag = :member("type") }
 // `brightness` has a byte for each cell, row by row from the top.
 pub data Upload { picture: Name, size: Extent, brightness: List<u8>, subjects: Subjects = [] }
 
-pub type Message = uploaded(Revised) | refused(Refused) | bye(Bye)
+// `label` is the client's own name for the shape, which each notice about the call repeats.
+pub data Open { picture: Name, label: Name, shape: Shape }
+
+pub type Message =
+  // Each request gets one of these replies, in order.
+  | uploaded(Revised)
+  | opened(Opened)
+  | refused(Refused)
+  // Each call ends with one of these notices.
+  | done(Done)
+  | impossible(Impossible)
+  | failed(Failed)
+  // This ends the connection.
+  | bye(Bye)
+
 pub Message is Json { tag = :member("type") }
 
 pub data Revised { picture: Name, revision: Int }
+pub data Opened { call: Int, label: Name }
 pub data Refused { reason: Refusal, message: Text }
+
+pub data Done {
+  call: Int,
+  label: Name,
+  revision: Int,
+  crop: Rect,
+  caption: Rect?,
+  lost: List<Name>,
+}
+
+pub data Impossible { call: Int, label: Name, revision: Int, reason: Hindrance, message: Text }
+pub data Failed { call: Int, label: Name, reason: Failure }
 pub data Bye { reason: ByeReason }
+
+// Why the server gave up on a call. Unlike a Hindrance, this says nothing about the shape.
+pub type Failure = too_slow | server_busy | internal_error
 
 pub type ByeReason = not_json | line_too_long | idle | server_full | shutting_down
 
@@ -44,6 +75,7 @@ pub table Refusal   | message: Str {
   duplicate_subject | "two subjects have the same name"
   picture_exists    | "a picture already has that name"
   too_many_pictures | "this connection has no room for the picture"
+  too_many_calls    | "this connection has too many unfinished calls"
   server_busy       | "the server can't take the picture now"
 }
 

@@ -1,0 +1,43 @@
+import ./geometry { Extent }
+import ./protocol { Upload }
+import ./rules { Shape }
+
+const one = Extent { width: 1, height: 1 }
+
+fn dot() -> Frozen<Picture> {
+  Frozen.of(Picture(Upload { picture: "dot", size: one, brightness: [0] }))
+}
+
+fn Calls.open_square(edit self, picture_name: Str = "dot") {
+  @open(Open { picture: picture_name, label: "square", shape: Shape { frame: one } }, dot())
+}
+
+test "calls start in order, once each" {
+  var calls = Calls()
+  for _ in 0..2 { calls.open_square() }
+
+  expect calls.start_next()?.id == 1
+  expect calls.start_next()?.id == 2
+  expect calls.start_next() is none
+}
+
+test "a second report on a call is dropped" {
+  var calls = Calls()
+  calls.open_square()
+  calls.finish(1, :stopped(:too_slow))
+  calls.finish(1, :finished(:impossible(:picture_too_small)))
+  expect calls.take_outbox() == [
+    :opened(Opened { call: 1, label: "square" }),
+    :failed(Failed { call: 1, label: "square", reason: :too_slow }),
+  ]
+}
+
+test "a call that ends makes room for another" {
+  var calls = Calls()
+  for _ in 0..256 { calls.open_square() }
+
+  expect calls.open_square() fails :too_many_calls
+  calls.finish(7, :stopped(:too_slow))
+  calls.open_square()
+  expect calls.is_unfinished(257)
+}
