@@ -49,6 +49,16 @@ fn upload(picture: Str, subjects: [Str], size: Str = `{"width":12,"height":8}`) 
   ])
 }
 
+// `extras` are the members of the shape besides its frame.
+fn open(picture: Str, label: Str, frame: Str, extras: [(Str, Str)] = []) -> Text {
+  object([
+    ("type", `"open"`),
+    ("picture", json.quote(picture)),
+    ("label", json.quote(label)),
+    ("shape", object([("frame", frame)] + extras)),
+  ])
+}
+
 const uploaded = `{"type":"uploaded","picture":"beach","revision":1}`
 
 test "a picture's name is taken only on its own connection" {
@@ -70,6 +80,48 @@ test "a bad upload is refused, and leaves nothing behind" {
     expect refusal("a", upload("beach", [ann, ann])) == "duplicate_subject"
     expect refusal("a", upload("beach", [ann]).replace("subjects", "subject")) == "bad_request"
     expect send("a", [upload("beach", [ann])]) == [uploaded]
+  })
+}
+
+test "a call ends with a crop and a place for the caption" {
+  with_server(() => {
+    expect send("a", [upload("beach", [subject("ann", rect(4, 0, 8, 6))])]) == [uploaded]
+    expect send("a", [open("beach", "square", extent(80, 80), [("caption", extent(80, 20))])]) == [
+      `{"type":"opened","call":1,"label":"square"}`,
+      `{"type":"done","call":1,"label":"square","revision":1,"crop":{"x":4,"y":0,"width":8,"height":8},"caption":{"x":0,"y":60,"width":80,"height":20},"lost":[]}`,
+    ]
+  })
+}
+
+// Returns the reason that a shape of the beach is impossible.
+fn hindrance(frame: Str, extras: [(Str, Str)] = []) -> Text {
+  [_, line] = send("a", [open("beach", "hard", frame, extras)]) else panic("a reply and a notice")
+  notice = json.parse(line)
+  expect notice.at("type").text() == "impossible"
+  notice.at("reason").text()
+}
+
+test "a call that can't be managed says why" {
+  with_server(() => {
+    _ = send("a", [upload("beach", [subject("ann", rect(4, 0, 8, 6))])])
+    square = extent(80, 80)
+    expect hindrance(extent(16, 9)) == "picture_too_small"
+    expect hindrance(extent(1, 2)) == "subjects_would_be_cut"
+    expect hindrance(square, [("buttons", "[{rect(0, 59, 1, 1)}]")]) == "buttons_would_cover"
+    expect hindrance(square, [("caption", extent(80, 21))]) == "no_room_for_caption"
+    expect hindrance(square, [("caption", extent(81, 1))]) == "no_room_for_caption"
+  })
+}
+
+test "a bad call is refused" {
+  with_server(() => {
+    _ = send("a", [upload("beach", [])])
+    square = extent(8, 8)
+    expect refusal("b", open("beach", "square", square)) == "no_such_picture"
+    expect refusal("a", open("beach", "square", extent(8, 0))) == "bad_request"
+    expect refusal("a", open("beach", "square", square, [("button", "[]")])) == "bad_request"
+    expect refusal("a", open("beach", "square", square, [("buttons", "[{rect(7, 0, 2, 1)}]")]))
+      == "outside_frame"
   })
 }
 

@@ -14,7 +14,7 @@ pub type Name = Text where 1 <= it.size <= 100
 pub data Subject is Json { name: Name, box: Rect, required: Bool = true }
 pub type Subjects = List<Subject> where it.size <= max_subjects
 
-pub type Request = upload(Upload)
+pub type Request = upload(Upload) | open(Open)
 pub Request is Json { tag = :member("type") }
 
 // `brightness` has a byte for each cell, row by row from the top.
@@ -73,14 +73,12 @@ pub table Refusal   | message: Str {
   wrong_grid_size   | "brightness must have one byte for each cell"
   outside_picture   | "a subject's box must lie inside the picture"
   duplicate_subject | "two subjects have the same name"
+  outside_frame     | "a button must lie inside the frame"
+  no_such_picture   | "no picture has that name"
   picture_exists    | "a picture already has that name"
   too_many_pictures | "this connection has no room for the picture"
   too_many_calls    | "this connection has too many unfinished calls"
   server_busy       | "the server can't take the picture now"
-}
-
-pub fn refusal_message(reason: Refusal) -> Message {
-  :refused(Refused { reason, message: reason.message })
 }
 
 // Unknown fields are errors, since a misspelled one could otherwise leave a subject unprotected.

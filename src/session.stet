@@ -1,28 +1,60 @@
-// What one connection has uploaded. No connection can see another's session.
+// One connection's pictures and calls. No connection can see another's session.
 import shared_state { SharedState, Table, Visitor }
+import tasks
+import ./calls { Calls }
 import ./detail
 import ./picture { Picture }
-import ./protocol { Message, Name, Refusal, Revised }
+import ./protocol { Name, Open, Refusal, Revised }
 
 const max_pictures = 256
-pub const max_total_cells = 4 * detail.max_cells
+const max_total_cells = 4 * detail.max_cells
 
+// The connection's own task shares its session with the workers.
 pub shared port Shared = SharedState<Session>
 
-pub type Session { pictures: Table<Text, Picture> = Table(), total_cells: Int = 0 }
+pub type Session {
+  pub calls: Calls = Calls(),
+  pictures: Table<Text, Frozen<Picture>> = Table(),
+  total_cells: Int = 0,
+  changed: tasks.Notify,
+}
 
 fn Session.visit_tables(edit self, edit visitor: Visitor) { @pictures.visit(edit visitor) }
 
-pub fn new() -> SharedState<Session> { shared_state.new(Session {}, Session.visit_tables) }
+pub fn new() -> SharedState<Session> {
+  shared_state.new(Session { changed: tasks.Notify.new() }, Session.visit_tables)
+}
 
-pub fn Session.add_picture(edit self, name: Name, take added: Picture) -> Message fails Refusal {
+// Each call of `change` wakes this.
+pub fn changed() -> tasks.Notify { shared_state.read(Shared, state => state.changed) }
+
+pub fn change<R: Owned, E>(f: pure fn(edit Session) -> R fails E) -> R fails E {
+  shared_state.change(Shared, (state, tx) => {
+    tx.wake_all(state.changed)
+    f(edit state)
+  })
+}
+
+pub fn check_calls(test: pure fn(Calls) -> Bool) -> Bool {
+  shared_state.read(Shared, state => test(state.calls))
+}
+
+pub fn Session.add_picture(edit self, name: Name, take added: Frozen<Picture>) fails Refusal {
   if @pictures.has(name) { fail Refusal.picture_exists }
   if @pictures.size() >= max_pictures or @total_cells + added.cells() > max_total_cells {
     fail Refusal.too_many_pictures
   }
 
-  reply = Revised { picture: name, revision: added.revision }
+  @calls.reply(:uploaded(Revised { picture: name, revision: added.revision }))
   @total_cells += added.cells()
   @pictures.put(name, added)
-  :uploaded(reply)
+}
+
+pub fn Session.open(edit self, request: Open) fails Refusal {
+  current = @pictures.get(request.picture) else fail Refusal.no_such_picture
+  if not request.shape.buttons.all(button => request.shape.frame.holds(button)) {
+    fail Refusal.outside_frame
+  }
+
+  @calls.open(request, current)
 }

@@ -1,12 +1,13 @@
-// Handles one connection: it reads each request, and sends the reply.
+// Handles one connection: it reads each request, and sends the replies and notices.
 import cores
 import net
-import shared_state
+import tasks
 import server/config
 import server/listener
 import ./picture { Picture }
 import ./protocol { Bye, ByeReason, Message, Refusal, Refused, Request }
 import ./session { Shared }
+import ./workers
 
 pub const options: listener.Options = listener.Options {
   idle_timeout: 30m,  // A person may look at the crops for a while before moving a box.
@@ -17,33 +18,75 @@ pub const options: listener.Options = listener.Options {
 
 pub fn handle_connection(edit connection: listener.Connection) {
   with Shared = session.new() {
-    loop {
-      connection.mark_idle()
-      line = connection.read_line(protocol.max_line_size)
-      reply = answer(line) else return connection.send(goodbye(:not_json))
-      connection.send(reply.line())
+    tasks.cancel_when(() => converse(edit connection), () => workers.run())
+  }
+}
+
+fn converse(edit connection: listener.Connection) {
+  loop {
+    send_outbox(edit connection)
+    connection.mark_idle()
+    line = connection.read_line_or(
+      protocol.max_line_size,
+      session.changed(),
+      () => has_output(),
+    ) catch :closed {
+      return send_remaining(edit connection)
+    }
+
+    handle_line(line else continue) catch NotJson {} {
+      send_outbox(edit connection)
+      return connection.send(goodbye(:not_json))
     }
   }
 }
 
-// Returns none if the line isn't JSON, since the client may be speaking some other protocol.
-fn answer(line: [u8]) -> Message? {
-  request = protocol.parse(line) catch e {
-    if e.cause is :not_json { return none }
-    return :refused(Refused { reason: :bad_request, message: e.public_message() })
-  }
+fn has_output() -> Bool { session.check_calls(calls => not calls.outbox.is_empty()) }
 
-  run(request) catch reason { protocol.refusal_message(reason) }
+fn send_outbox(edit connection: listener.Connection) {
+  messages = session.change(state => state.calls.take_outbox())
+  if not messages.is_empty() {
+    connection.send(messages.map(message => message.line()).join(""))
+  }
 }
 
-fn run(request: Request) -> Message fails Refusal {
+// A client that has closed only its sending side still gets its answers.
+fn send_remaining(edit connection: listener.Connection) {
+  while has_output() or session.check_calls(calls => not calls.unfinished.is_empty()) {
+    if not session.changed().wait_until(forever, () => has_output()) {
+      fail listener.EndReason.draining
+    }
+
+    send_outbox(edit connection)
+    connection.flush()
+  }
+}
+
+// The client may be speaking some other protocol, so this ends the connection.
+data NotJson {}
+
+fn handle_line(line: [u8]) fails NotJson {
+  request = protocol.parse(line) catch e {
+    if e.cause is :not_json { fail NotJson {} }
+    return refuse(:bad_request, e.public_message())
+  }
+
+  run(request) catch reason { refuse(reason, reason.message) }
+}
+
+fn refuse(reason: Refusal, message: Str) {
+  session.change(state => state.calls.reply(:refused(Refused { reason, message })))
+}
+
+fn run(request: Request) fails Refusal {
   match request {
     :upload(upload) => {
       // The analysis keeps four bytes for each cell.
       if not config.has_memory_for_growth(4 * upload.brightness.size) { fail Refusal.server_busy }
-      added = cores.compute(() => Picture(upload)) else fail Refusal.server_busy
-      shared_state.change(Shared, (state, _) => state.add_picture(upload.picture, added))
+      added = cores.compute(() => Frozen.of(Picture(upload))) else fail Refusal.server_busy
+      session.change(state => state.add_picture(upload.picture, added))
     }
+    :open(open) => session.change(state => state.open(open))
   }
 }
 

@@ -1,0 +1,41 @@
+// Works on one connection's calls, several at a time, on other cores than the one that talks.
+import cores
+import tasks
+import ./calls { Call, Report }
+import ./plan
+import ./session
+
+const max_workers = 4
+const call_limits: tasks.Limits = tasks.Limits { cpu: :total(10s) }
+
+// Runs until it's canceled.
+pub fn run() {
+  tasks.workers(
+    max_tasks: max_workers,
+    () => session.changed().wait_for_item(() => start_next()),
+    call => {
+      report = work_on(call)
+      session.change(state => state.calls.finish(call.id, report))
+    },
+  )
+}
+
+fn start_next() -> Call? {
+  // Every change wakes this task again, so it mustn't make one when there's nothing to start.
+  if not session.check_calls(all => all.has_waiting()) { return none }
+  session.change(state => state.calls.start_next())
+}
+
+fn work_on(call: Call) -> Report {
+  outcome = tasks.isolated(limits: call_limits, () => {
+    cores.compute(() => plan.choose(call.picture.detail, call.request.shape, call.picture.subjects))
+  }) catch stop {
+    return :stopped(match stop.reason {
+      :cpu => :too_slow
+      :panic => :internal_error
+      :memory | :canceled | :shutdown => :server_busy
+    })
+  }
+
+  :finished(outcome else return :stopped(:server_busy))
+}
