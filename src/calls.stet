@@ -2,7 +2,7 @@
 // in the same step that queues its notice, so the client reads events in the order they happened.
 import ./picture { Picture }
 import ./plan { Outcome }
-import ./protocol { Done, Failed, Failure, Impossible, Message, Open, Opened, Refusal }
+import ./protocol { Done, Failed, Failure, Impossible, Message, Open, Opened, Refusal, Replaced }
 
 const max_unfinished = 256
 
@@ -29,8 +29,9 @@ pub spec fn ended_call(message: Message) -> Int? {
   match message {
     :done(notice) => notice.call
     :impossible(notice) => notice.call
+    :replaced(notice) => notice.call
     :failed(notice) => notice.call
-    :uploaded(_) | :opened(_) | :refused(_) | :bye(_) => none
+    :uploaded(_) | :opened(_) | :moved(_) | :refused(_) | :bye(_) => none
   }
 }
 
@@ -56,6 +57,51 @@ pub fn Calls.open(edit self, take request: Open, take current: Frozen<Picture>) 
   @last_id += 1
   @outbox.push(:opened(Opened { call: @last_id, label: request.label }))
   @unfinished.push(Call { id: @last_id, request: Frozen.of(request), picture: current })
+}
+
+// Ends each unfinished call on the named picture, and puts a successor in its place in the queue.
+pub fn Calls.replace_all(edit self, name: Str, moved: Frozen<Picture>) {
+  claim @unfinished.size == (old @unfinished).size
+  claim every at, before in old @unfinished {
+    if before.request.picture == name {
+      succeeds_to(@unfinished[at], before, moved, @outbox) and @unfinished[at].id > old @last_id
+    } else {
+      identical(@unfinished[at], before)
+    }
+  }
+
+  for at in 0..@unfinished.size {
+    if @unfinished[at].request.picture == name { @replace(at, moved) }
+  }
+}
+
+// Whether `successor` waits to do the same work with the new boxes, and the client will be told so.
+pub spec fn succeeds_to(
+  successor: Call,
+  before: Call,
+  moved: Frozen<Picture>,
+  outbox: [Message],
+) -> Bool {
+  identical(successor.request, before.request)
+    and identical(successor.picture, moved)
+    and not successor.is_started
+    and any message in outbox {
+      message is :replaced(notice) and notice.call == before.id and notice.successor == successor.id
+    }
+}
+
+fn Calls.replace(edit self, at: Size, moved: Frozen<Picture>) {
+  require at < @unfinished.size
+
+  before = @unfinished[at]
+  @last_id += 1
+  @outbox.push(:replaced(Replaced {
+    call: before.id,
+    label: before.request.label,
+    successor: @last_id,
+  }))
+
+  @unfinished[at] = Call { id: @last_id, request: before.request, picture: moved }
 }
 
 pub fn Calls.has_waiting(self) -> Bool { @unfinished.any(call => not call.is_started) }

@@ -41,3 +41,19 @@ test "a call that ends makes room for another" {
   calls.open_square()
   expect calls.is_unfinished(257)
 }
+
+test "a move replaces its picture's calls, started or not, and drops their late reports" {
+  var calls = Calls()
+  for name in ["dot", "other", "dot"] { calls.open_square(name) }
+
+  _ = calls.start_next()
+  _ = calls.take_outbox()
+  calls.replace_all("dot", dot())
+  calls.finish(1, :finished(:impossible(:picture_too_small)))
+  expect calls.take_outbox() == [
+    :replaced(Replaced { call: 1, label: "square", successor: 4 }),
+    :replaced(Replaced { call: 3, label: "square", successor: 5 }),
+  ]
+
+  for id in [4, 2, 5] { expect calls.start_next()?.id == id }
+}

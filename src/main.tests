@@ -59,6 +59,15 @@ fn open(picture: Str, label: Str, frame: Str, extras: [(Str, Str)] = []) -> Text
   ])
 }
 
+fn move(picture: Str, name: Str, box: Str) -> Text {
+  object([
+    ("type", `"move"`),
+    ("picture", json.quote(picture)),
+    ("subject", json.quote(name)),
+    ("box", box),
+  ])
+}
+
 const uploaded = `{"type":"uploaded","picture":"beach","revision":1}`
 
 test "a picture's name is taken only on its own connection" {
@@ -122,6 +131,37 @@ test "a bad call is refused" {
     expect refusal("a", open("beach", "square", square, [("button", "[]")])) == "bad_request"
     expect refusal("a", open("beach", "square", square, [("buttons", "[{rect(7, 0, 2, 1)}]")]))
       == "outside_frame"
+  })
+}
+
+test "a move replaces an unfinished call, whose successor uses the new box" {
+  with_server(() => {
+    _ = send("a", [upload("beach", [subject("ann", rect(4, 0, 8, 6))])])
+    expect send("a", [
+      open("beach", "square", extent(8, 8)),
+      move("beach", "ann", rect(1, 0, 8, 6)),
+    ])
+      == [
+        `{"type":"opened","call":1,"label":"square"}`,
+        `{"type":"replaced","call":1,"label":"square","successor":2}`,
+        `{"type":"moved","picture":"beach","revision":2}`,
+        `{"type":"done","call":2,"label":"square","revision":2,"crop":{"x":1,"y":0,"width":8,"height":8},"lost":[]}`,
+      ]
+
+    // That call has finished, so the next move leaves it alone.
+    expect send("a", [move("beach", "ann", rect(0, 0, 1, 1))])
+      == [`{"type":"moved","picture":"beach","revision":3}`]
+  })
+}
+
+test "a bad move is refused, and changes nothing" {
+  with_server(() => {
+    _ = send("a", [upload("beach", [subject("ann", rect(4, 0, 8, 6))])])
+    expect refusal("b", move("beach", "ann", rect(0, 0, 1, 1))) == "no_such_picture"
+    expect refusal("a", move("beach", "bob", rect(0, 0, 1, 1))) == "no_such_subject"
+    expect refusal("a", move("beach", "ann", rect(0, 8, 1, 1))) == "outside_picture"
+    expect send("a", [open("beach", "square", extent(8, 8))])[1]
+      .contains(`"revision":1,"crop":{"x":4,`)
   })
 }
 

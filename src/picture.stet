@@ -1,6 +1,7 @@
 // An uploaded picture, and the boxes around its subjects.
 import ./detail { DetailMap }
-import ./protocol { Refusal, Subjects, Upload }
+import ./geometry { Rect }
+import ./protocol { Refusal, Subject, Subjects, Upload }
 
 pub type Picture {
   pub readonly detail: Frozen<DetailMap>,  // A copy of a Picture shares this.
@@ -26,3 +27,26 @@ pub fn Picture.new(upload: Upload) -> Picture fails Refusal {
 }
 
 pub fn Picture.cells(self) -> Int { @detail.size.area() }
+
+// Returns the next revision, which shares this one's analysis.
+pub fn Picture.with_box(self, name: Str, box: Rect) -> Picture fails Refusal {
+  claim if succeeds {
+    result.revision == @revision + 1
+      and identical(result.detail, @detail)
+      and result.subjects.size == @subjects.size
+      and every at, subject in @subjects {
+        result.subjects[at]
+          == if subject.name == name { Subject { ..subject, box } } else { subject }
+      }
+  }
+
+  if not @subjects.any(subject => subject.name == name) { fail Refusal.no_such_subject }
+  if not @detail.size.holds(box) { fail Refusal.outside_picture }
+  subjects = @subjects.map(subject => if subject.name == name {
+    Subject { ..subject, box }
+  } else {
+    subject
+  })
+
+  Picture { detail: @detail, subjects, revision: @revision + 1 }
+}

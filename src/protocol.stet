@@ -14,7 +14,7 @@ pub type Name = Text where 1 <= it.size <= 100
 pub data Subject is Json { name: Name, box: Rect, required: Bool = true }
 pub type Subjects = List<Subject> where it.size <= max_subjects
 
-pub type Request = upload(Upload) | open(Open)
+pub type Request = upload(Upload) | open(Open) | move(Move)
 pub Request is Json { tag = :member("type") }
 
 // `brightness` has a byte for each cell, row by row from the top.
@@ -23,14 +23,18 @@ pub data Upload { picture: Name, size: Extent, brightness: List<u8>, subjects: S
 // `label` is the client's own name for the shape, which each notice about the call repeats.
 pub data Open { picture: Name, label: Name, shape: Shape }
 
+pub data Move { picture: Name, subject: Name, box: Rect }
+
 pub type Message =
   // Each request gets one of these replies, in order.
   | uploaded(Revised)
   | opened(Opened)
+  | moved(Revised)
   | refused(Refused)
   // Each call ends with one of these notices.
   | done(Done)
   | impossible(Impossible)
+  | replaced(Replaced)
   | failed(Failed)
   // This ends the connection.
   | bye(Bye)
@@ -51,6 +55,7 @@ pub data Done {
 }
 
 pub data Impossible { call: Int, label: Name, revision: Int, reason: Hindrance, message: Text }
+pub data Replaced { call: Int, label: Name, successor: Int }
 pub data Failed { call: Int, label: Name, reason: Failure }
 pub data Bye { reason: ByeReason }
 
@@ -75,6 +80,7 @@ pub table Refusal   | message: Str {
   duplicate_subject | "two subjects have the same name"
   outside_frame     | "a button must lie inside the frame"
   no_such_picture   | "no picture has that name"
+  no_such_subject   | "the picture has no subject with that name"
   picture_exists    | "a picture already has that name"
   too_many_pictures | "this connection has no room for the picture"
   too_many_calls    | "this connection has too many unfinished calls"

@@ -4,7 +4,7 @@ import tasks
 import ./calls { Calls }
 import ./detail
 import ./picture { Picture }
-import ./protocol { Name, Open, Refusal, Revised }
+import ./protocol { Move, Name, Open, Refusal, Revised }
 
 const max_pictures = 256
 const max_total_cells = 4 * detail.max_cells
@@ -57,4 +57,13 @@ pub fn Session.open(edit self, request: Open) fails Refusal {
   }
 
   @calls.open(request, current)
+}
+
+// The reply comes after the notices, so a client that has read it knows every successor.
+pub fn Session.move(edit self, request: Move) fails Refusal {
+  current = @pictures.get(request.picture) else fail Refusal.no_such_picture
+  moved = Frozen.of(current.with_box(request.subject, request.box))
+  @calls.replace_all(request.picture, moved)
+  @calls.reply(:moved(Revised { picture: request.picture, revision: moved.revision }))
+  @pictures.put(request.picture, moved)
 }

@@ -9,6 +9,8 @@ import ./protocol { Bye, ByeReason, Message, Refusal, Refused, Request }
 import ./session { Shared }
 import ./workers
 
+const max_batch_size = 32  // After this many requests, other tasks get a turn.
+
 pub const options: listener.Options = listener.Options {
   idle_timeout: 30m,  // A person may look at the crops for a while before moving a box.
   read_timeout: 60s,
@@ -34,10 +36,21 @@ fn converse(edit connection: listener.Connection) {
       return send_remaining(edit connection)
     }
 
-    handle_line(line else continue) catch NotJson {} {
+    handle_batch(edit connection, line else continue) catch NotJson {} {
       send_outbox(edit connection)
       return connection.send(goodbye(:not_json))
     }
+  }
+}
+
+// Handles a line along with those that arrived with it. A read would let the workers run between
+// them, and answer a call when the move that replaces it is already here.
+fn handle_batch(edit connection: listener.Connection, first_line: [u8]) fails NotJson {
+  handle_line(first_line)
+  for _ in 1..max_batch_size {
+    end = connection.buffered().find('\n') else return
+    handle_line(connection.buffered()[..end])
+    connection.skip(end + 1)
   }
 }
 
@@ -87,6 +100,7 @@ fn run(request: Request) fails Refusal {
       session.change(state => state.add_picture(upload.picture, added))
     }
     :open(open) => session.change(state => state.open(open))
+    :move(move) => session.change(state => state.move(move))
   }
 }
 

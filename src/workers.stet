@@ -14,7 +14,7 @@ pub fn run() {
     max_tasks: max_workers,
     () => session.changed().wait_for_item(() => start_next()),
     call => {
-      report = work_on(call)
+      report = tasks.cancel_when(() => work_on(call), () => wait_for_end(call.id))
       session.change(state => state.calls.finish(call.id, report))
     },
   )
@@ -24,6 +24,12 @@ fn start_next() -> Call? {
   // Every change wakes this task again, so it mustn't make one when there's nothing to start.
   if not session.check_calls(all => all.has_waiting()) { return none }
   session.change(state => state.calls.start_next())
+}
+
+// This stops the work on a call that has been replaced, which frees the worker for its successor.
+fn wait_for_end(id: Int) {
+  _ = session.changed()
+    .wait_until(forever, () => not session.check_calls(all => all.is_unfinished(id)))
 }
 
 fn work_on(call: Call) -> Report {
