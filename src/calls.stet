@@ -2,7 +2,9 @@
 // in the same step that queues its notice, so the client reads events in the order they happened.
 import ./picture { Picture }
 import ./plan { Outcome }
-import ./protocol { Done, Failed, Failure, Impossible, Message, Open, Opened, Refusal, Replaced }
+import ./protocol {
+  Canceled, Done, Failed, Failure, Impossible, Message, Open, Opened, Refusal, Replaced,
+}
 
 const max_unfinished = 256
 
@@ -30,8 +32,9 @@ pub spec fn ended_call(message: Message) -> Int? {
     :done(notice) => notice.call
     :impossible(notice) => notice.call
     :replaced(notice) => notice.call
+    :canceled(notice) => notice.call
     :failed(notice) => notice.call
-    :uploaded(_) | :opened(_) | :moved(_) | :refused(_) | :bye(_) => none
+    :uploaded(_) | :opened(_) | :moved(_) | :forgotten(_) | :refused(_) | :bye(_) => none
   }
 }
 
@@ -102,6 +105,16 @@ fn Calls.replace(edit self, at: Size, moved: Frozen<Picture>) {
   }))
 
   @unfinished[at] = Call { id: @last_id, request: before.request, picture: moved }
+}
+
+// Ends each unfinished call on the named picture.
+pub fn Calls.cancel_all(edit self, name: Str) {
+  claim every call in @unfinished { call.request.picture != name }
+
+  while @unfinished.find_where(call => call.request.picture == name) is some(at) {
+    call = @unfinished.remove(at)
+    @outbox.push(:canceled(Canceled { call: call.id, label: call.request.label }))
+  }
 }
 
 pub fn Calls.has_waiting(self) -> Bool { @unfinished.any(call => not call.is_started) }

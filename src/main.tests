@@ -68,6 +68,10 @@ fn move(picture: Str, name: Str, box: Str) -> Text {
   ])
 }
 
+fn forget(picture: Str) -> Text {
+  object([("type", `"forget"`), ("picture", json.quote(picture))])
+}
+
 const uploaded = `{"type":"uploaded","picture":"beach","revision":1}`
 
 test "a picture's name is taken only on its own connection" {
@@ -162,6 +166,36 @@ test "a bad move is refused, and changes nothing" {
     expect refusal("a", move("beach", "ann", rect(0, 8, 1, 1))) == "outside_picture"
     expect send("a", [open("beach", "square", extent(8, 8))])[1]
       .contains(`"revision":1,"crop":{"x":4,`)
+  })
+}
+
+test "forgetting a picture cancels only its own calls, and frees its name" {
+  with_server(() => {
+    _ = send("a", [upload("beach", []), upload("park", [])])
+    whole = extent(12, 8)
+    expect send("a", [open("beach", "wide", whole), open("park", "wide", whole), forget("beach")])
+      == [
+        `{"type":"opened","call":1,"label":"wide"}`,
+        `{"type":"opened","call":2,"label":"wide"}`,
+        `{"type":"canceled","call":1,"label":"wide"}`,
+        `{"type":"forgotten","picture":"beach"}`,
+        `{"type":"done","call":2,"label":"wide","revision":1,"crop":{"x":0,"y":0,"width":12,"height":8},"lost":[]}`,
+      ]
+
+    expect refusal("a", forget("beach")) == "no_such_picture"
+    expect send("a", [upload("beach", [])]) == [uploaded]
+  })
+}
+
+test "a connection that's full of pictures has room once it forgets one" {
+  with_server(() => {
+    for number in 0..256 {
+      expect send("a", [upload("{number}", [])])[0].contains("uploaded")
+    }
+
+    expect refusal("a", upload("beach", [])) == "too_many_pictures"
+    _ = send("a", [forget("7")])
+    expect send("a", [upload("beach", [])]) == [uploaded]
   })
 }
 

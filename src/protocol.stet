@@ -14,7 +14,7 @@ pub type Name = Text where 1 <= it.size <= 100
 pub data Subject is Json { name: Name, box: Rect, required: Bool = true }
 pub type Subjects = List<Subject> where it.size <= max_subjects
 
-pub type Request = upload(Upload) | open(Open) | move(Move)
+pub type Request = upload(Upload) | open(Open) | move(Move) | forget(PictureName)
 pub Request is Json { tag = :member("type") }
 
 // `brightness` has a byte for each cell, row by row from the top.
@@ -25,16 +25,20 @@ pub data Open { picture: Name, label: Name, shape: Shape }
 
 pub data Move { picture: Name, subject: Name, box: Rect }
 
+pub data PictureName { picture: Name }
+
 pub type Message =
   // Each request gets one of these replies, in order.
   | uploaded(Revised)
   | opened(Opened)
   | moved(Revised)
+  | forgotten(PictureName)
   | refused(Refused)
   // Each call ends with one of these notices.
   | done(Done)
   | impossible(Impossible)
   | replaced(Replaced)
+  | canceled(Canceled)
   | failed(Failed)
   // This ends the connection.
   | bye(Bye)
@@ -56,6 +60,7 @@ pub data Done {
 
 pub data Impossible { call: Int, label: Name, revision: Int, reason: Hindrance, message: Text }
 pub data Replaced { call: Int, label: Name, successor: Int }
+pub data Canceled { call: Int, label: Name }
 pub data Failed { call: Int, label: Name, reason: Failure }
 pub data Bye { reason: ByeReason }
 

@@ -4,7 +4,7 @@ import tasks
 import ./calls { Calls }
 import ./detail
 import ./picture { Picture }
-import ./protocol { Move, Name, Open, Refusal, Revised }
+import ./protocol { Move, Name, Open, PictureName, Refusal, Revised }
 
 const max_pictures = 256
 const max_total_cells = 4 * detail.max_cells
@@ -66,4 +66,12 @@ pub fn Session.move(edit self, request: Move) fails Refusal {
   @calls.replace_all(request.picture, moved)
   @calls.reply(:moved(Revised { picture: request.picture, revision: moved.revision }))
   @pictures.put(request.picture, moved)
+}
+
+pub fn Session.forget(edit self, name: Name) fails Refusal {
+  current = @pictures.get(name) else fail Refusal.no_such_picture
+  @total_cells -= current.cells()
+  @pictures.remove(name)
+  @calls.cancel_all(name)
+  @calls.reply(:forgotten(PictureName { picture: name }))
 }

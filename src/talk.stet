@@ -101,6 +101,7 @@ fn run(request: Request) fails Refusal {
     }
     :open(open) => session.change(state => state.open(open))
     :move(move) => session.change(state => state.move(move))
+    :forget(named) => session.change(state => state.forget(named.picture))
   }
 }
 
