@@ -29,6 +29,14 @@ pub fn Area.common(self, other: Area) -> Area {
   Area { xs: @xs.common(other.xs), ys: @ys.common(other.ys) }
 }
 
+// Moves the area right and down.
+pub fn Area.shifted(self, distance: Int) -> Area {
+  Area {
+    xs: Span { first: @xs.first + distance, last: @xs.last + distance },
+    ys: Span { first: @ys.first + distance, last: @ys.last + distance },
+  }
+}
+
 pub spec fn is_in(areas: [Area], x: Int, y: Int) -> Bool {
   any area in areas { area.has(x, y) }
 }
@@ -92,4 +100,32 @@ fn add(edit areas: List<Area>, area: Area) {
   }
 
   if not area.is_empty() { areas.push(area) }
+}
+
+// Odd, so that a span's middle is sampled along with its ends.
+const max_samples = 65
+
+// Returns positions that are spread evenly over each area. A small area gives all that it has.
+pub fn samples(areas: [Area]) -> List<(Int, Int)> {
+  claim every position in result { is_in(areas, position.0, position.1) }
+
+  var positions = List<(Int, Int)>()
+  for area in areas {
+    xs = area.xs.samples()
+    for y in area.ys.samples() {
+      for x in xs { positions.push((x, y)) }
+    }
+  }
+
+  positions
+}
+
+fn Span.samples(self) -> List<Int> {
+  claim every n in result { @has(n) }
+
+  if @is_empty() { return [] }
+  if @first == @last { return [@first] }
+  length = @last - @first
+  steps = min(length, max_samples - 1)
+  List.filled_by(steps + 1, step => @first + length * step / steps)
 }

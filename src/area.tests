@@ -23,3 +23,9 @@ test "solving rounds inward, on both sides of zero" {
   expect Span { first: 4, last: 10 }.solve(1, 3) == Span { first: 1, last: 3 }
   expect Span { first: 4, last: 5 }.solve(0, 3).is_empty()
 }
+
+test "samples cover a short span, and the ends and middle of a long one" {
+  expect Span { first: 3, last: 6 }.samples() == [3, 4, 5, 6]
+  long = Span { first: 100, last: 1100 }.samples()
+  expect long.size == 65 and long[0] == 100 and long[32] == 600 and long[64] == 1100
+}

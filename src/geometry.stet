@@ -27,6 +27,22 @@ pub fn Rect.right(self) -> Int { @x + @width }
 // The first row that's past the rectangle.
 pub fn Rect.bottom(self) -> Int { @y + @height }
 
+// Whether part of `other` is inside this rectangle, and part is outside.
+pub fn Rect.slices(self, other: Rect) -> Bool {
+  width = min(@right(), other.right()) - max(@x, other.x)
+  height = min(@bottom(), other.bottom()) - max(@y, other.y)
+  width > 0 and height > 0 and (width < other.width or height < other.height)
+}
+
+// Returns the smallest rectangle that holds them all. They have to be from one picture.
+pub fn bounds(rects: [Rect]) -> Rect? {
+  x = try rects.map(rect => rect.x).min()
+  y = try rects.map(rect => rect.y).min()
+  right = try rects.map(rect => rect.right()).max()
+  bottom = try rects.map(rect => rect.bottom()).max()
+  Rect { x, y, width: right - x, height: bottom - y }
+}
+
 test "a rectangle may touch the edge, but not cross it" {
   extent = Extent { width: 4, height: 3 }
   expect extent.holds(Rect { x: 1, y: 1, width: 3, height: 2 })

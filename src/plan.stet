@@ -1,4 +1,5 @@
 // Answers one call: it gives a layout for a shape, or says why there can't be one.
+import ./compose
 import ./detail { DetailMap }
 import ./geometry { Extent, Rect }
 import ./protocol { Hindrance, Name, Subject }
@@ -57,7 +58,7 @@ pub fn choose(map: DetailMap, shape: Shape, subjects: [Subject]) -> Outcome {
     }
   }
 
-  :placed(layout, lost)
+  :placed(compose.improve(layout, map, shape, kept, subjects.map(subject => subject.box)), lost)
 }
 
 // Adds the demands of an impossible call one at a time, and blames the first that can't be met.

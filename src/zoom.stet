@@ -152,6 +152,39 @@ pub fn readable_positions(size: Extent, shape: Shape) -> List<Area> {
   area.without(area.only(inside(size, shape.frame)), under_buttons)
 }
 
+// Returns every position in the frame where a caption of this size is under no button, and covers
+// none of the boxes in this crop.
+pub fn caption_positions(size: Extent, crop: Rect, shape: Shape, boxes: [Rect]) -> List<Area> {
+  claim every caption: Rect {
+    if caption.size() == size {
+      is_in(result, caption.x, caption.y)
+        == (is_inside(caption, shape.frame)
+          and (every button in shape.buttons { not overlaps(caption, button) })
+          and every box in boxes { not covers(caption, box, crop, shape.frame) })
+    }
+  }
+
+  scale = Zoom { crop: crop.size(), frame: shape.frame }
+  area.without(
+    readable_positions(size, shape),
+    boxes.map(box => scale.captions_hiding(size, crop, box)),
+  )
+}
+
+fn Zoom.captions_hiding(self, size: Extent, crop: Rect, box: Rect) -> Area {
+  claim every caption: Rect {
+    if caption.size() == size and crop.size() == @crop {
+      result.has(caption.x, caption.y) == covers(caption, box, crop, @frame)
+    }
+  }
+
+  ticks = @hiding(size, box)
+  Area {
+    xs: ticks.xs.solve(crop.x * @frame.width, @crop.width),
+    ys: ticks.ys.solve(crop.y * @frame.height, @crop.height),
+  }
+}
+
 test "a button that only touches a box doesn't cover it" {
   // A cell is 2.5 pixels wide, so the button's five pixels are the crop's first two cells.
   scale = Zoom { crop: Extent { width: 4, height: 4 }, frame: Extent { width: 10, height: 10 } }

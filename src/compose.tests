@@ -1,0 +1,56 @@
+import ./search
+
+const wide = Extent { width: 300, height: 100 }
+const square = Extent { width: 600, height: 600 }
+const with_words: Shape = Shape { frame: square, caption: Extent { width: 300, height: 60 } }
+
+// A picture that's checkered in the busy rectangles, and flat elsewhere.
+fn picture(size: Extent, busy: [Rect]) -> DetailMap {
+  detail.analyze(size, List.filled_by(size.area(), at => {
+    (x, y) = (at % size.width, at / size.width)
+    is_busy = busy.any(rect => rect.x <= x < rect.right() and rect.y <= y < rect.bottom())
+    if is_busy and (x + y) % 2 == 0 { u8(200) } else { u8(100) }
+  }))
+}
+
+fn composed(map: DetailMap, shape: Shape, kept: [Rect], lost: [Rect] = []) -> Layout {
+  start = search.largest(map.size, shape, kept) else panic("the shape is possible")
+  improve(start, map, shape, kept, kept + lost)
+}
+
+test "a blank picture is cropped in the middle, with its caption centered near the bottom" {
+  layout = composed(picture(wide, []), with_words, [])
+  expect layout.crop.x == 100
+  expect layout.caption is some(caption) and caption.x == 150 and 570 <= caption.bottom() <= 580
+}
+
+test "the crop goes where the detail is" {
+  busy = Rect { x: 220, y: 20, width: 60, height: 60 }
+  crop = composed(picture(wide, [busy]), with_words, []).crop
+  expect crop.x <= busy.x and busy.right() <= crop.right()
+}
+
+test "a subject is centered, unless there's detail to one side" {
+  ann = Rect { x: 50, y: 30, width: 20, height: 20 }
+  expect composed(picture(wide, []), with_words, [ann]).crop.x == 10
+  beside = Rect { x: 105, y: 0, width: 15, height: 100 }
+  expect 20 <= composed(picture(wide, [beside]), with_words, [ann]).crop.x <= 22
+}
+
+test "a subject that can't be kept is left out rather than sliced" {
+  ann = Rect { x: 50, y: 30, width: 20, height: 20 }
+  bob = Rect { x: 105, y: 30, width: 60, height: 20 }
+  expect composed(picture(wide, []), with_words, [ann], [bob]).crop.right() == 105
+}
+
+test "the caption finds the one quiet band" {
+  size = Extent { width: 100, height: 100 }
+  busy = [Rect { x: 0, y: 0, width: 100, height: 20 }, Rect { x: 0, y: 36, width: 100, height: 64 }]
+  caption = composed(picture(size, busy), with_words, []).caption else panic("it has a caption")
+  expect 20 * 6 <= caption.y and caption.bottom() <= 36 * 6
+}
+
+test "a caption as large as the largest frame has no margin, and still fits" {
+  frame = Extent { width: 8192, height: 8192 }
+  expect composed(picture(wide, []), Shape { frame, caption: frame }, []).caption == frame.at(0, 0)
+}
