@@ -7,13 +7,13 @@ import ./rules { Layout, Shape, is_safe }
 import ./zoom { Zoom }
 
 // A crop's cost is in shares of the picture's detail, so that leaving all of it out costs 1.
-const off_center_cost = 2.0  // times the square of how far the subjects are from the crop's middle
+const off_center_cost = 3.0  // times the square of how far the subjects are from the crop's middle
 const tie_break_cost = 0.05  // the same for the picture's middle, if there are no subjects
 const sliced_cost = 0.25     // for each optional subject that the crop's edge runs through
 
 // A caption's cost is in levels of brightness, like the average detail under it.
-const crowded_cost = 4.0  // for having no margin from the frame's edge, a button or a subject
-const drift_cost = 2.0    // times its distance from the middle of the frame's bottom edge
+const crowded_cost = 8.0  // for having no margin from the frame's edge, a button or a subject
+const drift_cost = 0.5    // times its distance from the middle of the frame's bottom edge
 const margins_per_side = 30
 
 // Moves the crop and the caption to where they look best. `kept` are the boxes that have to stay
