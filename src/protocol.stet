@@ -90,6 +90,7 @@ pub table Refusal   | message: Str {
   too_many_pictures | "this connection has no room for the picture"
   too_many_calls    | "this connection has too many unfinished calls"
   server_busy       | "the server can't take the picture now"
+  internal_error    | "the server has a bug"
 }
 
 // Unknown fields are errors, since a misspelled one could otherwise leave a subject unprotected.

@@ -1,10 +1,7 @@
 // Handles one connection: it reads each request, and sends the replies and notices.
-import cores
 import net
 import tasks
-import server/config
 import server/listener
-import ./picture { Picture }
 import ./protocol { Bye, ByeReason, Message, Refusal, Refused, Request }
 import ./session { Shared }
 import ./workers
@@ -94,9 +91,7 @@ fn refuse(reason: Refusal, message: Str) {
 fn run(request: Request) fails Refusal {
   match request {
     :upload(upload) => {
-      // The analysis keeps four bytes for each cell.
-      if not config.has_memory_for_growth(4 * upload.brightness.size) { fail Refusal.server_busy }
-      added = cores.compute(() => Frozen.of(Picture(upload))) else fail Refusal.server_busy
+      added = workers.analyze(upload)
       session.change(state => state.add_picture(upload.picture, added))
     }
     :open(open) => session.change(state => state.open(open))

@@ -1,14 +1,36 @@
-// Works on one connection's calls, several at a time, on other cores than the one that talks.
+// The long computations, which run on other cores than the one that talks to clients.
 import cores
 import tasks
+import server/config
+import server/slots
 import ./calls { Call, Report }
+import ./detail
+import ./picture { Picture }
 import ./plan
+import ./protocol { Refusal, Upload }
 import ./session
 
 const max_workers = 4
 const call_limits: tasks.Limits = tasks.Limits { cpu: :total(10s) }
 
-// Runs until it's canceled.
+// The whole server analyzes one largest picture's worth of cells at a time. Otherwise uploads that
+// arrive together could each find enough memory free, and then run out of it between them.
+pub fn analyze(upload: Upload) -> Frozen<Picture> fails Refusal {
+  cells = upload.brightness.size
+  slots.run_when_free_by_size("analysis", cells, detail.max_cells, 30s, () => {
+    // An analysis has four bytes for each cell, and freezing it makes a copy.
+    if not config.has_memory_for_growth(8 * cells) { fail Refusal.server_busy }
+    analyzed = tasks.isolated(
+      () => cores.compute(() => Frozen.of(Picture(upload)))
+    ) catch tasks.StopReport(stop) {
+      fail if stop.reason is :panic { Refusal.internal_error } else { Refusal.server_busy }
+    }
+
+    analyzed else fail Refusal.server_busy
+  }) else fail Refusal.server_busy
+}
+
+// Works on one connection's calls, several at a time, until it's canceled.
 pub fn run() {
   tasks.workers(
     max_tasks: max_workers,
