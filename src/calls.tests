@@ -5,7 +5,7 @@ import ./rules { Shape }
 const one = Extent { width: 1, height: 1 }
 
 fn dot() -> Frozen<Picture> {
-  Frozen.of(Picture(Upload { picture: "dot", size: one, brightness: [0] }))
+  Frozen.of(Picture(Upload { picture: "dot", size: one }, [0]))
 }
 
 fn Calls.open_square(edit self, picture_name: Str = "dot") {

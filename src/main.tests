@@ -1,5 +1,4 @@
 // These tests run the real main on a simulated network and clock.
-import codec
 import json
 import server/scenarios { checkpoint, send_sigterm, wait, write_bytes }
 
@@ -44,9 +43,10 @@ fn upload(picture: Str, subjects: [Str], size: Str = `{"width":12,"height":8}`) 
     ("type", `"upload"`),
     ("picture", json.quote(picture)),
     ("size", size),
-    ("brightness", json.quote(codec.base64(List.filled(96, u8(0))))),
     ("subjects", "[{subjects.join(",")}]"),
   ])
+    + "\n"
+    + "#".repeat(96)
 }
 
 // `extras` are the members of the shape besides its frame.
@@ -85,13 +85,8 @@ test "a picture's name is taken only on its own connection" {
 test "a bad upload is refused, and leaves nothing behind" {
   with_server(() => {
     ann = subject("ann", rect(10, 6, 2, 2))
-    expect refusal("a", upload("beach", [], extent(12, 9))) == "wrong_grid_size"
-    expect refusal("a", upload("beach", [], extent(4097, 4096))) == "too_many_cells"
-    expect refusal("a", upload("beach", [], extent(0, 8))) == "bad_request"
     expect refusal("a", upload("beach", [subject("ann", rect(11, 6, 2, 2))])) == "outside_picture"
-    expect refusal("a", upload("beach", [subject("ann", rect(-1, 6, 2, 2))])) == "bad_request"
     expect refusal("a", upload("beach", [ann, ann])) == "duplicate_subject"
-    expect refusal("a", upload("beach", [ann]).replace("subjects", "subject")) == "bad_request"
     expect send("a", [upload("beach", [ann])]) == [uploaded]
   })
 }
@@ -199,11 +194,38 @@ test "a connection that's full of pictures has room once it forgets one" {
   })
 }
 
-test "a line that isn't JSON ends the connection" {
+test "a malformed upload or a line that's no request is refused, and ends the connection" {
   with_server(() => {
-    reply = write_bytes("a", "hello\n{upload("beach", [])}\n", 1s)
-    expect reply.bytes() == `{"type":"bye","reason":"not_json"}` + "\n"
-    expect reply.is_closed()
+    for number, request in [
+      upload("beach", [], extent(4097, 4096)),
+      upload("beach", [], extent(0, 8)),
+      upload("beach", [subject("ann", rect(-1, 6, 2, 2))]),
+      upload("beach", []).replace("subjects", "subject"),
+      upload("beach", []).replace("upload", "send"),
+      "hello",
+    ] {
+      reply = write_bytes("{number}", "{request}\n{upload("beach", [])}", 1s)
+      [refused, bye] =
+        reply.bytes().utf8_lossy().lines().map(line => copy line) else panic("two lines")
+      expect refused.starts_with(`{"type":"refused","reason":"bad_request"`)
+      expect bye == `{"type":"bye","reason":"unreadable"}`
+      expect reply.is_closed()
+    }
+  })
+}
+
+test "a grid may hold line feeds, and arrive in pieces" {
+  with_server(() => {
+    request = upload("beach", []).replace("#", "\n")
+    early = write_bytes("a", "{forget("park")}\n{request[..request.size - 1]}", 1s)
+    expect early.bytes().contains("no_such_picture") and not early.bytes().contains("uploaded")
+    expect write_bytes("a", "\n", 1s).bytes() == "{uploaded}\n"
+  })
+}
+
+test "a line that's too long ends the connection" {
+  with_server(() => {
+    expect send("a", [" ".repeat(65_537)]) == [`{"type":"bye","reason":"line_too_long"}`]
   })
 }
 

@@ -10,9 +10,7 @@ pub type Picture {
 }
 
 // Checks an upload and analyzes it. The grid itself isn't kept.
-pub fn Picture.new(upload: Upload) -> Picture fails Refusal {
-  if upload.size.area() > detail.max_cells { fail Refusal.too_many_cells }
-  if upload.brightness.size != upload.size.area() { fail Refusal.wrong_grid_size }
+pub fn Picture.new(upload: Upload, brightness: [u8]) -> Picture fails Refusal {
   for at, subject in upload.subjects {
     if not upload.size.holds(subject.box) { fail Refusal.outside_picture }
     if upload.subjects[..at].any(earlier => earlier.name == subject.name) {
@@ -20,10 +18,7 @@ pub fn Picture.new(upload: Upload) -> Picture fails Refusal {
     }
   }
 
-  Picture {
-    detail: Frozen.of(detail.analyze(upload.size, upload.brightness)),
-    subjects: upload.subjects,
-  }
+  Picture { detail: Frozen.of(detail.analyze(upload.size, brightness)), subjects: upload.subjects }
 }
 
 pub fn Picture.cells(self) -> Int { @detail.size.area() }

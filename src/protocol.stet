@@ -1,4 +1,5 @@
-// The messages on the wire. Each is a JSON object on a line of its own.
+// The messages on the wire. Each is a JSON object on a line of its own, and an upload's
+// line is followed by its grid.
 import json { Json }
 import ./detail
 import ./geometry { Extent, Rect }
@@ -6,8 +7,7 @@ import ./rules { Shape }
 
 const max_subjects = 32
 
-// This is room for the largest grid in base64, even from a writer that escapes every slash.
-pub const max_line_size = 3 * detail.max_cells
+pub const max_line_size = 64 << 10
 
 pub type Name = Text where 1 <= it.size <= 100
 
@@ -17,8 +17,8 @@ pub type Subjects = List<Subject> where it.size <= max_subjects
 pub type Request = upload(Upload) | open(Open) | move(Move) | forget(PictureName)
 pub Request is Json { tag = :member("type") }
 
-// `brightness` has a byte for each cell, row by row from the top.
-pub data Upload { picture: Name, size: Extent, brightness: List<u8>, subjects: Subjects = [] }
+pub type GridSize = Extent where it.area() <= detail.max_cells, "has too many cells"
+pub data Upload { picture: Name, size: GridSize, subjects: Subjects = [] }
 
 // `label` is the client's own name for the shape, which each notice about the call repeats.
 pub data Open { picture: Name, label: Name, shape: Shape }
@@ -67,7 +67,7 @@ pub data Bye { reason: ByeReason }
 // Why the server gave up on a call. Unlike a Hindrance, this says nothing about the shape.
 pub type Failure = too_slow | server_busy | internal_error
 
-pub type ByeReason = not_json | line_too_long | idle | server_full | shutting_down
+pub type ByeReason = unreadable | line_too_long | idle | server_full | shutting_down
 
 // Why a shape is impossible.
 pub table Hindrance     | message: Str {
@@ -79,8 +79,6 @@ pub table Hindrance     | message: Str {
 
 pub table Refusal   | message: Str {
   bad_request       | "the request is malformed"
-  too_many_cells    | "the picture has too many cells"
-  wrong_grid_size   | "brightness must have one byte for each cell"
   outside_picture   | "a subject's box must lie inside the picture"
   duplicate_subject | "two subjects have the same name"
   outside_frame     | "a button must lie inside the frame"
@@ -95,5 +93,11 @@ pub table Refusal   | message: Str {
 
 // Unknown fields are errors, since a misspelled one could otherwise leave a subject unprotected.
 pub fn parse(line: [u8]) -> Request fails json.Error { json.decode_strict<Request>(line) }
+
+// Whether a malformed line is surely a whole request, with no grid after it.
+pub fn is_whole_request(line: [u8]) -> Bool {
+  request = json.parse_object(line) else return false
+  request.member("type") is :text("open" | "move" | "forget")
+}
 
 pub fn Message.line(self) -> Text { json.encode(self) + "\n" }

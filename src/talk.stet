@@ -11,6 +11,7 @@ const max_batch_size = 32  // After this many requests, other tasks get a turn.
 pub const options: listener.Options = listener.Options {
   idle_timeout: 30m,  // A person may look at the crops for a while before moving a box.
   read_timeout: 60s,
+  request_read_timeout: 10m,  // Memory is set aside for a grid for as long as it takes to arrive.
   shutdown_timeout: 4s,
   files_per_connection: 0,
 }
@@ -33,21 +34,23 @@ fn converse(edit connection: listener.Connection) {
       return send_remaining(edit connection)
     }
 
-    handle_batch(edit connection, line else continue) catch NotJson {} {
+    handle_batch(edit connection, line else continue) catch Unreadable {} {
       send_outbox(edit connection)
-      return connection.send(goodbye(:not_json))
+      return connection.send(goodbye(:unreadable))
     }
   }
 }
 
 // Handles a line along with those that arrived with it. A read would let the workers run between
 // them, and answer a call when the move that replaces it is already here.
-fn handle_batch(edit connection: listener.Connection, first_line: [u8]) fails NotJson {
-  handle_line(first_line)
+fn handle_batch(edit connection: listener.Connection, first_line: [u8]) {
+  handle_line(edit connection, first_line)
   for _ in 1..max_batch_size {
     end = connection.buffered().find('\n') else return
-    handle_line(connection.buffered()[..end])
+    if end > protocol.max_line_size { return }
+    line = copy connection.buffered()[..end]
     connection.skip(end + 1)
+    handle_line(edit connection, line)
   }
 }
 
@@ -72,26 +75,30 @@ fn send_remaining(edit connection: listener.Connection) {
   }
 }
 
-// The client may be speaking some other protocol, so this ends the connection.
-data NotJson {}
+// There's no telling where the next request starts, so this ends the connection.
+data Unreadable {}
 
-fn handle_line(line: [u8]) fails NotJson {
+fn handle_line(edit connection: listener.Connection, line: [u8]) {
+  if line.trim().is_empty() { return }
   request = protocol.parse(line) catch e {
-    if e.cause is :not_json { fail NotJson {} }
-    return refuse(:bad_request, e.public_message())
+    refuse(:bad_request, e.public_message())
+    if protocol.is_whole_request(line) { return }
+    fail Unreadable {}
   }
 
-  run(request) catch reason { refuse(reason, reason.message) }
+  run(edit connection, request) catch Refusal(reason) { refuse(reason, reason.message) }
 }
 
 fn refuse(reason: Refusal, message: Str) {
   session.change(state => state.calls.reply(:refused(Refused { reason, message })))
 }
 
-fn run(request: Request) fails Refusal {
+fn run(edit connection: listener.Connection, request: Request) {
   match request {
     :upload(upload) => {
-      added = workers.analyze(upload)
+      send_outbox(edit connection)  // Earlier replies shouldn't wait for the grid to arrive.
+      brightness = connection.read_exact(upload.size.area())
+      added = workers.analyze(upload, brightness)
       session.change(state => state.add_picture(upload.picture, added))
     }
     :open(open) => session.change(state => state.open(open))

@@ -15,13 +15,13 @@ const call_limits: tasks.Limits = tasks.Limits { cpu: :total(10s) }
 
 // The whole server analyzes one largest picture's worth of cells at a time. Otherwise uploads that
 // arrive together could each find enough memory free, and then run out of it between them.
-pub fn analyze(upload: Upload) -> Frozen<Picture> fails Refusal {
-  cells = upload.brightness.size
+pub fn analyze(upload: Upload, brightness: [u8]) -> Frozen<Picture> fails Refusal {
+  cells = brightness.size
   slots.run_when_free_by_size("analysis", cells, detail.max_cells, 30s, () => {
     // An analysis has four bytes for each cell, and freezing it makes a copy.
     if not config.has_memory_for_growth(8 * cells) { fail Refusal.server_busy }
     analyzed = tasks.isolated(
-      () => cores.compute(() => Frozen.of(Picture(upload)))
+      () => cores.compute(() => Frozen.of(Picture(upload, brightness)))
     ) catch tasks.StopReport(stop) {
       fail if stop.reason is :panic { Refusal.internal_error } else { Refusal.server_busy }
     }
