@@ -13,6 +13,11 @@ pub fn largest(picture: Extent, shape: Shape, boxes: [Rect]) -> Layout? {
     }
   }
 
+  // No crop can help a caption that the frame and the buttons leave no room for.
+  if shape.caption is some(caption) and zoom.readable_positions(caption, shape).is_empty() {
+    return none
+  }
+
   // A size that fails says nothing about the next, since the buttons shrink with the crop.
   for width in reverse 1..picture.width + 1 {
     invariant every other: Layout {
