@@ -129,7 +129,7 @@ pub fn Calls.start_next(edit self) -> Call? {
 pub type Report = finished(Outcome) | stopped(Failure)
 
 // A worker's report on a call that has already ended is dropped.
-pub fn Calls.finish(edit self, id: Int, take report: Report) {
+pub fn Calls.finish(edit self, id: Int, report: Report) {
   claim not @is_unfinished(id)
   claim if not (old self).is_unfinished(id) { identical(self, old self) }
 
@@ -139,12 +139,20 @@ pub fn Calls.finish(edit self, id: Int, take report: Report) {
   @outbox.push(notice_of(call, report))
 }
 
-fn notice_of(call: Call, take report: Report) -> Message {
+fn notice_of(call: Call, report: Report) -> Message {
   claim ended_call(result) == call.id
+  claim (result is :impossible(_)) == (report is :finished(:impossible(_)))
+  claim if report is :finished(:placed(layout, lost)) {
+    result is :done(done)
+      and done.crop == layout.crop
+      and done.caption == layout.caption
+      and done.lost == lost
+      and done.revision == call.picture.revision
+  }
 
   label = call.request.label
   revision = call.picture.revision
-  match take report {
+  match report {
     :finished(:placed(layout, lost)) => :done(Done {
       call: call.id,
       label,

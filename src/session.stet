@@ -61,6 +61,15 @@ pub fn Session.open(edit self, request: Open) fails Refusal {
 
 // The reply comes after the notices, so a client that has read it knows every successor.
 pub fn Session.move(edit self, request: Move) fails Refusal {
+  // No call that began before the move can still be answered, and the rest have the new boxes.
+  claim if succeeds {
+    @pictures.get(request.picture) is some(latest) and every call in @calls.unfinished {
+      if call.request.picture == request.picture {
+        call.id > (old @calls).last_id and identical(call.picture, latest)
+      }
+    }
+  }
+
   current = @pictures.get(request.picture) else fail Refusal.no_such_picture
   moved = Frozen.of(current.with_box(request.subject, request.box))
   @calls.replace_all(request.picture, moved)
