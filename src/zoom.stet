@@ -79,6 +79,7 @@ pub fn Zoom.crop_positions(self, picture: Extent, buttons: [Rect], boxes: [Rect]
       }
     }
 
+    if free.is_empty() { break }
     free = area.without(free, buttons.map(button => @crops_hiding(button, box)))
   }
 
