@@ -52,13 +52,7 @@ pub fn without(take areas: List<Area>, obstacles: [Area]) -> List<Area> {
   }
 
   var free = areas
-  for at, obstacle in obstacles {
-    invariant every x: Int, y: Int {
-      is_in(free, x, y) == (is_in(old areas, x, y) and not is_in(obstacles[..at], x, y))
-    }
-
-    free = cut_out(free, obstacle)
-  }
+  for obstacle in obstacles { free = cut_out(free, obstacle) }
 
   free
 }
@@ -69,13 +63,7 @@ fn cut_out(areas: [Area], obstacle: Area) -> List<Area> {
   }
 
   var rest = List<Area>()
-  for at, area in areas {
-    invariant every x: Int, y: Int {
-      is_in(rest, x, y) == (is_in(areas[..at], x, y) and not obstacle.has(x, y))
-    }
-
-    add_outside(edit rest, area, obstacle)
-  }
+  for area in areas { add_outside(edit rest, area, obstacle) }
 
   rest
 }
