@@ -70,6 +70,29 @@ pub fn Session.move(edit self, request: Move) fails Refusal {
     }
   }
 
+  // Each of the picture's calls has a successor, and no other call is touched.
+  claim if succeeds {
+    @calls.unfinished.size == (old @calls).unfinished.size
+      and every at, before in (old @calls).unfinished {
+        if before.request.picture == request.picture {
+          calls.succeeds_to(
+            @calls.unfinished[at],
+            before,
+            @calls.unfinished[at].picture,
+            @calls.outbox,
+          )
+        } else {
+          identical(@calls.unfinished[at], before)
+        }
+      }
+  }
+
+  claim if succeeds {
+    (old @pictures).get(request.picture) is some(earlier)
+      and @pictures.get(request.picture) is some(latest)
+      and identical(latest.value, earlier.with_box(request.subject, request.box))
+  }
+
   current = @pictures.get(request.picture) else fail Refusal.no_such_picture
   moved = Frozen.of(current.with_box(request.subject, request.box))
   @calls.replace_all(request.picture, moved)
