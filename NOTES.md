@@ -15,3 +15,14 @@
 5. Once my move is confirmed, I never get an answer that was made for the old boxes.
 6. While I'm connected, each call ends exactly once, and a replaced call names the successor that carries on its work.
 7. A picture is analyzed once, however many shapes I ask for and however often I move a box.
+
+## Other rules
+- Proportions are never rounded. A 1200 by 628 frame needs a crop that's a multiple of 300 by 157 cells, so a coarse grid can be `picture_too_small`.
+- Things that only touch along an edge don't cover each other. Subjects may overlap one another, and so may buttons.
+- A subject's box has to lie inside the picture, and a button inside the frame, or the request is refused. A caption that's larger than its frame makes the call `impossible`.
+- A move to the place where the box already is still counts as a move.
+- A picture's name can't be reused until it's forgotten, and its revisions then start again at 1. A call's number is never reused on its connection.
+- A successor takes its predecessor's place in the queue. A connection's calls start in order, four at a time.
+- Where the detail doesn't decide, the crop is centered on the subjects, or else on the picture, and the caption goes near the middle of the bottom edge. The crop avoids slicing through an optional subject that it can't keep.
+- A client that closes its sending side between requests still gets its answers. A last line with no newline is ignored.
+- A request may pause for a minute, and take ten minutes in all to arrive. Notices wait while a grid is arriving or being analyzed.

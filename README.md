@@ -1,3 +1,98 @@
 # One Picture, Many Crops
 
-A TCP server that chooses crops and caption positions for many picture shapes at once.
+A TCP server that chooses crops and caption positions for many picture shapes at once, keeping marked subjects whole and clear of on-screen buttons.
+
+    stet build
+    tmp/main --listen 127.0.0.1:9000
+
+There's no sign-in or encryption, so listen on a private network. Nothing is saved: a picture belongs to the connection that uploaded it, and goes when that ends.
+
+## An example
+This asks for a square and a story, and moves a box before they're finished.
+
+```python
+import json, socket
+
+def box(x, y, width, height): return dict(x=x, y=y, width=width, height=height)
+def size(width, height): return dict(width=width, height=height)
+def line(**request): return json.dumps(request).encode() + b"\n"
+
+server = socket.create_connection(("127.0.0.1", 9000))
+sky_over_sand = bytes(200 if y < 40 else 90 + x * y % 50 for y in range(80) for x in range(120))
+server.sendall(
+    line(type="upload", picture="beach", size=size(120, 80),
+         subjects=[dict(name="ann", box=box(20, 30, 16, 30))])
+    + sky_over_sand
+    + line(type="open", picture="beach", label="square",
+           shape=dict(frame=size(1080, 1080), caption=size(700, 140)))
+    + line(type="open", picture="beach", label="story",
+           shape=dict(frame=size(1080, 1920), buttons=[box(0, 1600, 1080, 320)]))
+    + line(type="move", picture="beach", subject="ann", box=box(50, 30, 60, 30)))
+server.shutdown(socket.SHUT_WR)
+print(server.makefile().read(), end="")
+```
+
+It prints this, though the last two lines may come in either order:
+
+```
+{"type":"uploaded","picture":"beach","revision":1}
+{"type":"opened","call":1,"label":"square"}
+{"type":"opened","call":2,"label":"story"}
+{"type":"replaced","call":1,"label":"square","successor":3}
+{"type":"replaced","call":2,"label":"story","successor":4}
+{"type":"moved","picture":"beach","revision":2}
+{"type":"done","call":3,"label":"square","revision":2,"crop":{"x":40,"y":0,"width":80,"height":80},"caption":{"x":190,"y":227,"width":700,"height":140},"lost":[]}
+{"type":"impossible","call":4,"label":"story","revision":2,"reason":"subjects_would_be_cut","message":"no crop with those proportions holds all the required subjects"}
+```
+
+## The protocol
+Each message is a JSON object on one line, and its `type` says what it is. Blank lines are skipped, and unknown fields are refused. A *size* is `{width, height}`, and a *box* is `{x, y, width, height}` from the top left, all in whole numbers. Subjects and crops are measured in the grid's cells, which are square. Buttons and captions are measured in the pixels of the *frame*, the screen that the crop is scaled to fill.
+
+Each request gets one reply, in order, so you can send several without waiting.
+
+| Request | Its fields | Reply |
+|-|-|-|
+| `upload` | `picture` (a name), `size`, and optionally `subjects`. Each has a `name`, a `box` and `required`, which is true if it's left out. Straight after the line's newline comes the grid: one raw byte of brightness for each cell, row by row from the top | `uploaded`, with `revision` 1 |
+| `open` | `picture`, `label` (your name for the call) and `shape`. That has a `frame` (a size), and optionally a `caption` (a size) and `buttons` (boxes) | `opened`, with the number of the `call` |
+| `move` | `picture`, `subject` and its new `box` | `moved`, with the next `revision` |
+| `forget` | `picture` | `forgotten` |
+
+Any reply may instead be `refused`, with a `reason` and a `message`, and then nothing has changed. src/protocol.stet lists the reasons.
+
+Each call ends with one notice, which has its `call` and `label`. Notices come between the replies, as calls end.
+
+| Notice | What it says |
+|-|-|
+| `done` | The `crop`, the `caption`'s box if you asked for one, and the `revision` that they're for. `lost` names the optional subjects that are cut, covered or left out |
+| `impossible` | No layout keeps the rules at this `revision`. The `reason` is `picture_too_small`, `subjects_would_be_cut`, `buttons_would_cover` or `no_room_for_caption` |
+| `replaced` | A box moved, and the call numbered `successor` does the same work with the new boxes. These come before the `moved` reply |
+| `canceled` | The picture was forgotten |
+| `failed` | The server gave up, with the `reason` `too_slow`, `server_busy` or `internal_error`. The shape may still be possible |
+
+`bye` ends the connection, and any unfinished calls with it. Its `reason` is `unreadable`, `line_too_long`, `idle`, `server_full` or `shutting_down`. `unreadable` follows the refusal of a malformed upload or of a line that's no request, since there's then no telling where the next one starts.
+
+**Limits.** A side is at most 8,192, a grid 16,777,216 cells, a name 100 bytes and a line 64 KiB. A picture has up to 32 subjects, and a shape 16 buttons. A connection holds up to 256 unfinished calls, and 256 pictures with the cells of four of the largest grids between them. It may be idle for 30 minutes. A call gets 10 seconds of processor time: a usual one takes a millisecond or two, and the slowest that was tried takes about a second.
+
+## How it chooses
+1. An upload is analyzed once. A cell's *detail* is the most that it differs from a neighbor (src/detail.stet).
+2. A call finds the largest crop that keeps the rules (src/rules.stet, src/search.stet).
+3. At that size, it adds each optional subject that still fits, in the order they were listed (src/plan.stet).
+4. It slides the crop to hold the most detail with the subjects near the middle, and then puts the caption over the least detail, with a margin if it can (src/compose.stet).
+
+src/talk.stet handles a connection, src/session.stet and src/calls.stet hold its state, and src/workers.stet does its long work.
+
+## What's proved, and what's tested
+**Proved,** for every picture and shape, of the function that answers a call:
+- The crop lies inside the picture, and has exactly the frame's proportions.
+- No required subject is cut, or covered by a button or the caption, even by part of a pixel. Any other subject that is, is named in `lost`.
+- The caption has the size that was asked for, is inside the frame, and is under no button.
+- If any crop of whole cells, with a caption on whole pixels, keeps those rules, the answer isn't `impossible`, and its crop is the largest that does.
+
+**Proved** of a connection's calls:
+- Every call is either unfinished, or has had exactly one ending notice queued.
+- A move replaces each unfinished call on its picture with a new one for the same request and the new boxes, and queues a notice that names it. Other pictures' calls are left alone, and a late result for a replaced call is dropped.
+- A move changes only the named box, and keeps the same analysis.
+
+**Only tested:** reading and writing the messages, handing calls to the workers and their results back, that every call does end, the order of messages, the detail scores, which `reason` an impossible call gets, that `lost` names no more than it has to, and how good a layout looks. Small pictures are compared with trying every layout, and test/run.stet gives the built server the largest ones. The limit on a call's time, and running short of memory, were only tried by hand.
+
+**Checked at run time:** indexes, number ranges and overflow. If one failed in a call's work, the call would end as `failed`.
