@@ -1,5 +1,6 @@
 // These tests run the real main on a simulated network and clock.
 import json
+import net
 import tasks
 import server/scenarios { checkpoint, send_sigterm, wait, write_bytes, write_bytes_until }
 
@@ -269,6 +270,51 @@ test "a grid may hold line feeds, and arrive in pieces" {
     early = write_bytes("a", "{forget("park")}\n{request[..request.size - 1]}", 1s)
     expect early.bytes().contains("no_such_picture") and not early.bytes().contains("uploaded")
     expect write_bytes("a", "\n", 1s).bytes() == "{uploaded}\n"
+  })
+}
+
+// Sends the text on a new connection, and closes the sending side.
+fn send_and_close(text: Str) -> net.Conn {
+  socket = net.connect("127.0.0.1", scenarios.port)
+  socket.add(text)
+  Net.shutdown(socket)
+  socket
+}
+
+// Returns the lines that come before the server closes the connection. A reset is a failure.
+fn read_to_end(socket: net.Conn) -> List<Text> {
+  var bytes = List<u8>()
+  while socket.next() is some(more) { bytes.extend(more) }
+
+  bytes.utf8_lossy().lines().map(line => copy line)
+}
+
+const opened_wide = `{"type":"opened","call":1,"label":"wide"}`
+const done_wide = `{"type":"done","call":1,"label":"wide","revision":1,"crop":{"x":0,"y":0,"width":12,"height":8},"lost":[]}`
+
+fn upload_and_open() -> Text {
+  "{upload("beach", [])}{open("beach", "wide", extent(12, 8))}\n"
+}
+
+test "a client that closes its sending side gets its answers, and half a line is ignored" {
+  with_server(() => simulate(only: [], () => {
+    for ending in ["", forget("beach")] {
+      expect read_to_end(send_and_close(upload_and_open() + ending))
+        == [uploaded, opened_wide, done_wide]
+    }
+  }))
+}
+
+// The listener reads a grid in one way up to 64 KB, in another up to 128 KB, and then in a third.
+test "an upload whose grid is cut short is refused, and the calls before it still end" {
+  side = each(10, 300, 400)
+  line = upload("park", [], extent(side, side)).cut('\n').0
+  grid = "#".repeat(each(0, 1, side * side - 1))
+  refused = `{"type":"refused","reason":"bad_request","message":"the grid was cut short"}`
+  with_server(() => {
+    lines = read_to_end(send_and_close("{upload_and_open()}{line}\n{grid}"))
+    expect lines[..2] == [uploaded, opened_wide]
+    expect lines[2..].sorted() == [done_wide, refused]
   })
 }
 

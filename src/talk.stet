@@ -23,17 +23,17 @@ pub fn handle_connection(edit connection: listener.Connection) {
 }
 
 fn converse(edit connection: listener.Connection) {
+  take_requests(edit connection) catch :closed {
+    send_remaining(edit connection)
+    fail listener.EndReason.closed  // Returning after a grid that was cut short would be a reset.
+  }
+}
+
+fn take_requests(edit connection: listener.Connection) {
   loop {
     send_outbox(edit connection)
     connection.mark_idle()
-    line = connection.read_line_or(
-      protocol.max_line_size,
-      session.changed(),
-      () => has_output(),
-    ) catch :closed {
-      return send_remaining(edit connection)
-    }
-
+    line = connection.read_line_or(protocol.max_line_size, session.changed(), () => has_output())
     handle_batch(edit connection, line else continue) catch Unreadable {} {
       send_outbox(edit connection)
       return connection.send(goodbye(:unreadable))
@@ -56,22 +56,27 @@ fn handle_batch(edit connection: listener.Connection, first_line: [u8]) {
 
 fn has_output() -> Bool { session.check_calls(calls => not calls.outbox.is_empty()) }
 
-fn send_outbox(edit connection: listener.Connection) {
-  messages = session.change(state => state.calls.take_outbox())
-  if not messages.is_empty() {
-    connection.send(messages.map(message => message.line()).join(""))
-  }
+fn take_output() -> Text {
+  session.change(state => state.calls.take_outbox()).map(message => message.line()).join("")
 }
 
-// A client that has closed only its sending side still gets its answers.
+fn send_outbox(edit connection: listener.Connection) {
+  output = take_output()
+  if output.is_empty() { return }
+  connection.send(output)
+  connection.flush()  // Anything that was held back could be overtaken in send_remaining.
+}
+
+// A client that has closed only its sending side still gets its answers. They go straight to the
+// socket, since a Connection sends nothing more once a large read has failed partway.
 fn send_remaining(edit connection: listener.Connection) {
+  connection.mark_idle()
   while has_output() or session.check_calls(calls => not calls.unfinished.is_empty()) {
     if not session.changed().wait_until(forever, () => has_output()) {
       fail listener.EndReason.draining
     }
 
-    send_outbox(edit connection)
-    connection.flush()
+    if Net.write(connection.socket, take_output()) is not :sent { fail listener.EndReason.aborted }
   }
 }
 
@@ -97,7 +102,11 @@ fn run(edit connection: listener.Connection, request: Request) {
   match request {
     :upload(upload) => {
       send_outbox(edit connection)  // Earlier replies shouldn't wait for the grid to arrive.
-      brightness = connection.read_exact(upload.size.area())
+      brightness = connection.read_exact(upload.size.area()) catch :closed {
+        refuse(:bad_request, "the grid was cut short")
+        fail listener.EndReason.closed
+      }
+
       added = workers.analyze(upload, brightness)
       session.change(state => state.add_picture(upload.picture, added))
     }

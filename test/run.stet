@@ -30,6 +30,14 @@ fn Client.read_one_with(edit self, part: Str) {
   if not line.contains(part) { panic("expected {part} in {line}") }
 }
 
+// Fails if the connection is reset.
+fn Client.read_to_end(edit self) -> List<Text> {
+  var lines = List<Text>()
+  while @socket.next_line(edit @lines) { lines.push(@lines.line().utf8_lossy()) }
+
+  lines
+}
+
 fn rect(x: Int, y: Int, width: Int, height: Int) -> Text {
   "\{\"x\":{x},\"y\":{y},\"width\":{width},\"height\":{height}}"
 }
@@ -121,6 +129,23 @@ fn check_many_clients(port: net.Port) {
   })
 }
 
+// The call is still running when the grid turns out to be short.
+fn check_short_grid(port: net.Port) {
+  var client = Client(port)
+  client.upload("a", side, crowd(), List.filled(side * side, u8(0)))
+  client.open("a", largest_shape(slow_caption_height))
+  client.upload("b", side, [], List.filled(1 << 20, u8(0)))
+  Net.shutdown(client.socket)
+  client.read_one_with(`"uploaded"`)
+  client.read_one_with(`"opened"`)
+  lines = client.read_to_end().sorted()
+  if lines.size != 2
+      or not lines[0].contains("no_room_for_caption")
+      or not lines[1].contains("cut short") {
+    panic("expected a notice and a refusal in {lines}")
+  }
+}
+
 fn main() {
   program = Env.get("PROGRAM") else panic("PROGRAM isn't set")
   port = settings.port("PORT") else panic("PORT isn't set")
@@ -133,9 +158,17 @@ fn main() {
   check_largest_pictures(edit client)
   check_move_during_work(edit client)
   check_many_clients(port)
+  check_short_grid(port)
 
-  // A shutdown doesn't wait for unfinished calls.
+  // A shutdown doesn't wait for unfinished calls, and says goodbye even to a client that has closed
+  // its sending side and begun to get its answers.
   for _ in 0..256 { client.open("b", largest_shape(slow_caption_height)) }
 
+  Net.shutdown(client.socket)
+  while not client.next().contains(`"impossible"`) {}
+
   if exec.stop(server, :term, 10s) is not :exited(0) { panic("the server didn't stop cleanly") }
+  if client.read_to_end().last() != `{"type":"bye","reason":"shutting_down"}` {
+    panic("the server didn't say goodbye")
+  }
 }
