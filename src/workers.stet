@@ -31,12 +31,12 @@ pub fn analyze(upload: Upload, brightness: [u8]) -> Frozen<Picture> fails Refusa
 }
 
 // Works on one connection's calls, several at a time, until it's canceled.
-pub fn run() {
+pub fn run(limits: tasks.Limits = call_limits) {
   tasks.workers(
     max_tasks: max_workers,
     () => session.changed().wait_for_item(() => start_next()),
     call => {
-      report = tasks.cancel_when(() => work_on(call), () => wait_for_end(call.id))
+      report = tasks.cancel_when(() => work_on(call, limits), () => wait_for_end(call.id))
       session.change(state => state.calls.finish(call.id, report))
     },
   )
@@ -54,8 +54,8 @@ fn wait_for_end(id: Int) {
     .wait_until(forever, () => not session.check_calls(all => all.is_unfinished(id)))
 }
 
-fn work_on(call: Call) -> Report {
-  outcome = tasks.isolated(limits: call_limits, () => {
+fn work_on(call: Call, limits: tasks.Limits) -> Report {
+  outcome = tasks.isolated(limits: limits, () => {
     cores.compute(() => plan.choose(call.picture.detail, call.request.shape, call.picture.subjects))
   }) catch stop {
     return :stopped(match stop.reason {
