@@ -14,6 +14,7 @@ pub const options: listener.Options = listener.Options {
   request_read_timeout: 10m,  // Memory is set aside for a grid for as long as it takes to arrive.
   shutdown_timeout: 4s,
   files_per_connection: 0,
+  memory_per_connection: 28 << 10,  // as measured while idle, with its workers
 }
 
 pub fn handle_connection(edit connection: listener.Connection) {

@@ -30,16 +30,18 @@ pub fn analyze(upload: Upload, brightness: [u8]) -> Frozen<Picture> fails Refusa
   }) else fail Refusal.server_busy
 }
 
-// Works on one connection's calls, several at a time, until it's canceled.
+// Works on one connection's calls, several at a time, until it's canceled. If a worker is stopped,
+// as it may be when memory runs out, so is the connection. `tasks.workers` would carry on, and the
+// client would wait forever for that worker's call.
 pub fn run(limits: tasks.Limits = call_limits) {
-  tasks.workers(
-    max_tasks: max_workers,
-    () => session.changed().wait_for_item(() => start_next()),
-    call => {
-      report = tasks.cancel_when(() => work_on(call, limits), () => wait_for_end(call.id))
-      session.change(state => state.calls.finish(call.id, report))
-    },
-  )
+  tasks.each_index(max_workers, _ => {
+    while session.changed().wait_for_item(() => start_next()) is :ok(call) { answer(call, limits) }
+  })
+}
+
+fn answer(call: Call, limits: tasks.Limits) {
+  report = tasks.cancel_when(() => work_on(call, limits), () => wait_for_end(call.id))
+  session.change(state => state.calls.finish(call.id, report))
 }
 
 fn start_next() -> Call? {

@@ -1,0 +1,89 @@
+// Runs the built server short of memory, which a simulation can't do. It runs with the program's
+// path in PROGRAM and a free port in PORT.
+import exec
+import json
+import net
+import settings
+import tasks
+
+// Their calls take more than all the memory that the pictures leave.
+const client_count = 20
+const calls_per_client = 256
+
+fn dot(x: Int, y: Int) -> Text { "\{\"x\":{x},\"y\":{y},\"width\":1,\"height\":1}" }
+
+fn square(side: Int) -> Text { "\{\"width\":{side},\"height\":{side}}" }
+
+// Returns the reply.
+fn upload(socket: net.Conn, picture: Str, side: Int) -> Text {
+  crowd = List.filled_by(32, i => "\{\"name\":\"{i}\",\"box\":{dot(14 + i, 14 + i * 13 % 32)}}")
+  members = "\"picture\":\"{picture}\",\"size\":{square(side)},\"subjects\":[{crowd.join(",")}]"
+  socket.add("\{\"type\":\"upload\",{members}}\n{"#".repeat(side * side)}")
+  (socket.next() else panic("an upload got no reply")).utf8_lossy()
+}
+
+// A call that takes much memory while it waits, and is slow enough for many to pile up.
+fn heavy_open() -> Text {
+  buttons = List.filled_by(16, i => dot(400 + 480 * i, i * 7 % 16 * 30)).join(",")
+  caption = `{"width":8192,"height":7700}`
+  shape = "\{\"frame\":{square(8192)},\"caption\":{caption},\"buttons\":[{buttons}]}"
+  "\{\"type\":\"open\",\"picture\":\"a\",\"label\":\"{"x".repeat(100)}\",\"shape\":{shape}}\n"
+}
+
+// Uploads smaller and smaller pictures, each size until it's refused.
+fn fill_memory(socket: net.Conn) {
+  var count = 0
+  for side in [1024, 512, 256, 64] {
+    loop {
+      count += 1
+      reply = upload(socket, "{count}", side)
+      if reply.contains(`"reason":"server_busy"`) { break }
+      if not reply.contains(`"uploaded"`) { panic("expected server_busy, and got {reply}") }
+    }
+  }
+}
+
+// The server may drop a client that it has no memory for, but mustn't leave it waiting.
+fn check_calls_end(socket: net.Conn) {
+  if Net.write(socket, heavy_open().repeat(calls_per_client)) is not :sent { return }
+  Net.shutdown(socket)
+
+  var bytes = List<u8>()
+  loop {
+    match tasks.limit_waits(60s, () => Net.read(socket, edit bytes, 1 << 16)) {
+      :ok(_) => {}
+      :closed => break
+      :malformed => return  // It was reset.
+      else => panic("the connection is open, and a call hasn't ended")
+    }
+  }
+
+  kinds = bytes.utf8_lossy().lines().map(line => json.parse(line).at("type").text())
+  endings = kinds.count(kind => kind == "impossible" or kind == "failed")
+  if not kinds.has("bye") and endings != calls_per_client {
+    panic("only {endings} calls ended before the connection did")
+  }
+}
+
+fn main() {
+  program = Env.get("PROGRAM") else panic("PROGRAM isn't set")
+  port = settings.port("PORT") else panic("PORT isn't set")
+  command = exec.any_program(program, ["--listen", "127.0.0.1:{port}"])
+  limit = exec.EnvVar { name: "STET_MEMORY", value: "32M" }
+  :started(server) = exec.start(command, exec.Start { output: :pipe, settings: [limit] })
+    else panic("the server didn't start")
+  if Exec.stream(server, :output)?.next() is none { panic("the server didn't start") }
+
+  var sockets = List<net.Conn>()
+  for _ in 0..client_count {
+    socket = net.connect("127.0.0.1", port)
+    if not upload(socket, "a", 60).contains(`"uploaded"`) { panic("a small picture was refused") }
+    sockets.push(socket)
+  }
+
+  hoarder = net.connect("127.0.0.1", port)
+  fill_memory(hoarder)
+  tasks.each_index(client_count, at => check_calls_end(sockets[at]))
+
+  if exec.stop(server, :term, 10s) is not :exited(0) { panic("the server didn't stop cleanly") }
+}
