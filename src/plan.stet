@@ -20,6 +20,24 @@ pub spec fn is_acceptable(
   }
 }
 
+spec fn is_possible(picture: Extent, shape: Shape, subjects: [Subject]) -> Bool {
+  any layout: Layout { is_acceptable(layout, picture, shape, subjects) }
+}
+
+// Whether the reason names the first of the call's demands that can't be met.
+spec fn is_to_blame(reason: Hindrance, picture: Extent, shape: Shape, subjects: [Subject]) -> Bool {
+  bare = Shape { frame: shape.frame }
+  has_crop = is_possible(picture, bare, [])
+  has_whole_subjects = is_possible(picture, bare, subjects)
+  has_clear_subjects = is_possible(picture, Shape { ..shape, caption: none }, subjects)
+  match reason {
+    :picture_too_small => not has_crop
+    :subjects_would_be_cut => has_crop and not has_whole_subjects
+    :buttons_would_cover => has_whole_subjects and not has_clear_subjects
+    :no_room_for_caption => has_clear_subjects and not is_possible(picture, shape, subjects)
+  }
+}
+
 pub fn choose(map: DetailMap, shape: Shape, subjects: [Subject]) -> Outcome {
   claim if result is :placed(layout, _) { is_acceptable(layout, map.size, shape, subjects) }
 
@@ -28,12 +46,23 @@ pub fn choose(map: DetailMap, shape: Shape, subjects: [Subject]) -> Outcome {
     every subject in subjects { keeps(layout, shape, subject.box) or lost.has(subject.name) }
   }
 
+  // Only an optional subject that really is harmed is named.
+  claim if result is :placed(layout, lost) {
+    every name in lost {
+      any subject in subjects {
+        subject.name == name and not subject.required and not keeps(layout, shape, subject.box)
+      }
+    }
+  }
+
   // If any layout would do, the call gets one, and its crop is no smaller.
   claim every other: Layout {
     if is_acceptable(other, map.size, shape, subjects) {
       result is :placed(layout, _) and other.crop.width <= layout.crop.width
     }
   }
+
+  claim if result is :impossible(reason) { is_to_blame(reason, map.size, shape, subjects) }
 
   required = subjects.filter(subject => subject.required).map(subject => subject.box)
   largest = search.largest(map.size, shape, required)
@@ -47,6 +76,17 @@ pub fn choose(map: DetailMap, shape: Shape, subjects: [Subject]) -> Outcome {
     }
 
     invariant every done in subjects[..at] { kept.has(done.box) or lost.has(done.name) }
+
+    // No layout of this size has room for a lost subject beside those that are kept.
+    invariant every name in lost {
+      any done in subjects[..at] {
+        done.name == name and not done.required and every other: Layout {
+          if is_safe(other, map.size, shape, kept) and other.crop.size() == largest.crop.size() {
+            not keeps(other, shape, done.box)
+          }
+        }
+      }
+    }
 
     if subject.required { continue }
     kept.push(subject.box)
