@@ -44,22 +44,41 @@ pub fn Calls.is_unfinished(self, id: Int) -> Bool { @unfinished.any(call => call
 
 pub fn Calls.reply(edit self, take message: Message) {
   proved require ended_call(message) is none
+  claim @outbox == old @outbox + [message] and identical(@unfinished, old @unfinished)
 
   @outbox.push(message)
 }
 
 pub fn Calls.take_outbox(edit self) -> List<Message> {
-  claim result == old @outbox and @outbox.is_empty()
+  claim result == old @outbox and @outbox.is_empty() and identical(@unfinished, old @unfinished)
 
   @sent = proof_only(@sent + @outbox)
   replace(edit @outbox, [])
 }
 
 pub fn Calls.open(edit self, take request: Open, take current: Frozen<Picture>) fails Refusal {
+  // README.md promises room for this many.
+  claim if (old @unfinished).size < 256 {
+    succeeds and @has_opened(old self, old request, old current)
+  } else {
+    fails :too_many_calls and identical(self, old self)
+  }
+
   if @unfinished.size >= max_unfinished { fail Refusal.too_many_calls }
   @last_id += 1
   @outbox.push(:opened(Opened { call: @last_id, label: request.label }))
   @unfinished.push(Call { id: @last_id, request: Frozen.of(request), picture: current })
+}
+
+// Whether one call has joined the end of the queue, and the client will be told its new number.
+pub spec fn Calls.has_opened(self, before: Calls, request: Open, current: Frozen<Picture>) -> Bool {
+  @unfinished.last() is some(call)
+    and identical(@unfinished, before.unfinished + [call])
+    and call.id == before.last_id + 1
+    and call.request.value == request
+    and identical(call.picture, current)
+    and not call.is_started
+    and @outbox == before.outbox + [:opened(Opened { call: call.id, label: request.label })]
 }
 
 // Ends each unfinished call on the named picture, and puts a successor in its place in the queue.
@@ -89,7 +108,10 @@ pub spec fn succeeds_to(
     and identical(successor.picture, moved)
     and not successor.is_started
     and any message in outbox {
-      message is :replaced(notice) and notice.call == before.id and notice.successor == successor.id
+      message is :replaced(notice)
+        and notice.call == before.id
+        and notice.label == before.request.label
+        and notice.successor == successor.id
     }
 }
 
@@ -110,8 +132,23 @@ fn Calls.replace(edit self, at: Size, moved: Frozen<Picture>) {
 // Ends each unfinished call on the named picture.
 pub fn Calls.cancel_all(edit self, name: Str) {
   claim every call in @unfinished { call.request.picture != name }
+  claim identical(@unfinished, (old @unfinished).filter(call => call.request.picture != name))
+  claim every call in old @unfinished {
+    if call.request.picture == name {
+      @outbox.has(:canceled(Canceled { call: call.id, label: call.request.label }))
+    }
+  }
 
   while @unfinished.find_where(call => call.request.picture == name) is some(at) {
+    invariant identical(
+      @unfinished.filter(call => call.request.picture != name),
+      (old @unfinished).filter(call => call.request.picture != name),
+    )
+    invariant every call in old @unfinished {
+      @unfinished.has(call)
+        or @outbox.has(:canceled(Canceled { call: call.id, label: call.request.label }))
+    }
+
     call = @unfinished.remove(at)
     @outbox.push(:canceled(Canceled { call: call.id, label: call.request.label }))
   }
@@ -121,6 +158,19 @@ pub fn Calls.has_waiting(self) -> Bool { @unfinished.any(call => not call.is_sta
 
 // Returns the call that has waited longest for a worker.
 pub fn Calls.start_next(edit self) -> Call? {
+  claim @outbox == old @outbox
+  claim match (old @unfinished).find_where(call => not call.is_started) {
+    none => result is none and identical(self, old self)
+    some(at) => identical(result, some(Call { ..(old @unfinished)[at], is_started: true }))
+      and @unfinished.size == (old @unfinished).size
+      and every place, before in old @unfinished {
+        identical(@unfinished[place], Call {
+          ..before,
+          is_started: before.is_started or place == at,
+        })
+      }
+  }
+
   at = try @unfinished.find_where(call => not call.is_started)
   @unfinished[at].is_started = true
   @unfinished[at]
@@ -132,6 +182,14 @@ pub type Report = finished(Outcome) | stopped(Failure)
 pub fn Calls.finish(edit self, id: Int, report: Report) {
   claim not @is_unfinished(id)
   claim if not (old self).is_unfinished(id) { identical(self, old self) }
+  claim identical(@unfinished, (old @unfinished).filter(call => call.id != id))
+  claim every call in old @unfinished {
+    if call.id == id {
+      @outbox.last() is some(notice)
+        and @outbox == old @outbox + [notice]
+        and tells(notice, call, report)
+    }
+  }
 
   at = @unfinished.find_where(call => call.id == id) else return
   call = @unfinished.remove(at)
@@ -139,16 +197,30 @@ pub fn Calls.finish(edit self, id: Int, report: Report) {
   @outbox.push(notice_of(call, report))
 }
 
-fn notice_of(call: Call, report: Report) -> Message {
-  claim ended_call(result) == call.id
-  claim (result is :impossible(_)) == (report is :finished(:impossible(_)))
-  claim if report is :finished(:placed(layout, lost)) {
-    result is :done(done)
-      and done.crop == layout.crop
-      and done.caption == layout.caption
-      and done.lost == lost
-      and done.revision == call.picture.revision
+// Whether the message ends the call, and says just what the report does.
+pub spec fn tells(message: Message, call: Call, report: Report) -> Bool {
+  match report {
+    :finished(:placed(layout, lost)) => message is :done(notice)
+      and notice.call == call.id
+      and notice.label == call.request.label
+      and notice.revision == call.picture.revision
+      and notice.crop == layout.crop
+      and notice.caption == layout.caption
+      and notice.lost == lost
+    :finished(:impossible(reason)) => message is :impossible(notice)
+      and notice.call == call.id
+      and notice.label == call.request.label
+      and notice.revision == call.picture.revision
+      and notice.reason == reason
+    :stopped(reason) => message is :failed(notice)
+      and notice.call == call.id
+      and notice.label == call.request.label
+      and notice.reason == reason
   }
+}
+
+fn notice_of(call: Call, report: Report) -> Message {
+  claim tells(result, call, report)
 
   label = call.request.label
   revision = call.picture.revision
