@@ -1,10 +1,11 @@
 // One connection's pictures and calls. No connection can see another's session.
 import shared_state { SharedState, Table, Visitor }
 import tasks
-import ./calls { Calls }
+import ./calls { Call, Calls, Report }
 import ./detail
 import ./picture { Picture }
-import ./protocol { Move, Name, Open, PictureName, Refusal, Revised }
+import ./protocol { Message, Move, Name, Open, PictureName, Refusal, Refused, Revised }
+import ./rules { is_inside }
 
 const max_pictures = 256
 const max_total_cells = 4 * detail.max_cells
@@ -13,10 +14,21 @@ const max_total_cells = 4 * detail.max_cells
 pub shared port Shared = SharedState<Session>
 
 pub type Session {
-  pub calls: Calls = Calls(),
+  pub readonly calls: Calls = Calls(),
   pictures: Table<Text, Frozen<Picture>> = Table(),
   total_cells: Int = 0,
   changed: tasks.Notify,
+}
+  // Every unfinished call has its picture's latest boxes, and shares its analysis.
+  claim every call in @calls.unfinished {
+    @pictures.get(call.request.picture) is some(latest) and identical(call.picture, latest)
+  }
+
+// Whether every picture but the named one is just as it was.
+spec fn Session.keeps_others(self, before: Session, name: Str) -> Bool {
+  every other: Text {
+    other == name or identical(@pictures.get(other), before.pictures.get(other))
+  }
 }
 
 fn Session.visit_tables(edit self, edit visitor: Visitor) { @pictures.visit(edit visitor) }
@@ -40,6 +52,25 @@ pub fn check_calls(test: pure fn(Calls) -> Bool) -> Bool {
 }
 
 pub fn Session.add_picture(edit self, name: Name, take added: Frozen<Picture>) fails Refusal {
+  claim if fails { identical(self, old self) }
+  claim if (old @pictures).has(name) {
+    fails :picture_exists
+  } else if (old @pictures).size() >= 256 or old @total_cells + (old added).cells() > 4 << 24 {
+    fails :too_many_pictures
+  } else {
+    succeeds
+  }
+
+  claim if succeeds {
+    identical(@pictures.get(name), some(old added))
+      and @keeps_others(old self, name)
+      and @total_cells == old @total_cells + (old added).cells()
+      and identical(@calls.unfinished, (old @calls).unfinished)
+      and @calls.outbox
+        == (old @calls).outbox
+          + [:uploaded(Revised { picture: name, revision: (old added).revision })]
+  }
+
   if @pictures.has(name) { fail Refusal.picture_exists }
   if @pictures.size() >= max_pictures or @total_cells + added.cells() > max_total_cells {
     fail Refusal.too_many_pictures
@@ -51,6 +82,24 @@ pub fn Session.add_picture(edit self, name: Name, take added: Frozen<Picture>) f
 }
 
 pub fn Session.open(edit self, request: Open) fails Refusal {
+  claim if fails { identical(self, old self) }
+  claim if not (old @pictures).has(request.picture) {
+    fails :no_such_picture
+  } else if any button in request.shape.buttons { not is_inside(button, request.shape.frame) } {
+    fails :outside_frame
+  } else if (old @calls).unfinished.size >= 256 {
+    fails :too_many_calls
+  } else {
+    succeeds
+  }
+
+  // The call has the shape that was asked for, and the picture's latest boxes.
+  claim if succeeds {
+    identical(@pictures, old @pictures)
+      and @pictures.get(request.picture) is some(latest)
+      and @calls.has_opened(old @calls, request, latest)
+  }
+
   current = @pictures.get(request.picture) else fail Refusal.no_such_picture
   if not request.shape.buttons.all(button => request.shape.frame.holds(button)) {
     fail Refusal.outside_frame
@@ -61,6 +110,14 @@ pub fn Session.open(edit self, request: Open) fails Refusal {
 
 // The reply comes after the notices, so a client that has read it knows every successor.
 pub fn Session.move(edit self, request: Move) fails Refusal {
+  claim if fails { identical(self, old self) }
+  claim match (old @pictures).get(request.picture) {
+    none => fails :no_such_picture
+    some(earlier) if not earlier.has_subject(request.subject) => fails :no_such_subject
+    some(earlier) if not is_inside(request.box, earlier.detail.size) => fails :outside_picture
+    some(_) => succeeds
+  }
+
   // No call that began before the move can still be answered, and the rest have the new boxes.
   claim if succeeds {
     @pictures.get(request.picture) is some(latest) and every call in @calls.unfinished {
@@ -91,6 +148,10 @@ pub fn Session.move(edit self, request: Move) fails Refusal {
     (old @pictures).get(request.picture) is some(earlier)
       and @pictures.get(request.picture) is some(latest)
       and identical(latest.value, earlier.with_box(request.subject, request.box))
+      and @keeps_others(old self, request.picture)
+      and @total_cells == old @total_cells
+      and @calls.outbox.last()
+        == :moved(Revised { picture: request.picture, revision: latest.revision })
   }
 
   current = @pictures.get(request.picture) else fail Refusal.no_such_picture
@@ -101,9 +162,32 @@ pub fn Session.move(edit self, request: Move) fails Refusal {
 }
 
 pub fn Session.forget(edit self, name: Name) fails Refusal {
+  claim match (old @pictures).get(name) {
+    none => fails :no_such_picture and identical(self, old self)
+    some(earlier) => succeeds and @total_cells == old @total_cells - earlier.cells()
+  }
+
+  claim if succeeds {
+    not @pictures.has(name)
+      and @keeps_others(old self, name)
+      and identical(
+        @calls.unfinished,
+        (old @calls).unfinished.filter(call => call.request.picture != name),
+      )
+      and @calls.outbox.last() == :forgotten(PictureName { picture: name })
+  }
+
   current = @pictures.get(name) else fail Refusal.no_such_picture
   @total_cells -= current.cells()
   @pictures.remove(name)
   @calls.cancel_all(name)
   @calls.reply(:forgotten(PictureName { picture: name }))
 }
+
+pub fn Session.refuse(edit self, take refused: Refused) { @calls.reply(:refused(refused)) }
+
+pub fn Session.start_next(edit self) -> Call? { @calls.start_next() }
+
+pub fn Session.finish(edit self, id: Int, report: Report) { @calls.finish(id, report) }
+
+pub fn Session.take_outbox(edit self) -> List<Message> { @calls.take_outbox() }

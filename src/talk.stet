@@ -58,7 +58,7 @@ fn handle_batch(edit connection: listener.Connection, first_line: [u8]) {
 fn has_output() -> Bool { session.check_calls(calls => not calls.outbox.is_empty()) }
 
 fn take_output() -> Text {
-  session.change(state => state.calls.take_outbox()).map(message => message.line()).join("")
+  session.change(state => state.take_outbox()).map(message => message.line()).join("")
 }
 
 fn send_outbox(edit connection: listener.Connection) {
@@ -96,7 +96,7 @@ fn handle_line(edit connection: listener.Connection, line: [u8]) {
 }
 
 fn refuse(reason: Refusal, message: Str) {
-  session.change(state => state.calls.reply(:refused(Refused { reason, message })))
+  session.change(state => state.refuse(Refused { reason, message }))
 }
 
 fn run(edit connection: listener.Connection, request: Request) {

@@ -41,13 +41,13 @@ pub fn run(limits: tasks.Limits = call_limits) {
 
 fn answer(call: Call, limits: tasks.Limits) {
   report = tasks.cancel_when(() => work_on(call, limits), () => wait_for_end(call.id))
-  session.change(state => state.calls.finish(call.id, report))
+  session.change(state => state.finish(call.id, report))
 }
 
 fn start_next() -> Call? {
   // Every change wakes this task again, so it mustn't make one when there's nothing to start.
   if not session.check_calls(all => all.has_waiting()) { return none }
-  session.change(state => state.calls.start_next())
+  session.change(state => state.start_next())
 }
 
 // This stops the work on a call that has been replaced, which frees the worker for its successor.

@@ -36,7 +36,7 @@ fn notices(shapes: [Shape], limits: tasks.Limits) -> List<Text> {
     session.change(state => state.open(Open { picture: "crowd", label: "shape", shape }))
   }
 
-  _ = session.change(state => state.calls.take_outbox())
+  _ = session.change(state => state.take_outbox())
   tasks.cancel_when(
     () => {
       expect session.changed()
@@ -46,7 +46,7 @@ fn notices(shapes: [Shape], limits: tasks.Limits) -> List<Text> {
   )
 
   session
-    .change(state => state.calls.take_outbox())
+    .change(state => state.take_outbox())
     .map(message => message.line())
     .sorted_by(line => json.parse(line).at("call").int())
 }
