@@ -15,13 +15,32 @@ pub type Calls {
   pub readonly unfinished: List<Call> = [],
   pub readonly outbox: List<Message> = [],
   pub readonly last_id: Size = 0,
-  sent: ProofOnly<List<Message>> = proof_only([]),
+  pub readonly sent: ProofOnly<List<Message>> = proof_only([]),
+  pub readonly begun: ProofOnly<List<Call>> = proof_only([]),  // every call, in order of number
 }
+  // A call's number always stands for the same request and the same boxes.
+  claim every method { extends(@begun, old @begun) }
+  claim @begun.size == @last_id and every call in @unfinished {
+    @begun.get(call.id - 1) is some(first)
+      and identical(call.request, first.request)
+      and identical(call.picture, first.picture)
+  }
+
+  // Nothing that has been queued is ever dropped, changed or put out of order.
+  claim every method { extends(@transcript(), (old self).transcript()) }
+
   // Each call that ever began is either unfinished, or has exactly one notice that ends it.
   claim every id: Int {
     @unfinished.count(call => call.id == id) + endings(@sent, id) + endings(@outbox, id)
       == if 1 <= id <= @last_id { 1 } else { 0 }
   }
+
+// All the messages that have ever been queued, in order.
+pub spec fn Calls.transcript(self) -> [Message] { @sent + @outbox }
+
+pub spec fn extends<T: Exact>(longer: [T], start: [T]) -> Bool {
+  start.size <= longer.size and identical(longer[..start.size], start)
+}
 
 spec fn endings(messages: [Message], id: Int) -> Int {
   messages.count(message => ended_call(message) == id)
@@ -67,7 +86,9 @@ pub fn Calls.open(edit self, take request: Open, take current: Frozen<Picture>) 
   if @unfinished.size >= max_unfinished { fail Refusal.too_many_calls }
   @last_id += 1
   @outbox.push(:opened(Opened { call: @last_id, label: request.label }))
-  @unfinished.push(Call { id: @last_id, request: Frozen.of(request), picture: current })
+  call = Call { id: @last_id, request: Frozen.of(request), picture: current }
+  @begun = proof_only(@begun + [call])
+  @unfinished.push(call)
 }
 
 // Whether one call has joined the end of the queue, and the client will be told its new number.
@@ -83,6 +104,10 @@ pub spec fn Calls.has_opened(self, before: Calls, request: Open, current: Frozen
 
 // Ends each unfinished call on the named picture, and puts a successor in its place in the queue.
 pub fn Calls.replace_all(edit self, name: Str, moved: Frozen<Picture>) {
+  claim every at in (old self).transcript().size..@transcript().size {
+    @transcript()[at] is :replaced(_)
+  }
+
   claim @unfinished.size == (old @unfinished).size
   claim every at, before in old @unfinished {
     if before.request.picture == name {
@@ -127,10 +152,15 @@ fn Calls.replace(edit self, at: Size, moved: Frozen<Picture>) {
   }))
 
   @unfinished[at] = Call { id: @last_id, request: before.request, picture: moved }
+  @begun = proof_only(@begun + [@unfinished[at]])
 }
 
 // Ends each unfinished call on the named picture.
 pub fn Calls.cancel_all(edit self, name: Str) {
+  claim every at in (old self).transcript().size..@transcript().size {
+    @transcript()[at] is :canceled(_)
+  }
+
   claim every call in @unfinished { call.request.picture != name }
   claim identical(@unfinished, (old @unfinished).filter(call => call.request.picture != name))
   claim every call in old @unfinished {

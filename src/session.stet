@@ -6,6 +6,7 @@ import ./detail
 import ./picture { Picture }
 import ./protocol { Message, Move, Name, Open, PictureName, Refusal, Refused, Revised }
 import ./rules { is_inside }
+import ./transcript { confirmed, has_no_stale_answer }
 
 const max_pictures = 256
 const max_total_cells = 4 * detail.max_cells
@@ -23,6 +24,14 @@ pub type Session {
   claim every call in @calls.unfinished {
     @pictures.get(call.request.picture) is some(latest) and identical(call.picture, latest)
   }
+
+  // Each picture is at the revision that the client will have heard of last.
+  claim every name: Text {
+    confirmed(@calls.transcript(), name) == @pictures.get(name)?.revision
+  }
+
+  // No answer for the old boxes comes after the reply that confirms a move.
+  claim has_no_stale_answer(@calls.transcript(), @calls.begun)
 
 // Whether every picture but the named one is just as it was.
 spec fn Session.keeps_others(self, before: Session, name: Str) -> Bool {
@@ -157,6 +166,7 @@ pub fn Session.move(edit self, request: Move) fails Refusal {
   current = @pictures.get(request.picture) else fail Refusal.no_such_picture
   moved = Frozen.of(current.with_box(request.subject, request.box))
   @calls.replace_all(request.picture, moved)
+  proof transcript.after_endings((old @calls).transcript(), @calls.transcript())
   @calls.reply(:moved(Revised { picture: request.picture, revision: moved.revision }))
   @pictures.put(request.picture, moved)
 }
@@ -181,6 +191,7 @@ pub fn Session.forget(edit self, name: Name) fails Refusal {
   @total_cells -= current.cells()
   @pictures.remove(name)
   @calls.cancel_all(name)
+  proof transcript.after_endings((old @calls).transcript(), @calls.transcript())
   @calls.reply(:forgotten(PictureName { picture: name }))
 }
 
