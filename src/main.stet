@@ -5,7 +5,18 @@ import cli
 import net
 import tasks
 import server/listener
+import ./detail
+import ./session { Session }
 import ./talk
+import ./workers
+
+// Nothing but an upload leads to an analysis, and only a worker's report can answer a call.
+claim never uses detail.analyze except [workers.analyze]
+claim never uses workers.analyze except [talk.run]
+claim never uses Session.finish except [workers.answer]
+
+// Only one function takes messages from the outbox.
+claim never uses Session.take_outbox except [talk.take_output]
 
 data Options is cli.Cli {
   listen: net.Address,  // where clients connect

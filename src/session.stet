@@ -195,10 +195,26 @@ pub fn Session.forget(edit self, name: Name) fails Refusal {
   @calls.reply(:forgotten(PictureName { picture: name }))
 }
 
-pub fn Session.refuse(edit self, take refused: Refused) { @calls.reply(:refused(refused)) }
+pub fn Session.refuse(edit self, take refused: Refused) {
+  claim @calls.outbox == (old @calls).outbox + [:refused(old refused)]
 
-pub fn Session.start_next(edit self) -> Call? { @calls.start_next() }
+  @calls.reply(:refused(refused))
+}
 
-pub fn Session.finish(edit self, id: Int, report: Report) { @calls.finish(id, report) }
+pub fn Session.start_next(edit self) -> Call? {
+  claim last Calls.start_next returned started and identical(result, started)
 
-pub fn Session.take_outbox(edit self) -> List<Message> { @calls.take_outbox() }
+  @calls.start_next()
+}
+
+pub fn Session.finish(edit self, id: Int, report: Report) {
+  claim Calls.finish(id: id, report: report) called
+
+  @calls.finish(id, report)
+}
+
+pub fn Session.take_outbox(edit self) -> List<Message> {
+  claim result == (old @calls).outbox and @calls.outbox.is_empty()
+
+  @calls.take_outbox()
+}

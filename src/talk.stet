@@ -3,7 +3,7 @@ import net
 import tasks
 import server/listener
 import ./protocol { Bye, ByeReason, Message, Refusal, Refused, Request }
-import ./session { Shared }
+import ./session { Session, Shared }
 import ./workers
 
 const max_batch_size = 32  // After this many requests, other tasks get a turn.
@@ -24,6 +24,9 @@ pub fn handle_connection(edit connection: listener.Connection) {
 }
 
 fn converse(edit connection: listener.Connection) {
+  // Wherever the client's input ends, what it's owed is sent first.
+  claim if fails :closed { send_remaining returned _ }
+
   take_requests(edit connection) catch :closed {
     send_remaining(edit connection)
     fail listener.EndReason.closed  // Returning after a grid that was cut short would be a reset.
@@ -58,10 +61,21 @@ fn handle_batch(edit connection: listener.Connection, first_line: [u8]) {
 fn has_output() -> Bool { session.check_calls(calls => not calls.outbox.is_empty()) }
 
 fn take_output() -> Text {
+  claim last Session.take_outbox returned messages
+    and result == messages.map(message => message.line()).join("")
+
   session.change(state => state.take_outbox()).map(message => message.line()).join("")
 }
 
 fn send_outbox(edit connection: listener.Connection) {
+  claim before listener.Connection.send(_, bytes) {
+    last take_output returned taken and bytes == taken.bytes
+  }
+
+  claim if succeeds {
+    last take_output returned taken and (taken.is_empty() or listener.Connection.send returned _)
+  }
+
   output = take_output()
   if output.is_empty() { return }
   connection.send(output)
@@ -71,6 +85,8 @@ fn send_outbox(edit connection: listener.Connection) {
 // A client that has closed only its sending side still gets its answers. They go straight to the
 // socket, since a Connection sends nothing more once a large read has failed partway.
 fn send_remaining(edit connection: listener.Connection) {
+  claim before Net.write(_, bytes) { last take_output returned taken and bytes == taken.bytes }
+
   connection.mark_idle()
   while has_output() or session.check_calls(calls => not calls.unfinished.is_empty()) {
     if not session.changed().wait_until(forever, () => has_output()) {
@@ -100,6 +116,23 @@ fn refuse(reason: Refusal, message: Str) {
 }
 
 fn run(edit connection: listener.Connection, request: Request) {
+  // The session is given just what was asked for, and only an upload is analyzed.
+  claim before Session.add_picture(_, name, added) {
+    request is :upload(upload) and name == upload.picture and added.is_from(upload)
+  }
+
+  claim before Session.open(_, open) { request == :open(open) }
+  claim before Session.move(_, move) { request == :move(move) }
+  claim before Session.forget(_, name) { request is :forget(named) and name == named.picture }
+  claim before workers.analyze(upload, _) { request == :upload(upload) }
+  claim workers.analyze.calls.size <= 1
+  claim if succeeds {
+    Session.add_picture returned _
+      or Session.open returned _
+      or Session.move returned _
+      or Session.forget returned _
+  }
+
   match request {
     :upload(upload) => {
       send_outbox(edit connection)  // Earlier replies shouldn't wait for the grid to arrive.

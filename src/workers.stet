@@ -8,7 +8,7 @@ import ./detail
 import ./picture { Picture }
 import ./plan
 import ./protocol { Refusal, Upload }
-import ./session
+import ./session { Session }
 
 const max_workers = 4
 const call_limits: tasks.Limits = tasks.Limits { cpu: :total(10s) }
@@ -16,6 +16,11 @@ const call_limits: tasks.Limits = tasks.Limits { cpu: :total(10s) }
 // The whole server analyzes one largest picture's worth of cells at a time. Otherwise uploads that
 // arrive together could each find enough memory free, and then run out of it between them.
 pub fn analyze(upload: Upload, brightness: [u8]) -> Frozen<Picture> fails Refusal {
+  claim if succeeds {
+    result.is_from(upload)
+      and identical(result.detail.value, detail.analyze(upload.size, brightness))
+  }
+
   cells = brightness.size
   slots.run_when_free_by_size("analysis", cells, detail.max_cells, 30s, () => {
     // An analysis has four bytes for each cell, and freezing it makes a copy.
@@ -40,6 +45,10 @@ pub fn run(limits: tasks.Limits = call_limits) {
 }
 
 fn answer(call: Call, limits: tasks.Limits) {
+  // The call gets a report, and it's the report of the work on that very call.
+  claim Session.finish called
+  claim before Session.finish(_, id, told) { id == call.id and work_on(call: call) returned told }
+
   report = tasks.cancel_when(() => work_on(call, limits), () => wait_for_end(call.id))
   session.change(state => state.finish(call.id, report))
 }
@@ -57,6 +66,10 @@ fn wait_for_end(id: Int) {
 }
 
 fn work_on(call: Call, limits: tasks.Limits) -> Report {
+  claim if result is :finished(answered) {
+    answered == plan.choose(call.picture.detail, call.request.shape, call.picture.subjects)
+  }
+
   outcome = tasks.isolated(limits: limits, () => {
     cores.compute(() => plan.choose(call.picture.detail, call.request.shape, call.picture.subjects))
   }) catch stop {
