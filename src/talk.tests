@@ -1,0 +1,179 @@
+// Several clients send generated requests at once, about pictures with the same names. Each checks
+// every line that it's sent against a model that knows only its own requests, so nothing that one
+// client does may show in another's messages.
+import json
+import net
+import random
+import tasks
+import server/scenarios
+import ./main
+
+with scenarios
+
+type Photo = beach | park
+
+// The left edge of a subject that's as wide as a square crop. At 5, it sticks out of the picture.
+type Place = Int where 0 <= it <= 5
+
+// A square crop has to be just where the subject is, and a tall one can't hold it.
+type Frame = square | tall
+
+type Step = upload(Photo, Place) | open(Photo, Frame) | move(Photo, Place) | forget(Photo)
+type Steps = List<Step> where it.size <= 40
+
+// Writes JSON with single quotes, which are easier to read in a string.
+fn object(members: Str) -> Text { "\{{members}}".replace("'", "\"") }
+
+fn box(place: Int) -> Text { "\{'x':{place},'y':0,'width':8,'height':8}" }
+
+fn Step.request(self) -> Text {
+  match self {
+    :upload(photo, place) => {
+      grid = "'size':\{'width':12,'height':8},'subjects':[\{'name':'ann','box':{box(place)}}]"
+      object("'type':'upload','picture':'{photo.name}',{grid}") + "\n" + "#".repeat(96)
+    }
+    :open(photo, frame) => {
+      shape = "\{'frame':\{'width':8,'height':{if frame is :square { 8 } else { 16 }}}}"
+      object("'type':'open','picture':'{photo.name}','label':'{frame.name}','shape':{shape}") + "\n"
+    }
+    :move(photo, place) =>
+      object("'type':'move','picture':'{photo.name}','subject':'ann','box':{box(place)}") + "\n"
+    :forget(photo) => object("'type':'forget','picture':'{photo.name}'") + "\n"
+  }
+}
+
+fn refused(reason: Str, message: Str) -> Text {
+  "\{\"type\":\"refused\",\"reason\":\"{reason}\",\"message\":\"{message}\"}"
+}
+
+const missing = refused("no_such_picture", "no picture has that name")
+const outside = refused("outside_picture", "a subject's box must lie inside the picture")
+const taken = refused("picture_exists", "a picture already has that name")
+
+data Boxes { revision: Int, place: Int }
+data Waiting { photo: Photo, frame: Frame, revision: Int }
+
+// What a client knows from the lines that it has read so far.
+type Model {
+  photos: Map<Photo, Boxes> = Map(),
+  calls: Map<Int, Waiting> = Map(),
+  last_call: Int = 0,
+}
+
+// Returns the reply that's due.
+fn Model.reply(edit self, step: Step) -> Text {
+  match step {
+    :upload(photo, place) => {
+      if place == 5 { return outside }
+      if @photos.has(photo) { return taken }
+      @photos[photo] = Boxes { revision: 1, place }
+      object("'type':'uploaded','picture':'{photo.name}','revision':1")
+    }
+    :open(photo, frame) => {
+      revision = (@photos.get(photo) else return missing).revision
+      @last_call += 1
+      @calls[@last_call] = Waiting { photo, frame, revision }
+      object("'type':'opened','call':{@last_call},'label':'{frame.name}'")
+    }
+    :move(photo, place) => {
+      revision = (@photos.get(photo) else return missing).revision + 1
+      if place == 5 { return outside }
+      @photos[photo] = Boxes { revision, place }
+      expect @calls.all((_, call) => call.photo != photo or call.revision == revision)
+      object("'type':'moved','picture':'{photo.name}','revision':{revision}")
+    }
+    :forget(photo) => {
+      if @photos.swap_remove(photo) is none { return missing }
+      expect @calls.all((_, call) => call.photo != photo)
+      object("'type':'forgotten','picture':'{photo.name}'")
+    }
+  }
+}
+
+// Returns the notice of this kind that may end the call. `next` is the request that's answered
+// next.
+fn Model.notice(edit self, kind: Str, id: Int, next: Step?) -> Text {
+  call = @calls.swap_remove(id) else panic("call {id} isn't unfinished")
+  boxes = @photos.get(call.photo) else panic("call {id} outlived its picture")
+  expect call.revision == boxes.revision
+  names = "'call':{id},'label':'{call.frame.name}'"
+  if kind == "canceled" and next == :forget(call.photo) {
+    return object("'type':'canceled',{names}")
+  }
+
+  if kind == "replaced"
+      and next is some(:move(photo, place))
+      and photo == call.photo
+      and place < 5 {
+    @last_call += 1
+    @calls[@last_call] = Waiting { ..call, revision: call.revision + 1 }
+    return object("'type':'replaced',{names},'successor':{@last_call}")
+  }
+
+  answer = "{names},'revision':{boxes.revision}"
+  message = "no crop with those proportions holds all the required subjects"
+  object(match call.frame {
+    :square => "'type':'done',{answer},'crop':{box(boxes.place)},'lost':[]"
+    :tall => "'type':'impossible',{answer},'reason':'subjects_would_be_cut','message':'{message}'"
+  })
+}
+
+// Returns the type of each message that the client was sent.
+fn run_client(steps: [Step]) -> List<Text> {
+  socket = net.connect("127.0.0.1", scenarios.port)
+  socket.add(steps.map(step => step.request()).join(""))
+  Net.shutdown(socket)
+  var bytes = List<u8>()
+  while socket.next() is some(more) { bytes.extend(more) }
+
+  var model = Model {}, answered = 0, kinds = List<Text>()
+  for line in bytes.utf8_lossy().lines() {
+    message = json.parse(line)
+    kind = message.at("type").text()
+    if ["uploaded", "opened", "moved", "forgotten", "refused"].has(kind) {
+      expect line == model.reply(steps[answered])
+      answered += 1
+    } else {
+      expect line == model.notice(kind, message.at("call").int(), steps.get(answered))
+    }
+
+    kinds.push(kind)
+  }
+
+  expect answered == steps.size and model.calls.is_empty()
+  kinds
+}
+
+fn with_server(scenario: fn()) {
+  scenarios.run(main.main, settings: ["--listen", "127.0.0.1:8090"], scenario)
+}
+
+test "each client's messages agree with a model of its own requests" (clients: [Steps; 3]) {
+  with_server(() => simulate(only: [], () => {
+    _ = tasks.map(clients, steps => run_client(steps))
+  }))
+}
+
+// Generated lists are mostly short, and so mostly refused.
+test "long sessions agree too, and reach every kind of message" {
+  var rng = random.new(1), sessions = List<List<Step>>()
+  for _ in 0..4 {
+    var steps = List<Step>()
+    for _ in 0..200 {
+      (photo, place) = (Photo.all[rng.below(2)], rng.below(6))
+      steps.push(match rng.below(10) {
+        0 => :forget(photo)
+        1..=2 => :upload(photo, place)
+        3..=4 => :move(photo, place)
+        else => :open(photo, Frame.all[rng.below(2)])
+      })
+    }
+
+    sessions.push(steps)
+  }
+
+  with_server(() => simulate(only: [], () => {
+    kinds = tasks.map(sessions, steps => run_client(steps)).flat_map(each_one => each_one)
+    expect Set.of(kinds).size == 9
+  }))
+}
