@@ -103,6 +103,18 @@ test "a call ends with a crop and a place for the caption" {
   })
 }
 
+test "a subject is required unless it says otherwise, and one that isn't may be lost" {
+  with_server(() => {
+    ann = subject("ann", rect(0, 0, 8, 8))
+    bob = subject("bob", rect(11, 0, 1, 1))
+    optional = object([("name", `"bob"`), ("box", rect(11, 0, 1, 1)), ("required", "false")])
+    _ = send("a", [upload("beach", [ann, bob]), upload("park", [optional, ann])])
+    expect hindrance(extent(8, 8)) == "subjects_would_be_cut"
+    expect send("a", [open("park", "square", extent(8, 8))])[1]
+      == `{"type":"done","call":2,"label":"square","revision":1,"crop":{"x":0,"y":0,"width":8,"height":8},"lost":["bob"]}`
+  })
+}
+
 // Returns the reason that a shape of the beach is impossible.
 fn hindrance(frame: Str, extras: [(Str, Str)] = []) -> Text {
   [_, line] = send("a", [open("beach", "hard", frame, extras)]) else panic("a reply and a notice")
@@ -241,6 +253,28 @@ test "a connection that's full of pictures has room once it forgets one" {
     expect refusal("a", upload("beach", [])) == "too_many_pictures"
     _ = send("a", [forget("7")])
     expect send("a", [upload("beach", [])]) == [uploaded]
+  })
+}
+
+// Returns the type of the first reply to a request about the beach, on a connection of its own.
+fn reply_type(request: Str) -> Text {
+  lines = read_to_end(send_and_close("{upload("beach", [])}{request}\n"))
+  json.parse(lines[1]).at("type").text()
+}
+
+test "a request at each limit is accepted, and one just past it isn't" {
+  with_server(() => {
+    for extra in 0..=1 {
+      (added, opened) = if extra == 0 { ("uploaded", "opened") } else { ("refused", "refused") }
+      crowd = List.filled_by(32 + extra, number => subject("{number}", rect(0, 0, 1, 1)))
+      buttons = List.filled(16 + extra, rect(0, 0, 1, 1)).join(",")
+      expect reply_type(upload("park", crowd)) == added
+      expect reply_type(upload("x".repeat(100 + extra), [])) == added
+      expect reply_type(open("beach", "wide", extent(8192 + extra, 8192))) == opened
+      expect reply_type(open("beach", "wide", extent(8, 8), [("buttons", "[{buttons}]")])) == opened
+      expect reply_type(forget("beach").pad_end(65_536 + extra))
+        == if extra == 0 { "forgotten" } else { "bye" }
+    }
   })
 }
 
