@@ -85,5 +85,11 @@ fn main() {
   fill_memory(hoarder)
   tasks.each_index(client_count, at => check_calls_end(sockets[at]))
 
+  // Once those clients have gone, so has all that they held.
+  Net.shutdown(hoarder)
+  if hoarder.next() is not none { panic("the connection should have ended") }
+  newcomer = net.connect("127.0.0.1", port)
+  if not upload(newcomer, "a", 1024).contains(`"uploaded"`) { panic("memory wasn't freed") }
+
   if exec.stop(server, :term, 10s) is not :exited(0) { panic("the server didn't stop cleanly") }
 }
