@@ -25,4 +25,5 @@
 - A successor takes its predecessor's place in the queue. A connection's calls start in order, four at a time.
 - Where the detail doesn't decide, the crop is centered on the subjects, or else on the picture, and the caption goes near the middle of the bottom edge. The crop avoids slicing through an optional subject that it can't keep.
 - A client that closes its sending side still gets its answers. A last line with no newline is ignored, and an upload whose grid is cut short is refused as a `bad_request`.
+- At a shutdown, a client that has closed its sending side, or is partway through a grid, gets up to four seconds more before its `bye`.
 - A request may pause for a minute, and take ten minutes in all to arrive. Notices wait while a grid is arriving or being analyzed.

@@ -69,7 +69,7 @@ Each call ends with one notice, which has its `call` and `label`. Notices come b
 | `canceled` | The picture was forgotten |
 | `failed` | The server gave up, with the `reason` `too_slow`, `server_busy` or `internal_error`. The shape may still be possible |
 
-`bye` ends the connection, and any unfinished calls with it. Its `reason` is `unreadable`, `line_too_long`, `idle`, `server_full` or `shutting_down`. `unreadable` follows the refusal of a malformed upload or of a line that's no request, since there's then no telling where the next one starts.
+`bye` ends the connection, and any unfinished calls with it. Its `reason` is `unreadable`, `line_too_long`, `idle`, `server_full` or `shutting_down`. `unreadable` follows the refusal of a malformed upload or of a line that's no request, since there's then no telling where the next one starts. If the server runs right out of memory, it may reset a connection with no `bye`.
 
 **Limits.** A side is at most 8,192, a grid 16,777,216 cells, a name 100 bytes and a line 64 KiB. A picture has up to 32 subjects, and a shape 16 buttons. A connection holds up to 256 unfinished calls, and 256 pictures with the cells of four of the largest grids between them. It may be idle for 30 minutes. A call gets 10 seconds of processor time: a usual one takes a millisecond or two, and the slowest that was tried takes about a second.
 
@@ -79,20 +79,38 @@ Each call ends with one notice, which has its `call` and `label`. Notices come b
 3. At that size, it adds each optional subject that still fits, in the order they were listed (src/plan.stet).
 4. It slides the crop to hold the most detail with the subjects near the middle, and then puts the caption over the least detail, with a margin if it can (src/compose.stet).
 
-src/talk.stet handles a connection, src/session.stet and src/calls.stet hold its state, and src/workers.stet does its long work.
+src/talk.stet handles a connection, src/session.stet and src/calls.stet hold its state, and src/workers.stet does its long work. src/transcript.stet states the rule about the order of messages.
 
 ## What's proved, and what's tested
 **Proved,** for every picture and shape, of the function that answers a call:
 - The crop lies inside the picture, and has exactly the frame's proportions.
-- No required subject is cut, or covered by a button or the caption, even by part of a pixel. Any other subject that is, is named in `lost`.
+- No required subject is cut, or covered by a button or the caption, even by part of a pixel. `lost` names the other subjects that are, and no more.
 - The caption has the size that was asked for, is inside the frame, and is under no button.
 - If any crop of whole cells, with a caption on whole pixels, keeps those rules, the answer isn't `impossible`, and its crop is the largest that does.
+- An impossible call's `reason` is the first demand that can't be met: the proportions, then whole subjects, then the buttons, then the caption.
 
-**Proved** of a connection's calls:
-- Every call is either unfinished, or has had exactly one ending notice queued.
-- A move replaces each unfinished call on its picture with a new one for the same request and the new boxes, and queues a notice that names it. Other pictures' calls are left alone, and a late result for a replaced call is dropped.
-- A move changes only the named box, and keeps the same analysis.
+**Proved** of a request, once it has been read:
+- An uploaded picture has the size and the subjects that were sent. Its boxes are always inside it.
+- An `open`, a `move` or a `forget` is accepted unless it names something that isn't there, a box or a button is out of bounds, or an `open` finds 256 unfinished calls. So is an upload with a new name and valid subjects, if the connection has room and the server gets to analyze it. A refusal changes no picture and no call.
+- A new call has the shape that was asked for. Every unfinished call has its picture's latest boxes.
+- A move changes only the named box. It replaces each unfinished call on its picture with a new one for the same request, and queues a notice that names it. A `forget` cancels them. Other pictures and their calls are left alone.
+- Only an upload leads to an analysis. Calls and moves share the one that the picture has.
 
-**Only tested:** reading and writing the messages, handing calls to the workers and their results back, that every call does end, the order of messages, the detail scores, which `reason` an impossible call gets, that `lost` names no more than it has to, and how good a layout looks. Small pictures are compared with trying every layout, and test/run.stet gives the built server the largest ones. The limit on a call's time, and running short of memory, were only tried by hand.
+**Proved** of the messages that are queued for a connection:
+- Every call is either unfinished, or has had exactly one ending notice queued. A late result for a call that has ended is dropped.
+- A worker's answer is the one for its own call's shape and boxes, and the notice says just what that answer does.
+- Each `done` or `impossible` is for the revision in the last `uploaded` or `moved` before it on that picture. So no answer for the old boxes follows a move's reply.
+- Nothing is dropped from the queue or put out of order, and a batch that's taken from it is sent in that order.
 
-**Checked at run time:** indexes, number ranges and overflow. If one failed in a call's work, the call would end as `failed`.
+**Where the proofs stop.** Each is about one step: a request, a worker's turn or a write. That the steps share one session, that a worker takes up the call that the session gave it, and that the next step ever comes, are only tested. So it's tested, and not proved, that every call does end and that every queued message arrives.
+
+**Also only tested:**
+- Reading requests and grids, and the JSON that's written.
+- That no connection can see or change another's pictures. Several clients send generated requests at once, and each checks every line against a model of its own requests alone (src/talk.tests). They do share the server's time and memory, so a delay or `server_busy` can show that others are busy.
+- The detail scores, which optional subjects are kept when they don't all fit, and how good a layout looks. Small pictures are compared with trying every layout, and test/run.stet gives the built server the largest ones.
+- A client that closes its sending side, even partway through a grid, and a shutdown.
+- `failed` with `too_slow` or `server_busy`, under limits that are far smaller than the real ones. test/memory.stet fills the built server's memory, and checks that uploads are refused and that no client is left waiting.
+
+**Not tested:** `internal_error`, which takes a bug, and `server_full`.
+
+**Checked at run time:** indexes, number ranges and overflow, and the limits on a request's sizes as it's read. If a check failed in a call's work, the call would end as `failed`.
