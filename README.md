@@ -100,7 +100,7 @@ src/talk.stet handles a connection, src/session.stet and src/calls.stet hold its
 - Every call is either unfinished, or has had exactly one ending notice queued. A late result for a call that has ended is dropped.
 - A worker's answer is the one for its own call's shape and boxes, and the notice says just what that answer does.
 - Each `done` or `impossible` is for the revision in the last `uploaded` or `moved` before it on that picture. So no answer for the old boxes follows a move's reply.
-- Nothing is dropped from the queue or put out of order, and a batch that's taken from it is sent in that order.
+- Nothing is dropped from the queue or put out of order, and each write from it has its messages in that order.
 
 **Where the proofs stop.** Each is about one step: a request, a worker's turn or a write. That the steps share one session, that a worker takes up the call that the session gave it, and that the next step ever comes, are only tested. So it's tested, and not proved, that every call does end and that every queued message arrives.
 

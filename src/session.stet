@@ -4,7 +4,7 @@ import tasks
 import ./calls { Call, Calls, Report }
 import ./detail
 import ./picture { Picture }
-import ./protocol { Message, Move, Name, Open, PictureName, Refusal, Refused, Revised }
+import ./protocol { Canceled, Message, Move, Name, Open, PictureName, Refusal, Refused, Revised }
 import ./rules { is_inside }
 import ./transcript { confirmed, has_no_stale_answer }
 
@@ -185,6 +185,12 @@ pub fn Session.forget(edit self, name: Name) fails Refusal {
         (old @calls).unfinished.filter(call => call.request.picture != name),
       )
       and @calls.outbox.last() == :forgotten(PictureName { picture: name })
+  }
+
+  claim every call in (old @calls).unfinished {
+    if call.request.picture == name {
+      @calls.outbox.has(:canceled(Canceled { call: call.id, label: call.request.label }))
+    }
   }
 
   current = @pictures.get(name) else fail Refusal.no_such_picture

@@ -126,6 +126,15 @@ fn run(edit connection: listener.Connection, request: Request) {
   claim before Session.forget(_, name) { request is :forget(named) and name == named.picture }
   claim before workers.analyze(upload, _) { request == :upload(upload) }
   claim workers.analyze.calls.size <= 1
+
+  // Only the session can refuse a request, unless it's an upload.
+  claim match request {
+    :upload(_) => true
+    :open(_) => Session.open called
+    :move(_) => Session.move called
+    :forget(_) => Session.forget called
+  }
+
   claim if succeeds {
     Session.add_picture returned _
       or Session.open returned _
