@@ -339,6 +339,24 @@ test "a client that closes its sending side gets its answers, and half a line is
   }))
 }
 
+// The replies are several times what the network holds for a client that isn't reading yet.
+test "a client may send a whole album before it reads anything" {
+  var requests = ""
+  for number in 0..250 {
+    requests.add(upload("{number}", []))
+    for shape in 0..8 {
+      requests.add(open("{number}", "{shape}-".pad_end(100, 'x'), extent(12, 8)) + "\n")
+    }
+  }
+
+  with_server(() => {
+    kinds = read_to_end(send_and_close(requests)).map(line => json.parse(line).at("type").text())
+    expect kinds.count(kind => kind == "uploaded") == 250
+    expect kinds.count(kind => kind == "opened") == 2000
+    expect kinds.count(kind => kind == "done") == 2000
+  })
+}
+
 // The listener reads a grid in one way up to 64 KB, in another up to 128 KB, and then in a third.
 test "an upload whose grid is cut short is refused, and the calls before it still end" {
   side = each(10, 300, 400)

@@ -129,6 +129,18 @@ fn check_many_clients(port: net.Port) {
   })
 }
 
+// The first replies fill the network's buffers, and all the cells that a connection may hold come
+// after them.
+fn check_sending_ahead(port: net.Port) {
+  var client = Client(port)
+  count = 100_000
+  client.send(List.filled(count, `{"type":"forget","picture":"a"}`).join("\n"))
+  grid = List.filled(side * side, u8(0))
+  for picture in ["a", "b", "c", "d"] { client.upload(picture, side, [], grid) }
+  for _ in 0..count { client.read_one_with("no_such_picture") }
+  for _ in 0..4 { client.read_one_with(`"uploaded"`) }
+}
+
 // The call is still running when the grid turns out to be short.
 fn check_short_grid(port: net.Port) {
   var client = Client(port)
@@ -158,6 +170,7 @@ fn main() {
   check_largest_pictures(edit client)
   check_move_during_work(edit client)
   check_many_clients(port)
+  check_sending_ahead(port)
   check_short_grid(port)
 
   // A shutdown doesn't wait for unfinished calls, and says goodbye even to a client that has closed
