@@ -48,7 +48,7 @@ It prints this, though the last two lines may come in either order:
 ## The protocol
 Each message is a JSON object on one line, and its `type` says what it is. Blank lines are skipped, and unknown fields are refused. A *size* is `{width, height}`, and a *box* is `{x, y, width, height}` from the top left, all in whole numbers. Subjects and crops are measured in the grid's cells, which are square. Buttons and captions are measured in the pixels of the *frame*, the screen that the crop is scaled to fill.
 
-Each request gets one reply, in order, so you can send several without waiting.
+Each request gets one reply, in order, so you can send several without waiting. Start reading before you've sent 80 MiB, or sooner if the server is short of memory. Otherwise it may stop reading too, and it resets a client that takes none of its output for a minute.
 
 | Request | Its fields | Reply |
 |-|-|-|

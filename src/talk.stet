@@ -8,6 +8,10 @@ import ./workers
 
 const max_batch_size = 32  // After this many requests, other tasks get a turn.
 
+// How much a client may send before it reads. That's room for all the cells that a connection may
+// hold, and for the requests about them.
+const max_sent_ahead = 80 << 20
+
 pub const options: listener.Options = listener.Options {
   idle_timeout: 30m,  // A person may look at the crops for a while before moving a box.
   read_timeout: 60s,
@@ -40,7 +44,7 @@ fn take_requests(edit connection: listener.Connection) {
     line = connection.read_line_or(protocol.max_line_size, session.changed(), () => has_output())
     handle_batch(edit connection, line else continue) catch Unreadable {} {
       send_outbox(edit connection)
-      return connection.send(goodbye(:unreadable))
+      return connection.send_while_reading(goodbye(:unreadable), max_sent_ahead)
     }
   }
 }
@@ -68,18 +72,18 @@ fn take_output() -> Text {
 }
 
 fn send_outbox(edit connection: listener.Connection) {
-  claim before listener.Connection.send(_, bytes) {
+  claim before listener.Connection.send_while_reading(_, bytes, _) {
     last take_output returned taken and bytes == taken.bytes
   }
 
   claim if succeeds {
-    last take_output returned taken and (taken.is_empty() or listener.Connection.send returned _)
+    last take_output returned taken
+      and (taken.is_empty() or listener.Connection.send_while_reading returned _)
   }
 
   output = take_output()
   if output.is_empty() { return }
-  connection.send(output)
-  connection.flush()  // Anything that was held back could be overtaken in send_remaining.
+  connection.send_while_reading(output, max_sent_ahead)
 }
 
 // A client that has closed only its sending side still gets its answers. They go straight to the
