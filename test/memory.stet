@@ -43,6 +43,12 @@ fn fill_memory(socket: net.Conn) {
   }
 }
 
+// There's no room even to read the largest grid, and that mustn't cost the client its connection.
+fn check_largest_is_refused(socket: net.Conn) {
+  reply = upload(socket, "largest", 4096)
+  if not reply.contains(`"reason":"server_busy"`) { panic("expected server_busy, and got {reply}") }
+}
+
 // The server may drop a client that it has no memory for, but mustn't leave it waiting.
 fn check_calls_end(socket: net.Conn) {
   if Net.write(socket, heavy_open().repeat(calls_per_client)) is not :sent { return }
@@ -83,6 +89,7 @@ fn main() {
 
   hoarder = net.connect("127.0.0.1", port)
   fill_memory(hoarder)
+  check_largest_is_refused(hoarder)
   tasks.each_index(client_count, at => check_calls_end(sockets[at]))
 
   // Once those clients have gone, so has all that they held.
