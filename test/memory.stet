@@ -43,10 +43,19 @@ fn fill_memory(socket: net.Conn) {
   }
 }
 
-// There's no room even to read the largest grid, and that mustn't cost the client its connection.
-fn check_largest_is_refused(socket: net.Conn) {
-  reply = upload(socket, "largest", 4096)
-  if not reply.contains(`"reason":"server_busy"`) { panic("expected server_busy, and got {reply}") }
+// A grid of any size is refused without delay, even if there's no room to read it, and the client
+// keeps its connection and its pictures.
+fn check_refusals(socket: net.Conn) {
+  for side in [64, 256, 300, 512, 1024, 2048, 3000, 4096] {
+    reply = tasks.limit_waits(20s, () => upload(socket, "extra", side))
+    if not reply.contains(`"reason":"server_busy"`) { panic("a side of {side} got {reply}") }
+    if not has_first_picture(socket) { panic("a side of {side} cost the client its picture") }
+  }
+}
+
+fn has_first_picture(socket: net.Conn) -> Bool {
+  socket.add("\{\"type\":\"move\",\"picture\":\"1\",\"subject\":\"0\",\"box\":{dot(0, 0)}}\n")
+  socket.next() is some(reply) and reply.contains(`"moved"`)
 }
 
 // The server may drop a client that it has no memory for, but mustn't leave it waiting.
@@ -89,7 +98,7 @@ fn main() {
 
   hoarder = net.connect("127.0.0.1", port)
   fill_memory(hoarder)
-  check_largest_is_refused(hoarder)
+  check_refusals(hoarder)
   tasks.each_index(client_count, at => check_calls_end(sockets[at]))
 
   // Once those clients have gone, so has all that they held.
