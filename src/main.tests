@@ -1,6 +1,7 @@
 // These tests run the real main on a simulated network and clock.
 import json
 import net
+import runtime
 import tasks
 import server/scenarios { checkpoint, send_sigterm, wait, write_bytes, write_bytes_until }
 
@@ -367,6 +368,22 @@ test "an upload whose grid is cut short is refused, and the calls before it stil
     lines = read_to_end(send_and_close("{upload_and_open()}{line}\n{grid}"))
     expect lines[..2] == [uploaded, opened_wide]
     expect lines[2..].sorted() == [done_wide, refused]
+  })
+}
+
+test "a grid that there's no memory for is skipped exactly, unless it's cut short" {
+  with_server(() => {
+    expect send("a", [upload("beach", [])]) == [uploaded]
+    runtime.simulate_memory_shortage(true)
+    [busy, opened, done] = send("a", [upload("park", []) + open("beach", "wide", extent(12, 8))])
+      else panic("three lines")
+    expect busy.contains("server_busy") and opened == opened_wide and done == done_wide
+
+    [short] = read_to_end(send_and_close(upload("park", [], extent(12, 9)))) else panic("one line")
+    expect short.contains("the grid was cut short")
+
+    runtime.simulate_memory_shortage(false)
+    expect send("a", [upload("park", [])])[0].contains("uploaded")
   })
 }
 

@@ -149,7 +149,7 @@ fn run(edit connection: listener.Connection, request: Request) {
   match request {
     :upload(upload) => {
       send_outbox(edit connection)  // Earlier replies shouldn't wait for the grid to arrive.
-      brightness = connection.read_exact(upload.size.area()) catch :closed {
+      brightness = read_grid(edit connection, upload.size.area()) catch listener.EndReason.closed {
         refuse(:bad_request, "the grid was cut short")
         fail listener.EndReason.closed
       }
@@ -161,6 +161,16 @@ fn run(edit connection: listener.Connection, request: Request) {
     :move(move) => session.change(state => state.move(move))
     :forget(named) => session.change(state => state.forget(named.picture))
   }
+}
+
+// A grid that there's no memory for is skipped. Waiting to read it would end the whole connection.
+fn read_grid(edit connection: listener.Connection, cells: Size) -> List<u8> {
+  if workers.has_memory_for(cells) { return connection.read_exact(cells) }
+
+  var unread: Int = cells
+  while unread > 0 { unread -= connection.read_some(min(unread, 64 << 10)).size }
+
+  fail Refusal.server_busy
 }
 
 fn goodbye(reason: ByeReason) -> Text { Message.bye(Bye { reason }).line() }

@@ -13,6 +13,9 @@ import ./session { Session }
 const max_workers = 4
 const call_limits: tasks.Limits = tasks.Limits { cpu: :total(10s) }
 
+// An analysis has four bytes for each cell, and freezing it makes a copy.
+pub fn has_memory_for(cells: Size) -> Bool { config.has_memory_for_growth(8 * cells) }
+
 // The whole server analyzes one largest picture's worth of cells at a time. Otherwise uploads that
 // arrive together could each find enough memory free, and then run out of it between them.
 pub fn analyze(upload: Upload, brightness: [u8]) -> Frozen<Picture> fails Refusal {
@@ -23,8 +26,7 @@ pub fn analyze(upload: Upload, brightness: [u8]) -> Frozen<Picture> fails Refusa
 
   cells = brightness.size
   slots.run_when_free_by_size("analysis", cells, detail.max_cells, 30s, () => {
-    // An analysis has four bytes for each cell, and freezing it makes a copy.
-    if not config.has_memory_for_growth(8 * cells) { fail Refusal.server_busy }
+    if not has_memory_for(cells) { fail Refusal.server_busy }
     analyzed = tasks.isolated(
       () => cores.compute(() => Frozen.of(Picture(upload, brightness)))
     ) catch tasks.StopReport(stop) {
