@@ -85,6 +85,7 @@ src/talk.stet handles a connection, src/session.stet and src/calls.stet hold its
 **Proved,** for every picture and shape, of the function that answers a call:
 - The crop lies inside the picture, and has exactly the frame's proportions.
 - No required subject is cut, or covered by a button or the caption, even by part of a pixel. `lost` names the other subjects that are, and no more.
+- A subject is lost only if no crop of that size could keep it along with those that are kept.
 - The caption has the size that was asked for, is inside the frame, and is under no button.
 - If any crop of whole cells, with a caption on whole pixels, keeps those rules, the answer isn't `impossible`, and its crop is the largest that does.
 - An impossible call's `reason` is the first demand that can't be met: the proportions, then whole subjects, then the buttons, then the caption.

@@ -24,6 +24,21 @@ spec fn is_possible(picture: Extent, shape: Shape, subjects: [Subject]) -> Bool 
   any layout: Layout { is_acceptable(layout, picture, shape, subjects) }
 }
 
+// Whether `other` is safe, has a crop of the same size, and keeps every subject that `layout` does.
+spec fn is_as_good(
+  other: Layout,
+  layout: Layout,
+  picture: Extent,
+  shape: Shape,
+  subjects: [Subject],
+) -> Bool {
+  is_safe(other, picture, shape, [])
+    and other.crop.size() == layout.crop.size()
+    and every subject in subjects {
+      if keeps(layout, shape, subject.box) { keeps(other, shape, subject.box) }
+    }
+}
+
 // Whether the reason names the first of the call's demands that can't be met.
 spec fn is_to_blame(reason: Hindrance, picture: Extent, shape: Shape, subjects: [Subject]) -> Bool {
   bare = Shape { frame: shape.frame }
@@ -55,6 +70,19 @@ pub fn choose(map: DetailMap, shape: Shape, subjects: [Subject]) -> Outcome {
     }
   }
 
+  // A subject isn't lost needlessly: no crop of that size keeps it as well as all that are kept.
+  claim if result is :placed(layout, lost) {
+    every name in lost {
+      any subject in subjects {
+        subject.name == name and every other: Layout {
+          if is_as_good(other, layout, map.size, shape, subjects) {
+            not keeps(other, shape, subject.box)
+          }
+        }
+      }
+    }
+  }
+
   // If any layout would do, the call gets one, and its crop is no smaller.
   claim every other: Layout {
     if is_acceptable(other, map.size, shape, subjects) {
@@ -73,6 +101,10 @@ pub fn choose(map: DetailMap, shape: Shape, subjects: [Subject]) -> Outcome {
     invariant is_safe(layout, map.size, shape, kept) and layout.crop.size() == largest.crop.size()
     invariant every each in subjects {
       if each.required { kept.has(each.box) }
+    }
+
+    invariant every box in kept {
+      any each in subjects { each.box == box }
     }
 
     invariant every done in subjects[..at] { kept.has(done.box) or lost.has(done.name) }
