@@ -33,6 +33,10 @@ pub type Session {
   // No answer for the old boxes comes after the reply that confirms a move.
   claim has_no_stale_answer(@calls.transcript(), @calls.begun)
 
+spec fn Session.keeps_pictures(self, before: Session) -> Bool {
+  identical(@pictures, before.pictures) and @total_cells == before.total_cells
+}
+
 // Whether every picture but the named one is just as it was.
 spec fn Session.keeps_others(self, before: Session, name: Str) -> Bool {
   every other: Text {
@@ -104,7 +108,7 @@ pub fn Session.open(edit self, request: Open) fails Refusal {
 
   // The call has the shape that was asked for, and the picture's latest boxes.
   claim if succeeds {
-    identical(@pictures, old @pictures)
+    @keeps_pictures(old self)
       and @pictures.get(request.picture) is some(latest)
       and @calls.has_opened(old @calls, request, latest)
   }
@@ -203,24 +207,28 @@ pub fn Session.forget(edit self, name: Name) fails Refusal {
 
 pub fn Session.refuse(edit self, take refused: Refused) {
   claim @calls.outbox == (old @calls).outbox + [:refused(old refused)]
+  claim @keeps_pictures(old self) and identical(@calls.unfinished, (old @calls).unfinished)
 
   @calls.reply(:refused(refused))
 }
 
 pub fn Session.start_next(edit self) -> Call? {
   claim last Calls.start_next returned started and identical(result, started)
+  claim @keeps_pictures(old self)
 
   @calls.start_next()
 }
 
 pub fn Session.finish(edit self, id: Int, report: Report) {
   claim Calls.finish(id: id, report: report) called
+  claim @keeps_pictures(old self)
 
   @calls.finish(id, report)
 }
 
 pub fn Session.take_outbox(edit self) -> List<Message> {
   claim result == (old @calls).outbox and @calls.outbox.is_empty()
+  claim @keeps_pictures(old self) and identical(@calls.unfinished, (old @calls).unfinished)
 
   @calls.take_outbox()
 }
