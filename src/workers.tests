@@ -70,3 +70,11 @@ test "a call that runs out of time or memory fails, and its worker goes on to th
 test "under the usual limits, the same call is answered" {
   expect notices([slow], call_limits)[0].contains("no_room_for_caption")
 }
+
+// Reading a request always gives a whole grid, so this stands in for a bug.
+test "a panic in an analysis only refuses that upload" {
+  sim.allow_panics(1)
+  upload = Upload { picture: "beach", size: Extent { width: 2, height: 2 } }
+  expect analyze(upload, [0]) fails :internal_error
+  expect analyze(upload, [0, 0, 0, 0]).cells() == 4
+}
