@@ -177,3 +177,39 @@ test "long sessions agree too, and reach every kind of message" {
     expect Set.of(kinds).size == 9
   }))
 }
+
+// Work takes no time in a scene, so this stands in for a server that's far behind with its calls.
+fn slow_main() -> u8 {
+  has_listened = listener.serve(
+    "127.0.0.1",
+    scenarios.port,
+    options,
+    _ => {},
+    connection => {
+      with Shared = session.new() {
+        tasks.cancel_when(
+          () => converse(edit connection),
+          () => {
+            if tasks.sleep(45m) is :woke { workers.run() }
+          },
+        )
+      }
+    },
+    send_goodbye,
+  )
+  if has_listened { 0 } else { 1 }
+}
+
+// Returns the type of each line that comes back.
+fn exchange(steps: [Step]) -> List<Text> {
+  reply = scenarios.write_bytes("a", steps.map(step => step.request()).join(""), 1s)
+  reply.bytes().utf8_lossy().lines().map(line => json.parse(line).at("type").text())
+}
+
+test "a client that's waiting for a call isn't idle" {
+  scenarios.run(slow_main, () => {
+    expect exchange([:upload(:beach, 0), :open(:beach, :square)]) == ["uploaded", "opened"]
+    scenarios.wait(46m)
+    expect exchange([]) == ["done", "bye"]
+  })
+}
