@@ -179,7 +179,7 @@ test "long sessions agree too, and reach every kind of message" {
 }
 
 // Work takes no time in a scene, so this stands in for a server that's far behind with its calls.
-fn slow_main() -> u8 {
+fn slow_main(delay: Duration) -> u8 {
   has_listened = listener.serve(
     "127.0.0.1",
     scenarios.port,
@@ -190,7 +190,7 @@ fn slow_main() -> u8 {
         tasks.cancel_when(
           () => converse(edit connection),
           () => {
-            if tasks.sleep(45m) is :woke { workers.run() }
+            if tasks.sleep(delay) is :woke { workers.run() }
           },
         )
       }
@@ -206,10 +206,23 @@ fn exchange(steps: [Step]) -> List<Text> {
   reply.bytes().utf8_lossy().lines().map(line => json.parse(line).at("type").text())
 }
 
-test "a client that's waiting for a call isn't idle" {
-  scenarios.run(slow_main, () => {
-    expect exchange([:upload(:beach, 0), :open(:beach, :square)]) == ["uploaded", "opened"]
-    scenarios.wait(46m)
-    expect exchange([]) == ["done", "bye"]
-  })
+// The idle time counts from the last request, so a long wait leaves none of it.
+test "however long a call or its successor takes, it ends before its client counts as idle" {
+  delay = each(1m, 28m, 31m, 45m, 10h)
+  is_replaced = each(false, true)
+  scenarios.run(
+    () => slow_main(delay),
+    () => {
+      expect exchange([:upload(:beach, 0), :open(:beach, :square)]) == ["uploaded", "opened"]
+      if is_replaced { expect exchange([:move(:beach, 1)]) == ["replaced", "moved"] }
+      scenarios.wait(delay + 1m)
+      if delay > 30m {
+        expect exchange([]) == ["done", "bye"]
+      } else {
+        expect exchange([]) == ["done"]
+        scenarios.wait(30m)
+        expect exchange([]) == ["bye"]
+      }
+    },
+  )
 }
