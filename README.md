@@ -71,7 +71,7 @@ Each call ends with one notice, which has its `call` and `label`. Notices come b
 
 `bye` ends the connection, and any unfinished calls with it. Its `reason` is `unreadable`, `line_too_long`, `idle`, `server_full` or `shutting_down`. `unreadable` follows the refusal of a malformed upload or of a line that's no request, since there's then no telling where the next one starts. If the server runs right out of memory, it may reset a connection with no `bye`.
 
-**Limits.** A side is at most 8,192, a grid 16,777,216 cells, a name 100 bytes and a line 64 KiB. A picture has up to 32 subjects, and a shape 16 buttons. A connection holds up to 256 unfinished calls, and 256 pictures with the cells of four of the largest grids between them. It may be idle for 30 minutes. A call gets 10 seconds of processor time: a usual one takes a millisecond or two, and the slowest that was tried takes about a second.
+**Limits.** A side is at most 8,192, a grid 16,777,216 cells, a name 100 bytes and a line 64 KiB. A picture has up to 32 subjects, and a shape 16 buttons. A connection holds up to 256 unfinished calls, and 256 pictures with the cells of four of the largest grids between them. It's `idle` 30 minutes after its last request, but never while it has an unfinished call. A call gets 10 seconds of processor time: a usual one takes a millisecond or two, and the slowest that was tried takes about a second.
 
 ## How it chooses
 1. An upload is analyzed once. A cell's *detail* is the most that it differs from a neighbor (src/detail.stet).

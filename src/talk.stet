@@ -41,6 +41,7 @@ fn take_requests(edit connection: listener.Connection) {
   loop {
     send_outbox(edit connection)
     connection.mark_idle()
+    connection.idle_timeout = if is_client_waiting() { forever } else { options.idle_timeout }
     line = connection.read_line_or(protocol.max_line_size, session.changed(), () => has_output())
     handle_batch(edit connection, line else continue) catch Unreadable {} {
       send_outbox(edit connection)
@@ -63,6 +64,10 @@ fn handle_batch(edit connection: listener.Connection, first_line: [u8]) {
 }
 
 fn has_output() -> Bool { session.check_calls(calls => not calls.outbox.is_empty()) }
+
+fn is_client_waiting() -> Bool {
+  has_output() or session.check_calls(calls => not calls.unfinished.is_empty())
+}
 
 fn take_output() -> Text {
   claim last Session.take_outbox returned messages
@@ -92,7 +97,7 @@ fn send_remaining(edit connection: listener.Connection) {
   claim before Net.write(_, bytes) { last take_output returned taken and bytes == taken.bytes }
 
   connection.mark_idle()
-  while has_output() or session.check_calls(calls => not calls.unfinished.is_empty()) {
+  while is_client_waiting() {
     if not session.changed().wait_until(forever, () => has_output()) {
       fail listener.EndReason.draining
     }
