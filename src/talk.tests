@@ -226,3 +226,24 @@ test "however long a call or its successor takes, it ends before its client coun
     },
   )
 }
+
+fn main_with_one_slot() -> u8 {
+  has_listened = listener.serve(
+    "127.0.0.1",
+    scenarios.port,
+    listener.Options { ..options, max_connections: 1 },
+    _ => {},
+    connection => handle_connection(edit connection),
+    send_goodbye,
+  )
+  if has_listened { 0 } else { 1 }
+}
+
+test "a full server turns a newcomer away, and keeps the client that it has" {
+  scenarios.run(main_with_one_slot, () => {
+    expect exchange([:upload(:beach, 0)]) == ["uploaded"]
+    reply = scenarios.write_bytes("newcomer", Step.upload(:beach, 0).request(), 10s)
+    expect reply.bytes() == `{"type":"bye","reason":"server_full"}` + "\n" and reply.is_closed()
+    expect exchange([:open(:beach, :square)]) == ["opened", "done"]
+  })
+}
