@@ -6,6 +6,9 @@
 - **Is a very small crop better than none?** The spec gives no smallest size. If only a tight crop keeps the required subjects clear of the buttons, that's the answer.
 - **What does a subject that isn't required get?** It's kept whole and clear where that doesn't make the crop smaller, and the answer names it otherwise.
 - **Does the server lay out text?** It has no fonts, so a call describes its caption by the size of the box that the words need.
+- **Should `open` be refused when memory is short?** It isn't, so pictures that fill the server don't stop anyone's calls. But a full queue takes about 300 KB, and 300 clients with full queues overran a 64 MB limit: a third or more were reset with no `bye`, and some newcomers had no reply in 40 seconds. With 4 GB, all were served. The alternatives are to refuse calls with `server_busy`, or to admit about a tenth as many connections.
+- **Should a quick call go ahead of other clients' slow ones?** There's no such priority. Behind 20 clients' slow calls, a newcomer's first answer took three seconds.
+- **Should a malformed upload end the connection?** It does, even if only a subject is at fault, as with a box at x = -1, and the other pictures go with it. The alternative is to skip the grid whenever its size can be read.
 
 ## Rules that must always hold
 1. Every crop lies inside the picture, and has exactly the proportions that I asked for.
@@ -25,5 +28,6 @@
 - A successor takes its predecessor's place in the queue. A connection's calls start in order, four at a time.
 - Where the detail doesn't decide, the crop is centered on the subjects, or else on the picture, and the caption goes near the middle of the bottom edge. The crop avoids slicing through an optional subject that it can't keep.
 - A client that closes its sending side still gets its answers. A last line with no newline is ignored, and an upload whose grid is cut short is refused as a `bad_request`.
-- At a shutdown, a client that has closed its sending side, or is partway through a grid, gets up to four seconds more before its `bye`.
+- At a shutdown, a client that has closed its sending side, or is partway through a request, gets up to four seconds more before its `bye`.
+- An upload that there's no memory for is refused as `server_busy` once its grid has arrived, whatever else is wrong with its name or its boxes.
 - A request may pause for a minute, and take ten minutes in all to arrive. Notices wait while a grid is arriving or being analyzed.

@@ -71,7 +71,7 @@ Each call ends with one notice, which has its `call` and `label`. Notices come b
 
 `bye` ends the connection, and any unfinished calls with it. Its `reason` is `unreadable`, `line_too_long`, `idle`, `server_full` or `shutting_down`. `unreadable` follows the refusal of a malformed upload or of a line that's no request, since there's then no telling where the next one starts. If the server runs right out of memory, it may reset a connection with no `bye`.
 
-**Limits.** A side is at most 8,192, a grid 16,777,216 cells, a name 100 bytes and a line 64 KiB. A picture has up to 32 subjects, and a shape 16 buttons. A connection holds up to 256 unfinished calls, and 256 pictures with the cells of four of the largest grids between them. It's `idle` 30 minutes after its last request, but never while it has an unfinished call. A call gets 10 seconds of processor time: a usual one takes a millisecond or two, and the slowest that was tried takes about a second.
+**Limits.** A side is at most 8,192, a grid 16,777,216 cells, a name 100 bytes and a line 64 KiB. A picture has up to 32 subjects, and a shape 16 buttons. A connection holds up to 256 unfinished calls, and 256 pictures with the cells of four of the largest grids between them. It's `idle` 30 minutes after its last request, but never while it has an unfinished call. A call gets 10 seconds of processor time: a usual one takes a millisecond or two, and the slowest that a search for hard shapes found takes about three seconds.
 
 ## How it chooses
 1. An upload is analyzed once. A cell's *detail* is the most that it differs from a neighbor (src/detail.stet).
@@ -106,12 +106,12 @@ src/talk.stet handles a connection, src/session.stet and src/calls.stet hold its
 **Where the proofs stop.** Each is about one step: a request, a worker's turn or a write. That the steps share one session, that a worker takes up the call that the session gave it, and that the next step ever comes, are only tested. So it's tested, and not proved, that every call does end and that every queued message arrives.
 
 **Also only tested:**
-- Reading requests and grids, and the JSON that's written.
+- Reading requests and grids, even from a client that isn't reading yet, and the JSON that's written.
 - That no connection can see or change another's pictures. Several clients send generated requests at once, and each checks every line against a model of its own requests alone (src/talk.tests). They do share the server's time and memory, so a delay or `server_busy` can show that others are busy.
-- The detail scores, which optional subjects are kept when they don't all fit, and how good a layout looks. Small pictures are compared with trying every layout, and test/run.stet gives the built server the largest ones.
-- A client that closes its sending side, even partway through a grid, and a shutdown.
-- `failed` with `too_slow` or `server_busy`, under limits that are far smaller than the real ones. test/memory.stet fills the built server's memory, and checks that uploads are refused and that no client is left waiting.
+- The detail scores, that earlier optional subjects are preferred to later ones, and how good a layout looks. Small pictures are compared with trying every layout, and test/run.stet gives the built server the largest ones.
+- A client that closes its sending side, even partway through a grid, a shutdown, and a `bye` for `idle` or `server_full`.
+- `failed` with `too_slow` or `server_busy`, under limits that are far smaller than the real ones. test/memory.stet fills the built server's memory, and checks that uploads of any size are refused and that no client is left waiting.
 
-**Not tested:** `internal_error`, which takes a bug, and `server_full`.
+**Not tested:** a call that ends with `internal_error`, which takes a bug.
 
 **Checked at run time:** indexes, number ranges and overflow, and the limits on a request's sizes as it's read. If a check failed in a call's work, the call would end as `failed`.
