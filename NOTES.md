@@ -1,13 +1,6 @@
 # Notes
 
 ## Open questions about the spec
-- **Should a picture outlive its connection, or be shared between two?** The spec speaks of one tool, and of no accounts. So a picture belongs to the connection that uploaded it, and nobody else can see or change it.
-- **Should a move also redo calls that have finished?** The spec replaces only unfinished ones, so a finished answer stands. It names the revision of the boxes that it was made for, and the tool can open a new call.
-- **Is a very small crop better than none?** The spec gives no smallest size. If only a tight crop keeps the required subjects clear of the buttons, that's the answer.
-- **What does a subject that isn't required get?** It's kept whole and clear where that doesn't make the crop smaller, and the answer names it otherwise.
-- **Does the server lay out text?** It has no fonts, so a call describes its caption by the size of the box that the words need.
-- **Should `open` be refused when memory is short?** It isn't, so pictures that fill the server don't stop anyone's calls. But a full queue takes about 300 KB, and 300 clients with full queues overran a 64 MB limit: a third or more were reset with no `bye`, and some newcomers had no reply in 40 seconds. With 4 GB, all were served. The alternatives are to refuse calls with `server_busy`, or to admit about a tenth as many connections.
-- **Should a quick call go ahead of other clients' slow ones?** There's no such priority. Behind 20 clients' slow calls, a newcomer's first answer took three seconds.
 - **Should a malformed upload end the connection?** It does, even if only a subject is at fault, as with a box at x = -1, and the other pictures go with it. The alternative is to skip the grid whenever its size can be read.
 
 ## Rules that must always hold
@@ -20,6 +13,13 @@
 7. A picture is analyzed once, however many shapes I ask for and however often I move a box.
 
 ## Other rules
+- A picture belongs to the connection that uploaded it, and nobody else can see or change it.
+- A move leaves finished calls alone. Each answer names the revision of the boxes that it was made for.
+- There's no smallest crop. If only a tight one keeps the required subjects clear of the buttons, that's the answer.
+- An optional subject never makes a crop smaller. It's kept whole and clear where it can be, and the answer names it otherwise.
+- A caption is only a box. The server lays out no text.
+- `open` isn't refused when memory is short, so pictures that fill the server don't stop anyone's calls. A full queue takes about 300 KB, and clients whose queues overrun the memory may be reset.
+- Quick calls get no priority over other clients' slow ones.
 - Proportions are never rounded. A 1200 by 628 frame needs a crop that's a multiple of 300 by 157 cells, so a coarse grid can be `picture_too_small`.
 - Things that only touch along an edge don't cover each other. Subjects may overlap one another, and so may buttons.
 - A subject's box has to lie inside the picture, and a button inside the frame, or the request is refused. A caption that's larger than its frame makes the call `impossible`.
