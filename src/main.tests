@@ -279,13 +279,14 @@ test "a request at each limit is accepted, and one just past it isn't" {
   })
 }
 
-test "a malformed upload or a line that's no request is refused, and ends the connection" {
+test "an upload with no readable size or a line that's no request ends the connection" {
   with_server(() => {
     for number, request in [
-      upload("beach", [], extent(4097, 4096)),
+      `{"type":"upload","picture":"beach"}`,
       upload("beach", [], extent(0, 8)),
-      upload("beach", [subject("ann", rect(-1, 6, 2, 2))]),
-      upload("beach", []).replace("subjects", "subject"),
+      upload("beach", [], extent(8193, 8)),
+      upload("beach", [], `{"width":"120","height":80}`),
+      upload("beach", [], "{extent(12, 8)},\"size\":{extent(12, 8)}"),
       upload("beach", []).replace("upload", "send"),
       "hello",
     ] {
@@ -297,6 +298,100 @@ test "a malformed upload or a line that's no request is refused, and ends the co
       expect reply.is_closed()
     }
   })
+}
+
+// A request to upload a grid whose cells are all 100, and nothing after it.
+fn photo(picture: Str, subjects: [Str], width: Int = 120, height: Int = 80) -> Text {
+  upload(picture, subjects, extent(width, height)).cut('\n').0 + "\n" + "d".repeat(width * height)
+}
+
+fn bad_subject() -> Text { subject("bob", rect(-1, 10, 20, 20)) }
+
+fn bad_request(message: Str) -> Text {
+  object([("type", `"refused"`), ("reason", `"bad_request"`), ("message", json.quote(message))])
+}
+
+fn bad_box_refused() -> Text { bad_request(`"subjects[0].box.x": must be 0 to 8191`) }
+
+fn open_square() -> Text { open("beach", "square", extent(1080, 1080)) + "\n" }
+
+fn opened_square(call: Int) -> Text {
+  "\{\"type\":\"opened\",\"call\":{call},\"label\":\"square\"}"
+}
+
+fn done_square(call: Int) -> Text {
+  "\{\"type\":\"done\",\"call\":{call},\"label\":\"square\",\"revision\":1,\"crop\":{rect(0, 0, 80, 80)},\"lost\":[]}"
+}
+
+// Uploads the beach on a new connection, and sends the text. It expects the replies in order, and
+// one answer for each square.
+fn check_after_beach(text: Str, replies: [Text], square_count: Int) {
+  beach = photo("beach", [subject("ann", rect(20, 30, 16, 30))])
+  lines = read_to_end(send_and_close(beach + text))
+  expect lines[0] == uploaded
+  expect lines[1..].filter(line => not line.contains(`"done"`)) == replies
+  expect lines.filter(line => line.contains(`"done"`)).sorted()
+    == List.filled_by(square_count, at => done_square(at + 1))
+}
+
+test "a malformed upload costs none of the calls around it" {
+  with_server(() => simulate(only: [], () => {
+    check_after_beach(
+      open_square().repeat(3) + photo("crowd", [bad_subject()]) + open_square(),
+      [opened_square(1), opened_square(2), opened_square(3), bad_box_refused(), opened_square(4)],
+      4,
+    )
+  }))
+}
+
+test "each malformed upload in a batch says what's wrong, and leaves its name free" {
+  box = rect(0, 10, 20, 20)
+  crowd = List.filled_by(33, number => subject("{number}", box))
+  uploads = [
+    photo("crowd", [subject("bob", rect(0, 10, 0, 20))]),
+    photo("crowd", [subject("bob", `{"x":1.5,"y":10,"width":20,"height":20}`)]),
+    photo("crowd", crowd),
+    photo("crowd", [object([("name", `"bob"`), ("box", box), ("confidence", "0.9")])]),
+    photo("crowd", []).replace(`"picture":"crowd",`, ""),
+    photo("x".repeat(101), []),
+    photo("crowd", []).replace("subjects", "subject"),
+    photo("crowd", []),
+  ]
+  replies: List<Text> = [
+    bad_request(`"subjects[0].box.width": must be 1 to 8192`),
+    bad_request(`"subjects[0].box.x": must be a whole number`),
+    bad_request(`"subjects": must have at most 32 items`),
+    bad_request(`"subjects[0].confidence": line 1: the name at column 139 isn't allowed here`),
+    bad_request(`"picture": is needed`),
+    bad_request(`"picture": must have 1 to 100 bytes`),
+    bad_request(`"subject": line 1: subject isn't allowed here. Did you mean subjects?`),
+    `{"type":"uploaded","picture":"crowd","revision":1}`,
+  ]
+  with_server(() => check_after_beach(uploads.join(""), replies, 0))
+}
+
+test "a grid with too many cells is passed over" {
+  (width, height) = each((4097, 4096), (6000, 4000))
+  replies = [bad_request(`"size": has too many cells`), opened_square(1)]
+  with_server(() => check_after_beach(photo("big", [], width, height) + open_square(), replies, 1))
+}
+
+test "a malformed upload's grid isn't taken for a request" {
+  line = photo("crowd", [bad_subject()], 36, 1).cut('\n').0
+  text = "{line}\n{forget("beach")}\n{open_square()}"
+  with_server(() => check_after_beach(text, [bad_box_refused(), opened_square(1)], 1))
+}
+
+test "a malformed upload leaves the picture that has its name alone" {
+  text = photo("beach", [bad_subject()]) + move("beach", "ann", rect(50, 30, 16, 30)) + "\n"
+  replies = [bad_box_refused(), `{"type":"moved","picture":"beach","revision":2}`]
+  with_server(() => check_after_beach(text, replies, 0))
+}
+
+test "a malformed upload whose grid is cut short is refused just once" {
+  request = photo("crowd", [bad_subject()])
+  text = open_square() + request[..request.size - 9600 + each(0, 5000, 9599)]
+  with_server(() => check_after_beach(text, [opened_square(1), bad_box_refused()], 1))
 }
 
 test "a grid may hold line feeds, and arrive in pieces" {
