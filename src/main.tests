@@ -388,6 +388,23 @@ test "a malformed upload leaves the picture that has its name alone" {
   with_server(() => check_after_beach(text, replies, 0))
 }
 
+test "an upload is refused as malformed even if there's no room or no memory for it" {
+  with_server(() => {
+    _ = send("a", [upload("beach", [])])
+    if each(true, false) {
+      for number in 1..256 { _ = send("a", [upload("{number}", [])]) }
+
+      expect refusal("a", upload("crowd", [])) == "too_many_pictures"
+    } else {
+      runtime.simulate_memory_shortage(true)
+      expect refusal("a", upload("crowd", [])) == "server_busy"
+    }
+
+    expect send("a", [photo("crowd", [bad_subject()]) + open("beach", "wide", extent(12, 8))])
+      == [bad_box_refused(), opened_wide, done_wide]
+  })
+}
+
 test "a malformed upload whose grid is cut short is refused just once" {
   request = photo("crowd", [bad_subject()])
   text = open_square() + request[..request.size - 9600 + each(0, 5000, 9599)]

@@ -18,7 +18,33 @@ type Place = Int where 0 <= it <= 5
 // A square crop has to be just where the subject is, and a tall one can't hold it.
 type Frame = square | tall
 
-type Step = upload(Photo, Place) | open(Photo, Frame) | move(Photo, Place) | forget(Photo)
+// What can be wrong with an upload whose size can be read. Each spoils a good line by replacing
+// one part of it.
+table Flaw         | good: Str    | bad: Str {
+  negative_place   | "'x':0"      | "'x':-1"
+  far_place        | "'x':0"      | "'x':8192"
+  fractional_place | "'x':0"      | "'x':0.5"
+  huge_place       | "'x':0"      | "'x':1e999"
+  repeated_place   | "'x':0"      | "'x':0,'x':0"
+  missing_place    | "'x':0,"     | ""
+  empty_name       | "'ann'"      | "''"
+  null_name        | "'ann'"      | "null"
+  half_an_emoji    | "'ann'"      | `'\ud83d'`
+  inner_size       | "'ann'"      | "'ann','type':'open','size':\{'width':3,'height':3}"
+  misspelled_field | "'subjects'" | "'subject'"
+  repeated_picture | "'picture'"  | "'picture':'beach','picture'"
+  outer_width      | "'picture'"  | "'width':3,'picture'"
+}
+
+type Side = Int where 1 <= it <= 40
+
+type Step =
+  | upload(Photo, Place)
+  | malformed(Photo, Flaw, Side, Side)
+  | open(Photo, Frame)
+  | move(Photo, Place)
+  | forget(Photo)
+
 type Steps = List<Step> where it.size <= 40
 
 // Writes JSON with single quotes, which are easier to read in a string.
@@ -31,6 +57,15 @@ fn Step.request(self) -> Text {
     :upload(photo, place) => {
       grid = "'size':\{'width':12,'height':8},'subjects':[\{'name':'ann','box':{box(place)}}]"
       object("'type':'upload','picture':'{photo.name}',{grid}") + "\n" + "#".repeat(96)
+    }
+    :malformed(photo, flaw, width, height) => {
+      size = "'size':\{'width':{width},'height':{height}}"
+      subjects = "'subjects':[\{'name':'ann','box':{box(0)}}]"
+      members = "'picture':'{photo.name}',{subjects},{size},'type':'upload'"
+
+      // The grid is made of requests, so it shows if any of it is read as one.
+      grid = Step.forget(photo).request().repeat(width * height).first_bytes(width * height)
+      object(members.replace(flaw.good, flaw.bad)) + "\n" + grid
     }
     :open(photo, frame) => {
       shape = "\{'frame':\{'width':8,'height':{if frame is :square { 8 } else { 16 }}}}"
@@ -60,6 +95,19 @@ type Model {
   last_call: Int = 0,
 }
 
+// The words of a bad_request come from the JSON reader, and main.tests checks them.
+fn malformed(step: Step) -> Text {
+  _ = protocol.parse(step.request().cut('\n').0) catch e {
+    return json.object()
+      .put("type", "refused")
+      .put("reason", "bad_request")
+      .put("message", e.public_message())
+      .finish()
+  }
+
+  panic("a malformed upload was accepted")
+}
+
 // Returns the reply that's due.
 fn Model.reply(edit self, step: Step) -> Text {
   match step {
@@ -69,6 +117,7 @@ fn Model.reply(edit self, step: Step) -> Text {
       @photos[photo] = Boxes { revision: 1, place }
       object("'type':'uploaded','picture':'{photo.name}','revision':1")
     }
+    :malformed(_, _, _, _) => malformed(step)
     :open(photo, frame) => {
       revision = (@photos.get(photo) else return missing).revision
       @last_call += 1
@@ -161,10 +210,11 @@ test "long sessions agree too, and reach every kind of message" {
     var steps = List<Step>()
     for _ in 0..200 {
       (photo, place) = (Photo.all[rng.below(2)], rng.below(6))
-      steps.push(match rng.below(10) {
+      steps.push(match rng.below(11) {
         0 => :forget(photo)
         1..=2 => :upload(photo, place)
         3..=4 => :move(photo, place)
+        5 => :malformed(photo, Flaw.all[rng.below(Flaw.all.size)], 1 + rng.below(40), 1 + place)
         else => :open(photo, Frame.all[rng.below(2)])
       })
     }
@@ -176,6 +226,24 @@ test "long sessions agree too, and reach every kind of message" {
     kinds = tasks.map(sessions, steps => run_client(steps)).flat_map(each_one => each_one)
     expect Set.of(kinds).size == 9
   }))
+}
+
+test "no flaw in an upload costs a picture, a call or the next request" {
+  bad = Step.malformed(:beach, each(Flaw.all), each(1, 36, 37), each(1, 40))
+  with_server(() => {
+    _ = run_client([:upload(:beach, 0), :open(:beach, :square), bad, bad, :move(:beach, 1), bad])
+  })
+}
+
+test "a malformed upload is passed over exactly, wherever the network splits it" {
+  request = Step.malformed(:beach, :negative_place, 40, 2).request()
+  text = request + Step.open(:beach, :square).request()
+  with_server(() => {
+    expect exchange([:upload(:beach, 0)]) == ["uploaded"]
+    for at in 0..text.size {
+      expect exchange_text(text[..at]) + exchange_text(text[at..]) == ["refused", "opened", "done"]
+    }
+  })
 }
 
 // Work takes no time in a scene, so this stands in for a server that's far behind with its calls.
@@ -202,7 +270,11 @@ fn slow_main(delay: Duration) -> u8 {
 
 // Returns the type of each line that comes back.
 fn exchange(steps: [Step]) -> List<Text> {
-  reply = scenarios.write_bytes("a", steps.map(step => step.request()).join(""), 1s)
+  exchange_text(steps.map(step => step.request()).join(""))
+}
+
+fn exchange_text(text: Str) -> List<Text> {
+  reply = scenarios.write_bytes("a", text, 1s)
   reply.bytes().utf8_lossy().lines().map(line => json.parse(line).at("type").text())
 }
 
