@@ -1,7 +1,8 @@
 # Notes
 
 ## Open questions about the spec
-- **Should a malformed upload end the connection?** It does, even if only a subject is at fault, as with a box at x = -1, and the other pictures go with it. The alternative is to skip the grid whenever its size can be read.
+- **Can a `size` with a third field be read?** It's to have "just one `width` and one `height`", which is taken to mean nothing else, so the connection ends. A field such as `"channels": 3` may mean a longer grid, whose rest would be taken for requests.
+- **Should a line that isn't quite JSON end the connection?** It does, even if the only fault is a `NaN` in a box, which Python writes by default, or a name that isn't UTF-8.
 
 ## Rules that must always hold
 1. Every crop lies inside the picture, and has exactly the proportions that I asked for.
@@ -11,6 +12,8 @@
 5. Once my move is confirmed, I never get an answer that was made for the old boxes.
 6. While I'm connected, each call ends exactly once, and a replaced call names the successor that carries on its work.
 7. A picture is analyzed once, however many shapes I ask for and however often I move a box.
+8. A refused upload whose size can be read costs me nothing else: my pictures stay as they were, and each of my calls still ends once.
+9. When an upload's size can be read, no byte of its grid is ever taken for a request, and no byte of my next request is taken for its grid.
 
 ## Other rules
 - A picture belongs to the connection that uploaded it, and nobody else can see or change it.
@@ -29,5 +32,6 @@
 - Where the detail doesn't decide, the crop is centered on the subjects, or else on the picture, and the caption goes near the middle of the bottom edge. The crop avoids slicing through an optional subject that it can't keep.
 - A client that closes its sending side still gets its answers. A last line with no newline is ignored, and an upload whose grid is cut short is refused as a `bad_request`.
 - At a shutdown, a client that has closed its sending side, or is partway through a request, gets up to four seconds more before its `bye`.
-- An upload that there's no memory for is refused as `server_busy` once its grid has arrived, whatever else is wrong with its name or its boxes.
+- A malformed upload is refused as soon as its line is read, and isn't refused again if its grid is cut short.
+- A well-formed upload that there's no memory for is refused as `server_busy` once its grid has arrived, whatever else is wrong with its name or its boxes.
 - A request may pause for a minute, and take ten minutes in all to arrive. Notices wait while a grid is arriving or being analyzed.

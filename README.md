@@ -69,7 +69,13 @@ Each call ends with one notice, which has its `call` and `label`. Notices come b
 | `canceled` | The picture was forgotten |
 | `failed` | The server gave up, with the `reason` `too_slow`, `server_busy` or `internal_error`. The shape may still be possible |
 
-`bye` ends the connection, and any unfinished calls with it. Its `reason` is `unreadable`, `line_too_long`, `idle`, `server_full` or `shutting_down`. `unreadable` follows the refusal of a malformed upload or of a line that's no request, since there's then no telling where the next one starts. If the server runs right out of memory, it may reset a connection with no `bye`.
+`bye` ends the connection, and any unfinished calls with it. Its `reason` is `unreadable`, `line_too_long`, `idle`, `server_full` or `shutting_down`. If the server runs right out of memory, it may reset a connection with no `bye`.
+
+**Malformed requests** are refused as `bad_request`. The connection carries on if the server can tell where the next request starts, which is in two cases:
+- The line is an upload whose *size can be read*. That's a JSON object with one `type`, which is `upload`, and one `size`, which has one `width`, one `height` and nothing else. Each is a whole number from 1 to 8,192, written without a point (`12e1` is malformed, but can be read). The width times height bytes that follow are passed over, even if that's more cells than a picture may have, so send the whole grid whatever the reply. The reason is `bad_request` even if the name is taken, or there's no room or memory.
+- The line is a JSON object whose `type` is `open`, `move` or `forget`, with no repeated name, byte-order mark or half of a surrogate pair, and at most 100 levels.
+
+After any other malformed line, the refusal is followed by `bye` with `unreadable`. That includes one with `NaN` or with bytes that aren't UTF-8, since it isn't JSON. A line of over 64 KiB gets only `bye` with `line_too_long`, whatever it holds.
 
 **Limits.** A side is at most 8,192, a grid 16,777,216 cells, a name 100 bytes and a line 64 KiB. A picture has up to 32 subjects, and a shape 16 buttons. A connection holds up to 256 unfinished calls, and 256 pictures with the cells of four of the largest grids between them. It's `idle` 30 minutes after its last request, but never while it has an unfinished call. A call gets 10 seconds of processor time: a usual one takes a millisecond or two, and the slowest that a search for hard shapes found takes about three seconds.
 

@@ -2,7 +2,7 @@
 // line is followed by its grid.
 import json { Json }
 import ./detail
-import ./geometry { Extent, Rect }
+import ./geometry { Extent, Length, Rect }
 import ./rules { Shape }
 
 const max_subjects = 32
@@ -98,6 +98,29 @@ pub fn parse(line: [u8]) -> Request fails json.Error { json.decode_strict<Reques
 pub fn is_whole_request(line: [u8]) -> Bool {
   request = json.parse_object(line) else return false
   request.member("type") is :text("open" | "move" | "forget")
+}
+
+// The size of the grid that follows an upload's line, however malformed the rest of the line is.
+// It's none if there's any doubt, since a wrong size would mistake where the next request starts.
+pub fn grid_size(line: [u8]) -> Extent? {
+  lenient = json.Options { allow_duplicates: true, keep_deeper_raw: true }
+  request = json.parse_with(line, lenient) catch _ { return none }
+  if (try sole_member(request.root(), "type")).as_text() != "upload" { return none }
+  size = try sole_member(request.root(), "size")
+  if (try size.as_object()).count() != 2 { return none }
+  Extent { width: try read_side(size.at("width")), height: try read_side(size.at("height")) }
+}
+
+fn sole_member(object: json.Node, name: Str) -> json.Node? {
+  members = try object.as_object()
+  if members.filter(member => member.name == name).size == 1 { object.at(name) } else { none }
+}
+
+// A whole number that's written without a point, such as 120 or 12e1.
+fn read_side(side: json.Node) -> Length? {
+  :number(written) = side.value() else return none
+  if written.has('.') { return none }
+  side.decimal(1, geometry.max_side, places: 0) catch _ { return none }
 }
 
 pub fn Message.line(self) -> Text { json.encode(self) + "\n" }

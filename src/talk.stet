@@ -114,7 +114,9 @@ fn handle_line(edit connection: listener.Connection, line: [u8]) {
   request = protocol.parse(line) catch e {
     refuse(:bad_request, e.public_message())
     if protocol.is_whole_request(line) { return }
-    fail Unreadable {}
+    size = protocol.grid_size(line) else fail Unreadable {}
+    send_outbox(edit connection)  // Replies shouldn't wait for the grid to arrive.
+    return skip_grid(edit connection, size.area())
   }
 
   run(edit connection, request) catch Refusal(reason) { refuse(reason, reason.message) }
@@ -171,11 +173,14 @@ fn run(edit connection: listener.Connection, request: Request) {
 // A grid that there's no memory for is skipped. Waiting to read it would end the whole connection.
 fn read_grid(edit connection: listener.Connection, cells: Size) -> List<u8> {
   if workers.has_memory_for(cells) { return connection.read_exact(cells) }
+  skip_grid(edit connection, cells)
+  fail Refusal.server_busy
+}
 
+// It goes a piece at a time, so that a grid of any size takes little memory.
+fn skip_grid(edit connection: listener.Connection, cells: Size) {
   var unread: Int = cells
   while unread > 0 { unread -= connection.read_some(min(unread, 64 << 10)).size }
-
-  fail Refusal.server_busy
 }
 
 fn goodbye(reason: ByeReason) -> Text { Message.bye(Bye { reason }).line() }
