@@ -110,16 +110,38 @@ fn send_remaining(edit connection: listener.Connection) {
 data Unreadable {}
 
 fn handle_line(edit connection: listener.Connection, line: [u8]) {
+  // Only a line whose size can't be read is unreadable.
+  claim if fails Unreadable(_) { protocol.grid_size(line) is none }
+
+  // A malformed line leads to nothing but one refusal, and the skipping of any grid.
+  claim never uses session.change except [run, refuse, send_outbox]
+  claim before run(_, request) { protocol.parse(line: line) returned request }
+  claim if not line.trim().is_empty() and run never called {
+    refuse(reason: :bad_request) called
+      and refuse.calls.size == 1
+      and if succeeds {
+        has_taken(connection, old connection, protocol.grid_size(line)?.area() else 0)
+      }
+  }
+
   if line.trim().is_empty() { return }
   request = protocol.parse(line) catch e {
     refuse(:bad_request, e.public_message())
+    if protocol.grid_size(line) is some(size) {
+      send_outbox(edit connection)  // Replies shouldn't wait for the grid to arrive.
+      return skip_grid(edit connection, size.area())
+    }
+
     if protocol.is_whole_request(line) { return }
-    size = protocol.grid_size(line) else fail Unreadable {}
-    send_outbox(edit connection)  // Replies shouldn't wait for the grid to arrive.
-    return skip_grid(edit connection, size.area())
+    fail Unreadable {}
   }
 
   run(edit connection, request) catch Refusal(reason) { refuse(reason, reason.message) }
+}
+
+// Whether just `count` more bytes of the client's input have been used up.
+spec fn has_taken(now: listener.Connection, before: listener.Connection, count: Int) -> Bool {
+  now.consumed.size == before.consumed.size + count
 }
 
 fn refuse(reason: Refusal, message: Str) {
@@ -137,6 +159,15 @@ fn run(edit connection: listener.Connection, request: Request) {
   claim before Session.forget(_, name) { request is :forget(named) and name == named.picture }
   claim before workers.analyze(upload, _) { request == :upload(upload) }
   claim workers.analyze.calls.size <= 1
+
+  // Whether it's accepted or refused, an upload takes its whole grid from the input, and no more.
+  claim if succeeds or fails Refusal(_) {
+    has_taken(
+      connection,
+      old connection,
+      if request is :upload(upload) { upload.size.area() } else { 0 },
+    )
+  }
 
   // Only the session can refuse a request, unless it's an upload.
   claim match request {
@@ -172,6 +203,12 @@ fn run(edit connection: listener.Connection, request: Request) {
 
 // A grid that there's no memory for is skipped. Waiting to read it would end the whole connection.
 fn read_grid(edit connection: listener.Connection, cells: Size) -> List<u8> {
+  claim if succeeds {
+    connection.consumed == (old connection).consumed + result and result.size == cells
+  }
+
+  claim if fails Refusal(_) { has_taken(connection, old connection, cells) }
+
   if workers.has_memory_for(cells) { return connection.read_exact(cells) }
   skip_grid(edit connection, cells)
   fail Refusal.server_busy
@@ -179,8 +216,14 @@ fn read_grid(edit connection: listener.Connection, cells: Size) -> List<u8> {
 
 // It goes a piece at a time, so that a grid of any size takes little memory.
 fn skip_grid(edit connection: listener.Connection, cells: Size) {
+  claim if succeeds { has_taken(connection, old connection, cells) }
+
   var unread: Int = cells
-  while unread > 0 { unread -= connection.read_some(min(unread, 64 << 10)).size }
+  while unread > 0 {
+    invariant unread >= 0 and has_taken(connection, old connection, cells - unread)
+
+    unread -= connection.read_some(min(unread, 64 << 10)).size
+  }
 }
 
 fn goodbye(reason: ByeReason) -> Text { Message.bye(Bye { reason }).line() }
