@@ -411,6 +411,17 @@ test "a malformed upload whose grid is cut short is refused just once" {
   with_server(() => check_after_beach(text, [opened_square(1), bad_box_refused()], 1))
 }
 
+test "a client that stalls in a malformed upload's grid is refused, and later told goodbye" {
+  request = photo("crowd", [bad_subject()])
+  reason = each("idle", "shutting_down")
+  with_server(() => {
+    expect send("a", [request[..request.size - 100]]) == [bad_box_refused()]
+    if reason == "shutting_down" { send_sigterm() }
+    wait(61s)
+    expect write_bytes("a", "", 1s).bytes() == "\{\"type\":\"bye\",\"reason\":\"{reason}\"}\n"
+  })
+}
+
 test "a grid may hold line feeds, and arrive in pieces" {
   with_server(() => {
     request = upload("beach", []).replace("#", "\n")

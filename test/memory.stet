@@ -46,9 +46,10 @@ fn fill_memory(socket: net.Conn) {
 // A grid of any size is refused without delay, even if there's no room to read it, and the client
 // keeps its connection and its pictures.
 fn check_refusals(socket: net.Conn) {
-  for side in [64, 256, 300, 512, 1024, 2048, 3000, 4096] {
+  for side in [64, 256, 300, 512, 1024, 2048, 3000, 4096, 4097, 8192] {
+    reason = if side <= 4096 { "server_busy" } else { "bad_request" }
     reply = tasks.limit_waits(20s, () => upload(socket, "extra", side))
-    if not reply.contains(`"reason":"server_busy"`) { panic("a side of {side} got {reply}") }
+    if not reply.contains("\"reason\":\"{reason}\"") { panic("a side of {side} got {reply}") }
     if not has_first_picture(socket) { panic("a side of {side} cost the client its picture") }
   }
 }

@@ -141,6 +141,26 @@ fn check_sending_ahead(port: net.Port) {
   for _ in 0..4 { client.read_one_with(`"uploaded"`) }
 }
 
+// The largest size that can be read has four times the cells that a picture may. The call is still
+// running while that grid is passed over.
+fn check_malformed_upload(port: net.Port) {
+  var client = Client(port)
+  client.upload("a", side, crowd(), List.filled(side * side, u8(0)))
+  client.open("a", largest_shape(slow_caption_height))
+  client.upload("b", 8192, [], List.filled(8192 * 8192, u8('x')))
+  client.upload("b", 1, [], [0])
+  Net.shutdown(client.socket)
+  client.read_one_with(`"uploaded"`)
+  client.read_one_with(`"opened"`)
+  lines = client.read_to_end().sorted()
+  if lines.size != 3
+      or not lines[0].contains("no_room_for_caption")
+      or not lines[1].contains("too many cells")
+      or not lines[2].contains(`"uploaded"`) {
+    panic("expected a notice, a refusal and an upload in {lines}")
+  }
+}
+
 // The call is still running when the grid turns out to be short.
 fn check_short_grid(port: net.Port) {
   var client = Client(port)
@@ -171,6 +191,7 @@ fn main() {
   check_move_during_work(edit client)
   check_many_clients(port)
   check_sending_ahead(port)
+  check_malformed_upload(port)
   check_short_grid(port)
 
   // A shutdown doesn't wait for unfinished calls, and says goodbye even to a client that has closed
