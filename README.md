@@ -101,6 +101,7 @@ src/talk.stet handles a connection, src/session.stet and src/calls.stet hold its
 - An `open`, a `move` or a `forget` is accepted unless it names something that isn't there, a box or a button is out of bounds, or an `open` finds 256 unfinished calls. So is an upload with a new name and valid subjects, if the connection has room and the server gets to analyze it. A refusal changes no picture and no call.
 - A new call has the shape that was asked for. Every unfinished call has its picture's latest boxes.
 - A move changes only the named box. It replaces each unfinished call on its picture with a new one for the same request, and queues a notice that names it. A `forget` cancels them. Other pictures and their calls are left alone.
+- Once its size has been read, an upload never leads to `unreadable`. Whether it's accepted or refused, it takes just width times height bytes from the input, unless the connection ends first. A malformed line gets one `bad_request`, and changes no picture and no call.
 - Only an upload leads to an analysis. Calls and moves share the one that the picture has.
 
 **Proved** of the messages that are queued for a connection:
@@ -112,8 +113,8 @@ src/talk.stet handles a connection, src/session.stet and src/calls.stet hold its
 **Where the proofs stop.** Each is about one step: a request, a worker's turn or a write. That the steps share one session, that a worker takes up the call that the session gave it, and that the next step ever comes, are only tested. So it's tested, and not proved, that every call does end and that every queued message arrives.
 
 **Also only tested:**
-- Reading requests and grids, even from a client that isn't reading yet, and the JSON that's written.
-- That no connection can see or change another's pictures. Several clients send generated requests at once, and each checks every line against a model of its own requests alone (src/talk.tests). They do share the server's time and memory, so a delay or `server_busy` can show that others are busy.
+- Splitting the input into lines, and reading a request or a malformed upload's size from one. So are reading from a client that isn't reading yet, and the JSON that's written.
+- That no connection can see or change another's pictures. Several clients send generated requests at once, malformed uploads among them, and each checks every line against a model of its own requests alone (src/talk.tests). They do share the server's time and memory, so a delay or `server_busy` can show that others are busy.
 - The detail scores, that earlier optional subjects are preferred to later ones, and how good a layout looks. Small pictures are compared with trying every layout, and test/run.stet gives the built server the largest ones.
 - A client that closes its sending side, even partway through a grid, a shutdown, and a `bye` for `idle` or `server_full`.
 - `failed` with `too_slow` or `server_busy`, under limits that are far smaller than the real ones. test/memory.stet fills the built server's memory, and checks that uploads of any size are refused and that no client is left waiting.
