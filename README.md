@@ -113,7 +113,8 @@ src/talk.stet handles a connection, src/session.stet and src/calls.stet hold its
 **Where the proofs stop.** Each is about one step: a request, a worker's turn or a write. That the steps share one session, that a worker takes up the call that the session gave it, and that the next step ever comes, are only tested. So it's tested, and not proved, that every call does end and that every queued message arrives.
 
 **Also only tested:**
-- Splitting the input into lines, and reading a request or a malformed upload's size from one. So are reading from a client that isn't reading yet, and the JSON that's written.
+- Splitting the input into lines, and reading a request or a malformed upload's size from one.
+- Reading from a client that isn't reading yet, and the JSON that's written.
 - That no connection can see or change another's pictures. Several clients send generated requests at once, malformed uploads among them, and each checks every line against a model of its own requests alone (src/talk.tests). They do share the server's time and memory, so a delay or `server_busy` can show that others are busy.
 - The detail scores, that earlier optional subjects are preferred to later ones, and how good a layout looks. Small pictures are compared with trying every layout, and test/run.stet gives the built server the largest ones.
 - A client that closes its sending side, even partway through a grid, a shutdown, and a `bye` for `idle` or `server_full`.
