@@ -1,25 +1,27 @@
 # Notes
 
 ## Open questions about the spec
-- **Can a `size` with a third field be read?** It's to have "just one `width` and one `height`", which is taken to mean nothing else, so the connection ends. A field such as `"channels": 3` may mean a longer grid, whose rest would be taken for requests.
-- **Should a line that isn't quite JSON end the connection?** It does, even if the only fault is a `NaN` in a box, which Python writes by default, or a name that isn't UTF-8.
+- **Is a tie between the top and bottom bars settled before the left and right ones are looked at?** It is: the top bar is the thinner, even if the other choice would have let the side bars be more nearly equal. It only matters in a view with bars in both directions.
 
 ## Rules that must always hold
 1. Every crop lies inside the picture, and has exactly the proportions that I asked for.
 2. A required subject is never cut, and neither a button nor the caption covers any of it.
 3. My caption has the size that I asked for, is wholly on screen, and is under no button.
-4. I'm told that a shape is impossible only when it really is.
+4. I'm told that a shape is impossible only when it really is: no crop will do, and nor will any view that my `pad` allows. Bars never make up for a grid that's too coarse for any crop.
 5. Once my move is confirmed, I never get an answer that was made for the old boxes.
 6. While I'm connected, each call ends exactly once, and a replaced call names the successor that carries on its work.
 7. A picture is analyzed once, however many shapes I ask for and however often I move a box.
 8. A refused upload whose size can be read costs me nothing else: my pictures stay as they were, and each of my calls still ends once.
 9. When an upload's size can be read, no byte of its grid is ever taken for a request, and no byte of my next request is taken for its grid.
+10. I get bars only when no crop would do, and then never more than I allowed, or than are needed.
+11. A padded picture is never stretched, and its required subjects and caption are as safe as in a crop.
+12. There's never a bar on one side while the opposite side of the picture is cut off.
 
 ## Other rules
 - A picture belongs to the connection that uploaded it, and nobody else can see or change it.
 - A move leaves finished calls alone. Each answer names the revision of the boxes that it was made for.
-- There's no smallest crop. If only a tight one keeps the required subjects clear of the buttons, that's the answer.
-- An optional subject never makes a crop smaller. It's kept whole and clear where it can be, and the answer names it otherwise.
+- There's no smallest crop. If only a tight one keeps the required subjects clear of the buttons, that's the answer, even with a `pad`.
+- An optional subject never makes a crop smaller or a view larger, though it may make the bars unequal. It's kept whole and clear where it can be, and the answer names it otherwise.
 - A caption is only a box. The server lays out no text.
 - `open` isn't refused when memory is short, so pictures that fill the server don't stop anyone's calls. A full queue takes about 300 KB, and clients whose queues overrun the memory may be reset.
 - Quick calls get no priority over other clients' slow ones.
@@ -30,6 +32,9 @@
 - A picture's name can't be reused until it's forgotten, and its revisions then start again at 1. A call's number is never reused on its connection.
 - A successor takes its predecessor's place in the queue. A connection's calls start in order, four at a time.
 - Where the detail doesn't decide, the crop is centered on the subjects, or else on the picture, and the caption goes near the middle of the bottom edge. The crop avoids slicing through an optional subject that it can't keep.
+- A `pad` of 0 allows no bars, but still asks for `needs`. A `pad` of `null` is the same as none, and one that's written as `40.0` or `4e1` is a `bad_request`, like any other whole number.
+- The bars are never made less equal so that the caption can fit on one. Among the places that are off the picture, it's chosen as in a crop.
+- An upload's `size` with a third field can't be read, and a line that isn't JSON, even by one `NaN`, can't be either. Both end the connection.
 - A client that closes its sending side still gets its answers. A last line with no newline is ignored, and an upload whose grid is cut short is refused as a `bad_request`.
 - At a shutdown, a client that has closed its sending side, or is partway through a request, gets up to four seconds more before its `bye`.
 - A malformed upload is refused as soon as its line is read, and isn't refused again if its grid is cut short.
