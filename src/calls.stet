@@ -234,7 +234,7 @@ pub spec fn tells(message: Message, call: Call, report: Report) -> Bool {
       and notice.call == call.id
       and notice.label == call.request.label
       and notice.revision == call.picture.revision
-      and notice.crop == layout.crop
+      and notice.crop == layout.view
       and notice.caption == layout.caption
       and notice.lost == lost
     :finished(:impossible(reason)) => message is :impossible(notice)
@@ -259,7 +259,7 @@ fn notice_of(call: Call, report: Report) -> Message {
       call: call.id,
       label,
       revision,
-      crop: layout.crop,
+      crop: layout.view,
       caption: layout.caption,
       lost,
     })

@@ -2,21 +2,21 @@
 // changed freely, since only safe layouts are ever compared.
 import ./area { Area }
 import ./detail { DetailMap }
-import ./geometry { Extent, Length, Rect }
+import ./geometry { Extent, Length, Rect, View }
 import ./rules { Layout, Shape, is_safe }
 import ./zoom { Zoom }
 
-// A crop's cost is in shares of the picture's detail, so that leaving all of it out costs 1.
-const off_center_cost = 3.0  // times the square of how far the subjects are from the crop's middle
+// A view's cost is in shares of the picture's detail, so that leaving all of it out costs 1.
+const off_center_cost = 3.0  // times the square of how far the subjects are from the view's middle
 const tie_break_cost = 0.05  // the same for the picture's middle, if there are no subjects
-const sliced_cost = 0.25     // for each optional subject that the crop's edge runs through
+const sliced_cost = 0.25     // for each optional subject that the view's edge runs through
 
 // A caption's cost is in levels of brightness, like the average detail under it.
 const crowded_cost = 8.0  // for having no margin from the frame's edge, a button or a subject
 const drift_cost = 0.5    // times its distance from the middle of the frame's bottom edge
 const margins_per_side = 30
 
-// Moves the crop and the caption to where they look best. `kept` are the boxes that have to stay
+// Moves the view and the caption to where they look best. `kept` are the boxes that have to stay
 // whole and clear, and `marked` are all of the picture's.
 pub fn improve(
   start: Layout,
@@ -26,12 +26,12 @@ pub fn improve(
   marked: [Rect],
 ) -> Layout {
   proved require is_safe(start, map.size, shape, kept)
-  claim is_safe(result, map.size, shape, kept) and result.crop.size() == start.crop.size()
+  claim is_safe(result, map.size, shape, kept) and result.view.size() == start.view.size()
 
-  with_best_caption(with_best_crop(start, map, shape, kept, marked), map, shape, kept)
+  with_best_caption(with_best_view(start, map, shape, kept, marked), map, shape, kept)
 }
 
-fn with_best_crop(
+fn with_best_view(
   start: Layout,
   map: DetailMap,
   shape: Shape,
@@ -39,77 +39,81 @@ fn with_best_crop(
   marked: [Rect],
 ) -> Layout {
   proved require is_safe(start, map.size, shape, kept)
-  claim is_safe(result, map.size, shape, kept) and result.crop.size() == start.crop.size()
+  claim is_safe(result, map.size, shape, kept) and result.view.size() == start.view.size()
 
-  size = start.crop.size()
-  positions = Zoom { crop: size, frame: shape.frame }.crop_positions(map.size, shape.buttons, kept)
+  size = start.view.size()
+  positions = Zoom { view: size, frame: shape.frame }.view_positions(map.size, shape.buttons, kept)
   focus = geometry.bounds(kept)
-  var best = start, lowest = crop_cost(start.crop, map, focus, marked)
+  var best = start, lowest = view_cost(start.view, map, focus, marked)
   for (x, y) in area.samples(positions) {
-    invariant is_safe(best, map.size, shape, kept) and best.crop.size() == size
+    invariant is_safe(best, map.size, shape, kept) and best.view.size() == size
 
-    crop = size.at(x, y)
-    cost = crop_cost(crop, map, focus, marked)
+    view = size.view_at(x, y)
+    cost = view_cost(view, map, focus, marked)
     if cost >= lowest { continue }
-    best = with_any_caption(crop, shape, kept) else continue
+    best = with_any_caption(view, shape, kept) else continue
     lowest = cost
   }
 
   best
 }
 
-fn with_any_caption(crop: Rect, shape: Shape, kept: [Rect]) -> Layout? {
-  size = shape.caption else return Layout { crop, caption: none }
+fn with_any_caption(view: View, shape: Shape, kept: [Rect]) -> Layout? {
+  size = shape.caption else return Layout { view, caption: none }
   room =
-    try zoom.caption_positions(size, crop, shape, kept).first_where(room => not room.is_empty())
-  Layout { crop, caption: size.at(room.xs.first, room.ys.first) }
+    try zoom.caption_positions(size, view, shape, kept).first_where(room => not room.is_empty())
+  Layout { view, caption: size.at(room.xs.first, room.ys.first) }
 }
 
-fn crop_cost(crop: Rect, map: DetailMap, focus: Rect?, marked: [Rect]) -> F64 {
+fn view_cost(view: View, map: DetailMap, focus: Rect?, marked: [Rect]) -> F64 {
   whole = map.size.at(0, 0)
   total = map.within(whole)
-  left_out = if total == 0 { 0.0 } else { F64(total - map.within(crop)) / F64(total) }
-  sliced = marked.count(box => crop.slices(box))
+  left_out = if total == 0 { 0.0 } else { F64(total - detail_in(view, map)) / F64(total) }
+  sliced = marked.count(box => view.slices(box))
   left_out + sliced_cost * F64(sliced) + match focus {
-    some(subjects) => off_center_cost * off_center(subjects, crop)
-    none => tie_break_cost * off_center(whole, crop)
+    some(subjects) => off_center_cost * off_center(subjects, view)
+    none => tie_break_cost * off_center(whole, view)
   }
 }
 
-// The square of the distance between the two middles, where the crop's own sides count as 1.
-fn off_center(rect: Rect, crop: Rect) -> F64 {
-  across = F64(rect.x + rect.right() - crop.x - crop.right()) / F64(2 * crop.width)
-  down = F64(rect.y + rect.bottom() - crop.y - crop.bottom()) / F64(2 * crop.height)
+fn detail_in(cells: View, map: DetailMap) -> Int {
+  map.within(cells.part_of(map.size) else return 0)
+}
+
+// The square of the distance between the two middles, where the view's own sides count as 1.
+fn off_center(rect: Rect, view: View) -> F64 {
+  across = F64(rect.x + rect.right() - view.x - view.right()) / F64(2 * view.width)
+  down = F64(rect.y + rect.bottom() - view.y - view.bottom()) / F64(2 * view.height)
   across * across + down * down
 }
 
 fn with_best_caption(start: Layout, map: DetailMap, shape: Shape, kept: [Rect]) -> Layout {
   proved require is_safe(start, map.size, shape, kept)
-  claim is_safe(result, map.size, shape, kept) and result.crop == start.crop
+  claim is_safe(result, map.size, shape, kept) and result.view == start.view
 
   size = shape.caption else return start
-  crop = start.crop
-  roomy = roomy_positions(size, crop, shape, kept)
-  positions = area.samples(zoom.caption_positions(size, crop, shape, kept))
+  view = start.view
+  roomy = roomy_positions(size, view, shape, kept)
+  positions = area.samples(zoom.caption_positions(size, view, shape, kept))
   (x, y) = positions.min_by(
-    ((left, top)) => caption_cost(size.at(left, top), crop, shape.frame, map, roomy)
+    ((left, top)) => caption_cost(size.at(left, top), view, shape.frame, map, roomy)
   ) else panic("the starting layout has room for its caption")
 
-  Layout { crop, caption: size.at(x, y) }
+  Layout { view, caption: size.at(x, y) }
 }
 
 // Returns the positions where a caption has a margin all around it.
-fn roomy_positions(size: Extent, crop: Rect, shape: Shape, kept: [Rect]) -> List<Area> {
+fn roomy_positions(size: Extent, view: View, shape: Shape, kept: [Rect]) -> List<Area> {
   margin = min(shape.frame.width, shape.frame.height) / margins_per_side
   width = Length.of(size.width + 2 * margin) else return []
   height = Length.of(size.height + 2 * margin) else return []
-  zoom.caption_positions(Extent { width, height }, crop, shape, kept)
+  zoom.caption_positions(Extent { width, height }, view, shape, kept)
     .map(padded => padded.shifted(margin))
 }
 
-fn caption_cost(caption: Rect, crop: Rect, frame: Extent, map: DetailMap, roomy: [Area]) -> F64 {
-  cells = cells_under(caption, crop, frame)
-  busyness = F64(map.within(cells)) / F64(cells.size().area())
+fn caption_cost(caption: Rect, view: View, frame: Extent, map: DetailMap, roomy: [Area]) -> F64 {
+  cells = cells_under(caption, view, frame)
+  busyness = F64(detail_in(cells, map)) / F64(cells.size().area())
   crowding = if roomy.any(room => room.has(caption.x, caption.y)) { 0.0 } else { crowded_cost }
   across = F64(caption.x + caption.right() - frame.width).abs() / F64(2 * frame.width)
   up = F64(frame.height - caption.bottom()) / F64(frame.height)
@@ -117,13 +121,13 @@ fn caption_cost(caption: Rect, crop: Rect, frame: Extent, map: DetailMap, roomy:
 }
 
 // The picture's cells that are wholly or partly behind the caption.
-fn cells_under(caption: Rect, crop: Rect, frame: Extent) -> Rect {
-  left = caption.x * crop.width / frame.width
-  top = caption.y * crop.height / frame.height
-  Rect {
-    x: crop.x + left,
-    y: crop.y + top,
-    width: (caption.right() * crop.width).ceil_div(frame.width) - left,
-    height: (caption.bottom() * crop.height).ceil_div(frame.height) - top,
+fn cells_under(caption: Rect, view: View, frame: Extent) -> View {
+  left = caption.x * view.width / frame.width
+  top = caption.y * view.height / frame.height
+  View {
+    x: view.x + left,
+    y: view.y + top,
+    width: (caption.right() * view.width).ceil_div(frame.width) - left,
+    height: (caption.bottom() * view.height).ceil_div(frame.height) - top,
   }
 }

@@ -20,27 +20,27 @@ fn composed(map: DetailMap, shape: Shape, kept: [Rect], lost: [Rect] = []) -> La
 
 test "a blank picture is cropped in the middle, with its caption centered near the bottom" {
   layout = composed(picture(wide, []), with_words, [])
-  expect layout.crop.x == 100
+  expect layout.view.x == 100
   expect layout.caption is some(caption) and caption.x == 150 and 570 <= caption.bottom() <= 580
 }
 
 test "the crop goes where the detail is" {
   busy = Rect { x: 220, y: 20, width: 60, height: 60 }
-  crop = composed(picture(wide, [busy]), with_words, []).crop
+  crop = composed(picture(wide, [busy]), with_words, []).view
   expect crop.x <= busy.x and busy.right() <= crop.right()
 }
 
 test "a subject is centered, unless there's detail to one side" {
   ann = Rect { x: 50, y: 30, width: 20, height: 20 }
-  expect composed(picture(wide, []), with_words, [ann]).crop.x == 10
+  expect composed(picture(wide, []), with_words, [ann]).view.x == 10
   beside = Rect { x: 105, y: 0, width: 15, height: 100 }
-  expect 20 <= composed(picture(wide, [beside]), with_words, [ann]).crop.x <= 22
+  expect 20 <= composed(picture(wide, [beside]), with_words, [ann]).view.x <= 22
 }
 
 test "a subject that can't be kept is left out rather than sliced" {
   ann = Rect { x: 50, y: 30, width: 20, height: 20 }
   bob = Rect { x: 105, y: 30, width: 60, height: 20 }
-  expect composed(picture(wide, []), with_words, [ann], [bob]).crop.right() == 105
+  expect composed(picture(wide, []), with_words, [ann], [bob]).view.right() == 105
 }
 
 test "the caption finds the one quiet band" {

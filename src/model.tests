@@ -64,7 +64,9 @@ pub fn layouts(picture: Extent, shape: Shape) -> List<Layout> {
     for height in 1..=picture.height {
       if F64(width) / F64(height) != F64(shape.frame.width) / F64(shape.frame.height) { continue }
       for crop in placements(Extent { width, height }, picture) {
-        for caption in captions { all.push(Layout { crop, caption }) }
+        for caption in captions {
+          all.push(Layout { view: crop.size().view_at(crop.x, crop.y), caption })
+        }
       }
     }
   }
@@ -98,14 +100,16 @@ fn share_a_pixel(a: Rect, b: Rect) -> Bool {
 // Whether every dot of the box can be seen. There are so many dots that each is in just one cell
 // and one pixel.
 pub fn shows(layout: Layout, shape: Shape, box: Rect) -> Bool {
-  crop = layout.crop
-  if not has_point(crop, box.x, box.y)
-      or not has_point(crop, box.x + box.width - 1, box.y + box.height - 1) {
+  view = layout.view
+  on_screen = view.size().at(0, 0)
+  (left, top) = (box.x - view.x, box.y - view.y)
+  if not has_point(on_screen, left, top)
+      or not has_point(on_screen, left + box.width - 1, top + box.height - 1) {
     return false
   }
 
-  columns = pixels_showing(box.x - crop.x, box.width, crop.width, shape.frame.width)
-  rows = pixels_showing(box.y - crop.y, box.height, crop.height, shape.frame.height)
+  columns = pixels_showing(left, box.width, view.width, shape.frame.width)
+  rows = pixels_showing(top, box.height, view.height, shape.frame.height)
   for x in columns {
     for y in rows {
       if shape.buttons.any(button => has_point(button, x, y)) { return false }
@@ -116,9 +120,9 @@ pub fn shows(layout: Layout, shape: Shape, box: Rect) -> Bool {
   true
 }
 
-fn pixels_showing(first_cell: Int, cell_count: Int, crop: Int, frame: Int) -> Set<Int> {
+fn pixels_showing(first_cell: Int, cell_count: Int, view: Int, frame: Int) -> Set<Int> {
   var pixels = Set<Int>()
-  for dot in first_cell * frame..(first_cell + cell_count) * frame { pixels.add(dot / crop) }
+  for dot in first_cell * frame..(first_cell + cell_count) * frame { pixels.add(dot / view) }
 
   pixels
 }

@@ -33,7 +33,7 @@ spec fn is_as_good(
   subjects: [Subject],
 ) -> Bool {
   is_safe(other, picture, shape, [])
-    and other.crop.size() == layout.crop.size()
+    and other.view.size() == layout.view.size()
     and every subject in subjects {
       if keeps(layout, shape, subject.box) { keeps(other, shape, subject.box) }
     }
@@ -86,7 +86,7 @@ pub fn choose(map: DetailMap, shape: Shape, subjects: [Subject]) -> Outcome {
   // If any layout would do, the call gets one, and its crop is no smaller.
   claim every other: Layout {
     if is_acceptable(other, map.size, shape, subjects) {
-      result is :placed(layout, _) and other.crop.width <= layout.crop.width
+      result is :placed(layout, _) and other.view.width <= layout.view.width
     }
   }
 
@@ -98,7 +98,7 @@ pub fn choose(map: DetailMap, shape: Shape, subjects: [Subject]) -> Outcome {
 
   var layout = largest, kept = required, lost = List<Name>()
   for at, subject in subjects {
-    invariant is_safe(layout, map.size, shape, kept) and layout.crop.size() == largest.crop.size()
+    invariant is_safe(layout, map.size, shape, kept) and layout.view.size() == largest.view.size()
     invariant every each in subjects {
       if each.required { kept.has(each.box) }
     }
@@ -113,7 +113,7 @@ pub fn choose(map: DetailMap, shape: Shape, subjects: [Subject]) -> Outcome {
     invariant every name in lost {
       any done in subjects[..at] {
         done.name == name and not done.required and every other: Layout {
-          if is_safe(other, map.size, shape, kept) and other.crop.size() == largest.crop.size() {
+          if is_safe(other, map.size, shape, kept) and other.view.size() == largest.view.size() {
             not keeps(other, shape, done.box)
           }
         }
@@ -122,7 +122,7 @@ pub fn choose(map: DetailMap, shape: Shape, subjects: [Subject]) -> Outcome {
 
     if subject.required { continue }
     kept.push(subject.box)
-    if search.of_size(largest.crop.size(), map.size, shape, kept) is some(found) {
+    if search.of_size(largest.view.size(), map.size, shape, kept) is some(found) {
       layout = found
     } else {
       _ = kept.pop()

@@ -21,8 +21,8 @@ fn check_world(dice: model.Dice, required_bits: u8, brightness: [u8]) -> Text {
       hindrance.name
     }
     :placed(layout, lost) => {
-      widest = best.map(other => other.crop.width).max()
-      best.retain(other => other.crop.width == widest)
+      widest = best.map(other => other.view.width).max()
+      best.retain(other => other.view.width == widest)
       for subject in subjects {
         showing = best.filter(other => model.shows(other, shape, subject.box))
         expect lost.has(subject.name) == showing.is_empty()

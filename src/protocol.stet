@@ -2,7 +2,7 @@
 // line is followed by its grid.
 import json { Json }
 import ./detail
-import ./geometry { Extent, Length, Rect }
+import ./geometry { Extent, Length, Rect, View }
 import ./rules { Shape }
 
 const max_subjects = 32
@@ -53,7 +53,7 @@ pub data Done {
   call: Int,
   label: Name,
   revision: Int,
-  crop: Rect,
+  crop: View,
   caption: Rect?,
   lost: List<Name>,
 }

@@ -1,22 +1,22 @@
 // What it means for a layout to be safe. The spec functions only state the rules for claims, so
 // keep them apart from the code that finds a layout.
 import json { Json }
-import ./geometry { Extent, Rect }
+import ./geometry { Extent, Rect, View }
 
 const max_buttons = 16
 
 pub type Buttons = List<Rect> where it.size <= max_buttons
 
-// The screen that a crop is scaled to fill. Everything here is in the frame's pixels.
+// The screen that a view is scaled to fill. Everything here is in the frame's pixels.
 pub data Shape is Json { frame: Extent, caption: Extent? = none, buttons: Buttons = [] }
 
-// The crop is in the picture's cells, and the caption is in the frame's pixels.
-pub data Layout { crop: Rect, caption: Rect? }
+// The view is in the picture's cells, and the caption is in the frame's pixels.
+pub data Layout { view: View, caption: Rect? }
 
 // Whether a layout follows every rule, and keeps each of these boxes whole and clear.
 pub spec fn is_safe(layout: Layout, picture: Extent, shape: Shape, boxes: [Rect]) -> Bool {
-  is_inside(layout.crop, picture)
-    and layout.crop.width * shape.frame.height == layout.crop.height * shape.frame.width
+  is_crop(layout.view, picture)
+    and layout.view.width * shape.frame.height == layout.view.height * shape.frame.width
     and has_readable_caption(layout, shape)
     and every box in boxes { keeps(layout, shape, box) }
 }
@@ -31,20 +31,24 @@ pub spec fn has_readable_caption(layout: Layout, shape: Shape) -> Bool {
 }
 
 pub spec fn keeps(layout: Layout, shape: Shape, box: Rect) -> Bool {
-  is_whole(box, layout.crop)
-    and (every button in shape.buttons { not covers(button, box, layout.crop, shape.frame) })
-    and not (layout.caption is some(caption) and covers(caption, box, layout.crop, shape.frame))
+  is_whole(box, layout.view)
+    and (every button in shape.buttons { not covers(button, box, layout.view, shape.frame) })
+    and not (layout.caption is some(caption) and covers(caption, box, layout.view, shape.frame))
 }
 
 pub spec fn is_inside(rect: Rect, extent: Extent) -> Bool {
   rect.x + rect.width <= extent.width and rect.y + rect.height <= extent.height
 }
 
-pub spec fn is_whole(box: Rect, crop: Rect) -> Bool {
-  crop.x <= box.x
-    and box.x + box.width <= crop.x + crop.width
-    and crop.y <= box.y
-    and box.y + box.height <= crop.y + crop.height
+pub spec fn is_crop(view: View, picture: Extent) -> Bool {
+  0 <= view.x <= picture.width - view.width and 0 <= view.y <= picture.height - view.height
+}
+
+pub spec fn is_whole(box: Rect, view: View) -> Bool {
+  view.x <= box.x
+    and box.x + box.width <= view.x + view.width
+    and view.y <= box.y
+    and box.y + box.height <= view.y + view.height
 }
 
 pub spec fn overlaps(a: Rect, b: Rect) -> Bool {
@@ -52,10 +56,10 @@ pub spec fn overlaps(a: Rect, b: Rect) -> Bool {
 }
 
 // Whether something drawn on the frame hides any part of a box in the picture. The picture's column
-// x appears at (x - crop.x) * frame.width / crop.width, which is multiplied out to stay exact.
-pub spec fn covers(overlay: Rect, box: Rect, crop: Rect, frame: Extent) -> Bool {
-  overlay.x * crop.width < (box.x + box.width - crop.x) * frame.width
-    and (box.x - crop.x) * frame.width < (overlay.x + overlay.width) * crop.width
-    and overlay.y * crop.height < (box.y + box.height - crop.y) * frame.height
-    and (box.y - crop.y) * frame.height < (overlay.y + overlay.height) * crop.height
+// x appears at (x - view.x) * frame.width / view.width, which is multiplied out to stay exact.
+pub spec fn covers(overlay: Rect, box: Rect, view: View, frame: Extent) -> Bool {
+  overlay.x * view.width < (box.x + box.width - view.x) * frame.width
+    and (box.x - view.x) * frame.width < (overlay.x + overlay.width) * view.width
+    and overlay.y * view.height < (box.y + box.height - view.y) * frame.height
+    and (box.y - view.y) * frame.height < (overlay.y + overlay.height) * view.height
 }

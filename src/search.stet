@@ -1,6 +1,6 @@
 // Finds a safe layout whenever there is one, with no regard to how it looks.
 import ./area { Area, Span, is_in }
-import ./geometry { Extent, Length, Offset, Rect }
+import ./geometry { Extent, Length, Offset, Rect, SignedOffset }
 import ./rules { Layout, Shape, is_safe }
 import ./zoom { Zoom }
 
@@ -9,19 +9,19 @@ pub fn largest(picture: Extent, shape: Shape, boxes: [Rect]) -> Layout? {
   claim if result is some(found) { is_safe(found, picture, shape, boxes) }
   claim every other: Layout {
     if is_safe(other, picture, shape, boxes) {
-      result is some(found) and other.crop.width <= found.crop.width
+      result is some(found) and other.view.width <= found.view.width
     }
   }
 
-  // No crop can help a caption that the frame and the buttons leave no room for.
+  // No view can help a caption that the frame and the buttons leave no room for.
   if shape.caption is some(caption) and zoom.readable_positions(caption, shape).is_empty() {
     return none
   }
 
-  // A size that fails says nothing about the next, since the buttons shrink with the crop.
+  // A size that fails says nothing about the next, since the buttons shrink with the view.
   for width in reverse 1..picture.width + 1 {
     invariant every other: Layout {
-      if is_safe(other, picture, shape, boxes) { other.crop.width < width }
+      if is_safe(other, picture, shape, boxes) { other.view.width < width }
     }
 
     size = in_proportion(width, shape.frame) else continue
@@ -42,70 +42,73 @@ fn in_proportion(width: Length, frame: Extent) -> Extent? {
   Extent { width, height: try Length.of(width * frame.height / frame.width) }
 }
 
-// Returns a safe layout whose crop has this size.
+// Returns a safe layout whose view has this size.
 pub fn of_size(size: Extent, picture: Extent, shape: Shape, boxes: [Rect]) -> Layout? {
   proved require size.width * shape.frame.height == size.height * shape.frame.width
   claim if result is some(found) {
-    is_safe(found, picture, shape, boxes) and found.crop.size() == size
+    is_safe(found, picture, shape, boxes) and found.view.size() == size
   }
 
   claim every other: Layout {
-    if is_safe(other, picture, shape, boxes) and other.crop.size() == size { result is not none }
+    if is_safe(other, picture, shape, boxes) and other.view.size() == size { result is not none }
   }
 
-  scale = Zoom { crop: size, frame: shape.frame }
-  crops = scale.crop_positions(picture, shape.buttons, boxes)
-  first = try crops.first_where(positions => not positions.is_empty())
+  scale = Zoom { view: size, frame: shape.frame }
+  views = scale.view_positions(picture, shape.buttons, boxes)
+  first = try views.first_where(positions => not positions.is_empty())
   caption = shape.caption
-    else return Layout { crop: size.at(first.xs.first, first.ys.first), caption: none }
+    else return Layout { view: size.view_at(first.xs.first, first.ys.first), caption: none }
 
   captions = zoom.readable_positions(caption, shape)
   clear = scale.clear_positions(caption, picture, boxes)
 
   // Every safe layout is among the pairs that are searched.
   prove every other: Layout {
-    if is_safe(other, picture, shape, boxes) and other.crop.size() == size {
+    if is_safe(other, picture, shape, boxes) and other.view.size() == size {
       other.caption is some(drawn)
         and are_paired(
-          Offsets { cell: other.crop.x, pixel: drawn.x },
-          Offsets { cell: other.crop.y, pixel: drawn.y },
+          Offsets { cell: other.view.x, pixel: drawn.x },
+          Offsets { cell: other.view.y, pixel: drawn.y },
           scale,
-          crops,
+          views,
           captions,
           clear,
         )
     }
   }
 
-  (across, down) = try pair_up(scale, crops, captions, clear)
-  Layout { crop: size.at(across.cell, down.cell), caption: caption.at(across.pixel, down.pixel) }
+  (across, down) = try pair_up(scale, views, captions, clear)
+  Layout {
+    view: size.view_at(across.cell, down.cell),
+    caption: caption.at(across.pixel, down.pixel),
+  }
 }
 
-// Along one axis, where the crop is in the picture, and where the caption is in the frame.
-data Offsets { cell: Offset, pixel: Offset }
+// Along one axis, where the view is in the picture, and where the caption is in the frame.
+data Offsets { cell: SignedOffset, pixel: Offset }
 
 // How far that puts the caption from the picture's edge.
 spec fn Offsets.ticks(self, per_cell: Length, per_pixel: Length) -> Int {
   @cell * per_cell + @pixel * per_pixel
 }
 
-// Picks a position from `crops` and one from `captions` that put the caption in `clear`. Within one
+// Picks a position from `views` and one from `captions` that put the caption in `clear`. Within one
 // area of each, the two axes don't affect each other.
-fn pair_up(scale: Zoom, crops: [Area], captions: [Area], clear: [Area]) -> (Offsets, Offsets)? {
+fn pair_up(scale: Zoom, views: [Area], captions: [Area], clear: [Area]) -> (Offsets, Offsets)? {
   claim if result is some((across, down)) {
-    are_paired(across, down, scale, crops, captions, clear)
+    are_paired(across, down, scale, views, captions, clear)
   }
 
   claim every across: Offsets, down: Offsets {
-    if are_paired(across, down, scale, crops, captions, clear) { result is not none }
+    if are_paired(across, down, scale, views, captions, clear) { result is not none }
   }
 
-  Zoom { crop: size, frame } = scale
-  for crop in crops {
+  Zoom { view: size, frame } = scale
+  for view in views {
     for caption in captions {
       for ticks in clear {
-        across = align(crop.xs, caption.xs, ticks.xs, frame.width, size.width) else continue
-        down = align(crop.ys, caption.ys, ticks.ys, frame.height, size.height) else continue
+        across = align(view.xs, caption.xs, ticks.xs, frame.width, size.width) else continue
+        down = align(view.ys, caption.ys, ticks.ys, frame.height, size.height) else continue
         return (across, down)
       }
     }
@@ -118,16 +121,16 @@ spec fn are_paired(
   across: Offsets,
   down: Offsets,
   scale: Zoom,
-  crops: [Area],
+  views: [Area],
   captions: [Area],
   clear: [Area],
 ) -> Bool {
-  is_in(crops, across.cell, down.cell)
+  is_in(views, across.cell, down.cell)
     and is_in(captions, across.pixel, down.pixel)
     and is_in(
       clear,
-      across.ticks(scale.frame.width, scale.crop.width),
-      down.ticks(scale.frame.height, scale.crop.height),
+      across.ticks(scale.frame.width, scale.view.width),
+      down.ticks(scale.frame.height, scale.view.height),
     )
 }
 

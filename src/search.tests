@@ -1,10 +1,11 @@
+import ./geometry { View }
 import ./model
 
 test "the search agrees with trying every layout" (dice: model.Dice) {
   model.World { picture, shape, boxes } = model.world(dice)
   safe = model.safe_layouts(picture, shape, boxes)
   found = largest(picture, shape, boxes)
-  expect found?.crop.width == safe.map(layout => layout.crop.width).max()
+  expect found?.view.width == safe.map(layout => layout.view.width).max()
   if found is some(layout) { expect safe.has(layout) }
 }
 
@@ -14,8 +15,8 @@ test "the crop tightens until a subject near the edge is clear of a button" {
   // The subject ends ten rows above the bottom, and the button takes a fifth of the screen.
   shape = Shape { frame: square, buttons: [Rect { x: 0, y: 80, width: 100, height: 20 }] }
   found = largest(square, shape, [Rect { x: 40, y: 70, width: 20, height: 20 }])
-  expect found?.crop.width == 50
-  expect found?.crop.y == 50
+  expect found?.view.width == 50
+  expect found?.view.y == 50
 }
 
 test "the crop shifts until the gap between two subjects starts on a whole pixel" {
@@ -23,14 +24,14 @@ test "the crop shifts until the gap between two subjects starts on a whole pixel
   shape = Shape { frame: Extent { width: 4, height: 1 }, caption: Extent { width: 1, height: 1 } }
   boxes = [Rect { x: 3, y: 0, width: 3, height: 4 }, Rect { x: 10, y: 0, width: 6, height: 4 }]
   expect largest(Extent { width: 19, height: 4 }, shape, boxes) == Layout {
-    crop: Rect { x: 2, y: 0, width: 16, height: 4 },
+    view: View { x: 2, y: 0, width: 16, height: 4 },
     caption: Rect { x: 1, y: 0, width: 1, height: 1 },
   }
 }
 
 test "proportions are never rounded" {
   link_card = Shape { frame: Extent { width: 1200, height: 628 } }
-  expect largest(Extent { width: 800, height: 600 }, link_card, [])?.crop.size()
+  expect largest(Extent { width: 800, height: 600 }, link_card, [])?.view.size()
     == Extent { width: 600, height: 314 }
   expect largest(Extent { width: 299, height: 600 }, link_card, []) is none
 }

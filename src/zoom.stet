@@ -1,24 +1,24 @@
-// Where a crop of one size may go, and where its caption may go.
+// Where a view of one size may go, and where its caption may go.
 //
 // A cell seldom covers a whole number of pixels. So the two are compared in *ticks*, a unit that's
 // small enough for both to be whole, and nothing is ever rounded.
 import ./area { Area, Span, is_in }
-import ./geometry { Extent, Rect }
-import ./rules { Shape, covers, is_inside, is_whole, overlaps }
+import ./geometry { Extent, Rect, View }
+import ./rules { Shape, covers, is_crop, is_inside, is_whole, overlaps }
 
-// A crop's size in cells, and the size in pixels of the frame that it fills. Across, a cell is
-// `frame.width` ticks and a pixel is `crop.width` ticks. Down, they're the heights.
-pub data Zoom { crop: Extent, frame: Extent }
+// A view's size in cells, and the size in pixels of the frame that it fills. Across, a cell is
+// `frame.width` ticks and a pixel is `view.width` ticks. Down, they're the heights.
+pub data Zoom { view: Extent, frame: Extent }
 
 // Returns the positions, in ticks from the picture's corner, where an overlay would cover the box.
 fn Zoom.hiding(self, overlay: Extent, box: Rect) -> Area {
   Area {
     xs: Span {
-      first: box.x * @frame.width - overlay.width * @crop.width + 1,
+      first: box.x * @frame.width - overlay.width * @view.width + 1,
       last: box.right() * @frame.width - 1,
     },
     ys: Span {
-      first: box.y * @frame.height - overlay.height * @crop.height + 1,
+      first: box.y * @frame.height - overlay.height * @view.height + 1,
       last: box.bottom() * @frame.height - 1,
     },
   }
@@ -26,16 +26,16 @@ fn Zoom.hiding(self, overlay: Extent, box: Rect) -> Area {
 
 // Returns every position in the picture, in ticks, where an overlay would cover none of the boxes.
 pub fn Zoom.clear_positions(self, overlay: Extent, picture: Extent, boxes: [Rect]) -> List<Area> {
-  claim every crop: Rect, drawn: Rect {
-    if crop.size() == @crop
+  claim every view: View, drawn: Rect {
+    if view.size() == @view
         and drawn.size() == overlay
-        and is_inside(crop, picture)
+        and is_crop(view, picture)
         and is_inside(drawn, @frame) {
       is_in(
         result,
-        crop.x * @frame.width + drawn.x * @crop.width,
-        crop.y * @frame.height + drawn.y * @crop.height,
-      ) == every box in boxes { not covers(drawn, box, crop, @frame) }
+        view.x * @frame.width + drawn.x * @view.width,
+        view.y * @frame.height + drawn.y * @view.height,
+      ) == every box in boxes { not covers(drawn, box, view, @frame) }
     }
   }
 
@@ -47,56 +47,56 @@ pub fn Zoom.clear_positions(self, overlay: Extent, picture: Extent, boxes: [Rect
   area.without([everywhere], boxes.map(box => @hiding(overlay, box)))
 }
 
-// Returns every position of the crop that's in the picture, holds the boxes, and leaves them clear
+// Returns every position of the view that's in the picture, holds the boxes, and leaves them clear
 // of the buttons.
-pub fn Zoom.crop_positions(self, picture: Extent, buttons: [Rect], boxes: [Rect]) -> List<Area> {
+pub fn Zoom.view_positions(self, picture: Extent, buttons: [Rect], boxes: [Rect]) -> List<Area> {
   claim every x: Int, y: Int {
     if is_in(result, x, y) { 0 <= x < picture.width and 0 <= y < picture.height }
   }
 
-  claim every crop: Rect {
-    if crop.size() == @crop {
-      is_in(result, crop.x, crop.y)
-        == (is_inside(crop, picture) and every box in boxes {
-          is_whole(box, crop) and every button in buttons { not covers(button, box, crop, @frame) }
+  claim every view: View {
+    if view.size() == @view {
+      is_in(result, view.x, view.y)
+        == (is_crop(view, picture) and every box in boxes {
+          is_whole(box, view) and every button in buttons { not covers(button, box, view, @frame) }
         })
     }
   }
 
-  bounds = holding(@crop, picture, boxes)
+  bounds = holding(@view, picture, boxes)
   var free = area.only(bounds)
   for at, box in boxes {
     invariant every x: Int, y: Int {
       if is_in(free, x, y) { bounds.has(x, y) }
     }
 
-    invariant every crop: Rect {
-      if crop.size() == @crop {
-        is_in(free, crop.x, crop.y)
-          == (bounds.has(crop.x, crop.y) and every done in boxes[..at] {
-            every button in buttons { not covers(button, done, crop, @frame) }
+    invariant every view: View {
+      if view.size() == @view {
+        is_in(free, view.x, view.y)
+          == (bounds.has(view.x, view.y) and every done in boxes[..at] {
+            every button in buttons { not covers(button, done, view, @frame) }
           })
       }
     }
 
     if free.is_empty() { break }
-    free = area.without(free, buttons.map(button => @crops_hiding(button, box)))
+    free = area.without(free, buttons.map(button => @views_hiding(button, box)))
   }
 
   free
 }
 
-fn Zoom.crops_hiding(self, button: Rect, box: Rect) -> Area {
-  claim every crop: Rect {
-    if crop.size() == @crop {
-      result.has(crop.x, crop.y) == covers(button, box, crop, @frame)
+fn Zoom.views_hiding(self, button: Rect, box: Rect) -> Area {
+  claim every view: View {
+    if view.size() == @view {
+      result.has(view.x, view.y) == covers(button, box, view, @frame)
     }
   }
 
   ticks = @hiding(button.size(), box)
   Area {
-    xs: ticks.xs.solve(button.x * @crop.width, @frame.width),
-    ys: ticks.ys.solve(button.y * @crop.height, @frame.height),
+    xs: ticks.xs.solve(button.x * @view.width, @frame.width),
+    ys: ticks.ys.solve(button.y * @view.height, @frame.height),
   }
 }
 
@@ -106,10 +106,10 @@ fn holding(size: Extent, room: Extent, boxes: [Rect]) -> Area {
     if result.has(x, y) { inside(size, room).has(x, y) }
   }
 
-  claim every crop: Rect {
-    if crop.size() == size {
-      result.has(crop.x, crop.y)
-        == (is_inside(crop, room) and every box in boxes { is_whole(box, crop) })
+  claim every view: View {
+    if view.size() == size {
+      result.has(view.x, view.y)
+        == (is_crop(view, room) and every box in boxes { is_whole(box, view) })
     }
   }
 
@@ -154,48 +154,48 @@ pub fn readable_positions(size: Extent, shape: Shape) -> List<Area> {
 }
 
 // Returns every position in the frame where a caption of this size is under no button, and covers
-// none of the boxes in this crop.
-pub fn caption_positions(size: Extent, crop: Rect, shape: Shape, boxes: [Rect]) -> List<Area> {
+// none of the boxes in this view.
+pub fn caption_positions(size: Extent, view: View, shape: Shape, boxes: [Rect]) -> List<Area> {
   claim every caption: Rect {
     if caption.size() == size {
       is_in(result, caption.x, caption.y)
         == (is_inside(caption, shape.frame)
           and (every button in shape.buttons { not overlaps(caption, button) })
-          and every box in boxes { not covers(caption, box, crop, shape.frame) })
+          and every box in boxes { not covers(caption, box, view, shape.frame) })
     }
   }
 
-  scale = Zoom { crop: crop.size(), frame: shape.frame }
+  scale = Zoom { view: view.size(), frame: shape.frame }
   area.without(
     readable_positions(size, shape),
-    boxes.map(box => scale.captions_hiding(size, crop, box)),
+    boxes.map(box => scale.captions_hiding(size, view, box)),
   )
 }
 
-fn Zoom.captions_hiding(self, size: Extent, crop: Rect, box: Rect) -> Area {
+fn Zoom.captions_hiding(self, size: Extent, view: View, box: Rect) -> Area {
   claim every caption: Rect {
-    if caption.size() == size and crop.size() == @crop {
-      result.has(caption.x, caption.y) == covers(caption, box, crop, @frame)
+    if caption.size() == size and view.size() == @view {
+      result.has(caption.x, caption.y) == covers(caption, box, view, @frame)
     }
   }
 
   ticks = @hiding(size, box)
   Area {
-    xs: ticks.xs.solve(crop.x * @frame.width, @crop.width),
-    ys: ticks.ys.solve(crop.y * @frame.height, @crop.height),
+    xs: ticks.xs.solve(view.x * @frame.width, @view.width),
+    ys: ticks.ys.solve(view.y * @frame.height, @view.height),
   }
 }
 
 test "a button that only touches a box doesn't cover it" {
-  // A cell is 2.5 pixels wide, so the button's five pixels are the crop's first two cells.
-  scale = Zoom { crop: Extent { width: 4, height: 4 }, frame: Extent { width: 10, height: 10 } }
+  // A cell is 2.5 pixels wide, so the button's five pixels are the view's first two cells.
+  scale = Zoom { view: Extent { width: 4, height: 4 }, frame: Extent { width: 10, height: 10 } }
   picture = Extent { width: 12, height: 4 }
   box = Rect { x: 6, y: 0, width: 1, height: 1 }
-  [beside] = scale.crop_positions(picture, [Rect { x: 0, y: 0, width: 5, height: 10 }], [box])
+  [beside] = scale.view_positions(picture, [Rect { x: 0, y: 0, width: 5, height: 10 }], [box])
     else panic("one area")
   expect beside.xs == Span { first: 3, last: 4 }
 
-  [further] = scale.crop_positions(picture, [Rect { x: 0, y: 0, width: 6, height: 10 }], [box])
+  [further] = scale.view_positions(picture, [Rect { x: 0, y: 0, width: 6, height: 10 }], [box])
     else panic("one area")
   expect further.xs == Span { first: 3, last: 3 }
 }
