@@ -1,6 +1,6 @@
 // A slow, plain model of the rules, for small worlds. It paints the screen one dot at a time, and
 // shares no arithmetic with the code or with its claims.
-import ./geometry { Extent, Rect }
+import ./geometry { Extent, Rect, View }
 import ./rules { Layout, Shape }
 
 pub data World { picture: Extent, shape: Shape, boxes: List<Rect> }
@@ -51,14 +51,7 @@ pub fn world(dice: Dice) -> World {
 // Every layout whose crop is in the picture and in proportion, and whose caption is on screen and
 // under no button.
 pub fn layouts(picture: Extent, shape: Shape) -> List<Layout> {
-  var captions: List<Rect?> = [none]
-  if shape.caption is some(size) {
-    captions = []
-    for caption in placements(size, shape.frame) {
-      if not shape.buttons.any(button => share_a_pixel(button, caption)) { captions.push(caption) }
-    }
-  }
-
+  captions = captions_for(shape)
   var all = List<Layout>()
   for width in 1..=picture.width {
     for height in 1..=picture.height {
@@ -72,6 +65,18 @@ pub fn layouts(picture: Extent, shape: Shape) -> List<Layout> {
   }
 
   all
+}
+
+fn captions_for(shape: Shape) -> List<Rect?> {
+  var captions: List<Rect?> = [none]
+  if shape.caption is some(size) {
+    captions = []
+    for caption in placements(size, shape.frame) {
+      if not shape.buttons.any(button => share_a_pixel(button, caption)) { captions.push(caption) }
+    }
+  }
+
+  captions
 }
 
 fn placements(size: Extent, room: Extent) -> List<Rect> {
@@ -129,4 +134,54 @@ fn pixels_showing(first_cell: Int, cell_count: Int, view: Int, frame: Int) -> Se
 
 pub fn safe_layouts(picture: Extent, shape: Shape, boxes: [Rect]) -> List<Layout> {
   layouts(picture, shape).filter(layout => boxes.all(box => shows(layout, shape, box)))
+}
+
+// Every safe layout of the smallest size that has any, among views that are 1% to 90% bars.
+pub fn smallest_padded_layouts(picture: Extent, shape: Shape, boxes: [Rect]) -> List<Layout> {
+  captions = captions_for(shape)
+  for width in 1..=8192 {
+    if width * shape.frame.height % shape.frame.width != 0 { continue }
+    size = Extent { width, height: width * shape.frame.height / shape.frame.width }
+    if size.width <= picture.width and size.height <= picture.height { continue }
+    if bar_share(size.view_at(0, 0), picture) > 90 { break }
+
+    var safe = List<Layout>()
+    for x in starts(size.width, picture.width) {
+      for y in starts(size.height, picture.height) {
+        view = size.view_at(x, y)
+        if not boxes.all(box => shows(Layout { view, caption: none }, shape, box)) { continue }
+        for caption in captions {
+          layout = Layout { view, caption }
+          if boxes.all(box => shows(layout, shape, box)) { safe.push(layout) }
+        }
+      }
+    }
+
+    if not safe.is_empty() { return safe }
+  }
+
+  []
+}
+
+// Where a view may start along one side, so that it doesn't both add a bar and cut something off.
+fn starts(length: Int, side: Int) -> List<Int> {
+  List.filled_by(length + side, at => at - length).filter(start => {
+    has_bar = start < 0 or start + length > side
+    is_cut = start > 0 or start + length < side
+    not (has_bar and is_cut)
+  })
+}
+
+pub fn bar_share(view: View, picture: Extent) -> Int {
+  var outside = 0
+  for x in view.x..view.x + view.width {
+    for y in view.y..view.y + view.height {
+      if not has_point(picture.at(0, 0), x, y) { outside += 1 }
+    }
+  }
+
+  var percent = 0
+  while percent * view.width * view.height < 100 * outside { percent += 1 }
+
+  percent
 }

@@ -3,7 +3,7 @@ import ./compose
 import ./detail { DetailMap }
 import ./geometry { Extent, Rect }
 import ./protocol { Hindrance, Name, Subject }
-import ./rules { Layout, Shape, is_safe, keeps }
+import ./rules { Layout, Shape, is_crop, is_safe, keeps }
 import ./search
 
 // `lost` names the optional subjects that are cut, covered or left out.
@@ -21,7 +21,9 @@ pub spec fn is_acceptable(
 }
 
 spec fn is_possible(picture: Extent, shape: Shape, subjects: [Subject]) -> Bool {
-  any layout: Layout { is_acceptable(layout, picture, shape, subjects) }
+  any layout: Layout {
+    is_acceptable(layout, picture, shape, subjects) and is_crop(layout.view, picture)
+  }
 }
 
 // Whether `other` is safe, has a crop of the same size, and keeps every subject that `layout` does.
@@ -54,7 +56,9 @@ spec fn is_to_blame(reason: Hindrance, picture: Extent, shape: Shape, subjects: 
 }
 
 pub fn choose(map: DetailMap, shape: Shape, subjects: [Subject]) -> Outcome {
-  claim if result is :placed(layout, _) { is_acceptable(layout, map.size, shape, subjects) }
+  claim if result is :placed(layout, _) {
+    is_acceptable(layout, map.size, shape, subjects) and is_crop(layout.view, map.size)
+  }
 
   // No subject is harmed without the answer saying so.
   claim if result is :placed(layout, lost) {
@@ -83,9 +87,9 @@ pub fn choose(map: DetailMap, shape: Shape, subjects: [Subject]) -> Outcome {
     }
   }
 
-  // If any layout would do, the call gets one, and its crop is no smaller.
+  // If any crop would do, the call gets one, and its crop is no smaller.
   claim every other: Layout {
-    if is_acceptable(other, map.size, shape, subjects) {
+    if is_acceptable(other, map.size, shape, subjects) and is_crop(other.view, map.size) {
       result is :placed(layout, _) and other.view.width <= layout.view.width
     }
   }

@@ -4,6 +4,7 @@ import json { Json }
 import ./geometry { Extent, Rect, View }
 
 const max_buttons = 16
+pub const max_pad = 90
 
 pub type Buttons = List<Rect> where it.size <= max_buttons
 
@@ -15,7 +16,7 @@ pub data Layout { view: View, caption: Rect? }
 
 // Whether a layout follows every rule, and keeps each of these boxes whole and clear.
 pub spec fn is_safe(layout: Layout, picture: Extent, shape: Shape, boxes: [Rect]) -> Bool {
-  is_crop(layout.view, picture)
+  is_framed(layout.view, picture)
     and layout.view.width * shape.frame.height == layout.view.height * shape.frame.width
     and has_readable_caption(layout, shape)
     and every box in boxes { keeps(layout, shape, box) }
@@ -42,6 +43,22 @@ pub spec fn is_inside(rect: Rect, extent: Extent) -> Bool {
 
 pub spec fn is_crop(view: View, picture: Extent) -> Bool {
   0 <= view.x <= picture.width - view.width and 0 <= view.y <= picture.height - view.height
+}
+
+// Across, the view either lies within the picture or takes in all of it, and likewise down.
+pub spec fn is_framed(view: View, picture: Extent) -> Bool {
+  is_nested(view.x, view.width, picture.width) and is_nested(view.y, view.height, picture.height)
+}
+
+spec fn is_nested(start: Int, length: Int, side: Int) -> Bool {
+  (0 <= start and start + length <= side) or (start <= 0 and side <= start + length)
+}
+
+// Whether at most this much of the view's area is outside the picture.
+pub spec fn has_bars_up_to(percent: Int, view: View, picture: Extent) -> Bool {
+  columns = min(view.x + view.width, picture.width) - max(view.x, 0)
+  rows = min(view.y + view.height, picture.height) - max(view.y, 0)
+  100 * (view.width * view.height - columns * rows) <= percent * (view.width * view.height)
 }
 
 pub spec fn is_whole(box: Rect, view: View) -> Bool {

@@ -1,34 +1,75 @@
 // Finds a safe layout whenever there is one, with no regard to how it looks.
 import ./area { Area, Span, is_in }
+import ./bars
 import ./geometry { Extent, Length, Offset, Rect, SignedOffset }
-import ./rules { Layout, Shape, is_safe }
+import ./rules { Layout, Shape, has_bars_up_to, is_crop, is_safe }
 import ./zoom { Zoom }
 
 // Returns a safe layout with the largest crop that any has.
 pub fn largest(picture: Extent, shape: Shape, boxes: [Rect]) -> Layout? {
-  claim if result is some(found) { is_safe(found, picture, shape, boxes) }
+  claim if result is some(found) {
+    is_safe(found, picture, shape, boxes) and is_crop(found.view, picture)
+  }
+
   claim every other: Layout {
-    if is_safe(other, picture, shape, boxes) {
+    if is_safe(other, picture, shape, boxes) and is_crop(other.view, picture) {
       result is some(found) and other.view.width <= found.view.width
     }
   }
 
-  // No view can help a caption that the frame and the buttons leave no room for.
-  if shape.caption is some(caption) and zoom.readable_positions(caption, shape).is_empty() {
-    return none
-  }
+  if is_caption_hopeless(shape) { return none }
 
   // A size that fails says nothing about the next, since the buttons shrink with the view.
   for width in reverse 1..picture.width + 1 {
     invariant every other: Layout {
-      if is_safe(other, picture, shape, boxes) { other.view.width < width }
+      if is_safe(other, picture, shape, boxes) and is_crop(other.view, picture) {
+        other.view.width < width
+      }
     }
 
     size = in_proportion(width, shape.frame) else continue
+    if size.height > picture.height { continue }
     if of_size(size, picture, shape, boxes) is some(found) { return found }
   }
 
   none
+}
+
+// Returns a safe layout with the smallest view that has bars, if any `pad` could allow them.
+pub fn smallest_padded(picture: Extent, shape: Shape, boxes: [Rect]) -> Layout? {
+  claim if result is some(found) {
+    is_safe(found, picture, shape, boxes) and is_padded(found, picture)
+  }
+
+  claim every other: Layout {
+    if is_safe(other, picture, shape, boxes) and is_padded(other, picture) {
+      result is some(found) and found.view.width <= other.view.width
+    }
+  }
+
+  if is_caption_hopeless(shape) { return none }
+  for width in 1..geometry.max_side + 1 {
+    invariant every other: Layout {
+      if is_safe(other, picture, shape, boxes) and is_padded(other, picture) {
+        other.view.width >= width
+      }
+    }
+
+    size = in_proportion(width, shape.frame) else continue
+    if not (1 <= bars.share(size, picture) <= rules.max_pad) { continue }
+    if of_size(size, picture, shape, boxes) is some(found) { return found }
+  }
+
+  none
+}
+
+spec fn is_padded(layout: Layout, picture: Extent) -> Bool {
+  not is_crop(layout.view, picture) and has_bars_up_to(90, layout.view, picture)
+}
+
+// No view can help a caption that the frame and the buttons leave no room for.
+fn is_caption_hopeless(shape: Shape) -> Bool {
+  shape.caption is some(caption) and zoom.readable_positions(caption, shape).is_empty()
 }
 
 // Returns the size with this width and the frame's proportions, if its height is whole.

@@ -9,6 +9,18 @@ test "the search agrees with trying every layout" (dice: model.Dice) {
   if found is some(layout) { expect safe.has(layout) }
 }
 
+test "the search for a view with bars agrees with trying every one" (dice: model.Dice) {
+  model.World { picture, shape, boxes } = model.world(dice)
+  safe = model.smallest_padded_layouts(picture, shape, boxes)
+  match smallest_padded(picture, shape, boxes) {
+    some(layout) => {
+      expect safe.has(layout)
+      expect bars.share(layout.view.size(), picture) == model.bar_share(layout.view, picture)
+    }
+    none => expect safe.is_empty()
+  }
+}
+
 const square = Extent { width: 100, height: 100 }
 
 test "the crop tightens until a subject near the edge is clear of a button" {
@@ -34,4 +46,22 @@ test "proportions are never rounded" {
   expect largest(Extent { width: 800, height: 600 }, link_card, [])?.view.size()
     == Extent { width: 600, height: 314 }
   expect largest(Extent { width: 299, height: 600 }, link_card, []) is none
+}
+
+test "a view may be 90% bars, and no more" {
+  dot = Extent { width: 1, height: 1 }
+  expect smallest_padded(dot, Shape { frame: Extent { width: 10, height: 1 } }, [])?.view.width
+    == 10
+  expect smallest_padded(dot, Shape { frame: Extent { width: 11, height: 1 } }, []) is none
+}
+
+test "a view's sides may be 8,192, and no more" {
+  strip = Extent { width: 4097, height: 4000 }
+  tall = Shape { frame: Extent { width: 1, height: 2 } }
+  expect smallest_padded(strip, tall, [Rect { x: 0, y: 0, width: 4096, height: 1 }])?.view.size()
+    == Extent { width: 4096, height: 8192 }
+  expect smallest_padded(strip, tall, [Rect { x: 0, y: 0, width: 4097, height: 1 }]) is none
+
+  banner = Extent { width: 8192, height: 2048 }
+  expect smallest_padded(banner, Shape { frame: square }, [banner.at(0, 0)])?.view.width == 8192
 }

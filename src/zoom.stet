@@ -4,7 +4,7 @@
 // small enough for both to be whole, and nothing is ever rounded.
 import ./area { Area, Span, is_in }
 import ./geometry { Extent, Rect, View }
-import ./rules { Shape, covers, is_crop, is_inside, is_whole, overlaps }
+import ./rules { Shape, covers, is_framed, is_inside, is_whole, overlaps }
 
 // A view's size in cells, and the size in pixels of the frame that it fills. Across, a cell is
 // `frame.width` ticks and a pixel is `view.width` ticks. Down, they're the heights.
@@ -24,12 +24,13 @@ fn Zoom.hiding(self, overlay: Extent, box: Rect) -> Area {
   }
 }
 
-// Returns every position in the picture, in ticks, where an overlay would cover none of the boxes.
+// Returns every position in the picture or its bars, in ticks, where an overlay would cover none of
+// the boxes.
 pub fn Zoom.clear_positions(self, overlay: Extent, picture: Extent, boxes: [Rect]) -> List<Area> {
   claim every view: View, drawn: Rect {
     if view.size() == @view
         and drawn.size() == overlay
-        and is_crop(view, picture)
+        and is_framed(view, picture)
         and is_inside(drawn, @frame) {
       is_in(
         result,
@@ -39,25 +40,26 @@ pub fn Zoom.clear_positions(self, overlay: Extent, picture: Extent, boxes: [Rect
     }
   }
 
+  Area { xs, ys } = framing(@view, picture)
   everywhere = Area {
-    xs: Span { first: 0, last: picture.width * @frame.width },
-    ys: Span { first: 0, last: picture.height * @frame.height },
+    xs: Span { first: xs.first * @frame.width, last: (xs.last + @view.width) * @frame.width },
+    ys: Span { first: ys.first * @frame.height, last: (ys.last + @view.height) * @frame.height },
   }
 
   area.without([everywhere], boxes.map(box => @hiding(overlay, box)))
 }
 
-// Returns every position of the view that's in the picture, holds the boxes, and leaves them clear
-// of the buttons.
+// Returns every position of the view that frames the picture, holds the boxes, and leaves them
+// clear of the buttons.
 pub fn Zoom.view_positions(self, picture: Extent, buttons: [Rect], boxes: [Rect]) -> List<Area> {
   claim every x: Int, y: Int {
-    if is_in(result, x, y) { 0 <= x < picture.width and 0 <= y < picture.height }
+    if is_in(result, x, y) { framing(@view, picture).has(x, y) }
   }
 
   claim every view: View {
     if view.size() == @view {
       is_in(result, view.x, view.y)
-        == (is_crop(view, picture) and every box in boxes {
+        == (is_framed(view, picture) and every box in boxes {
           is_whole(box, view) and every button in buttons { not covers(button, box, view, @frame) }
         })
     }
@@ -100,20 +102,20 @@ fn Zoom.views_hiding(self, button: Rect, box: Rect) -> Area {
   }
 }
 
-// Returns the positions where something of this size is inside `room`, with each box inside it.
-fn holding(size: Extent, room: Extent, boxes: [Rect]) -> Area {
+// Returns the positions where a view of this size frames the picture, with each box inside it.
+fn holding(size: Extent, picture: Extent, boxes: [Rect]) -> Area {
   claim every x: Int, y: Int {
-    if result.has(x, y) { inside(size, room).has(x, y) }
+    if result.has(x, y) { framing(size, picture).has(x, y) }
   }
 
   claim every view: View {
     if view.size() == size {
       result.has(view.x, view.y)
-        == (is_crop(view, room) and every box in boxes { is_whole(box, view) })
+        == (is_framed(view, picture) and every box in boxes { is_whole(box, view) })
     }
   }
 
-  var positions = inside(size, room)
+  var positions = framing(size, picture)
   for box in boxes {
     positions = positions.common(Area {
       xs: Span { first: box.right() - size.width, last: box.x },
@@ -122,6 +124,15 @@ fn holding(size: Extent, room: Extent, boxes: [Rect]) -> Area {
   }
 
   positions
+}
+
+// Returns the positions where a view lies within the picture or takes in all of it, each way.
+fn framing(size: Extent, picture: Extent) -> Area {
+  (across, down) = (picture.width - size.width, picture.height - size.height)
+  Area {
+    xs: Span { first: min(across, 0), last: max(across, 0) },
+    ys: Span { first: min(down, 0), last: max(down, 0) },
+  }
 }
 
 fn inside(size: Extent, room: Extent) -> Area {
