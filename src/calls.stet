@@ -3,7 +3,7 @@
 import ./picture { Picture }
 import ./plan { Outcome }
 import ./protocol {
-  Canceled, Done, Failed, Failure, Impossible, Message, Open, Opened, Refusal, Replaced,
+  Canceled, Done, Failed, Failure, Impossible, Message, Open, Opened, Padded, Refusal, Replaced,
 }
 
 const max_unfinished = 256
@@ -49,6 +49,7 @@ spec fn endings(messages: [Message], id: Int) -> Int {
 pub spec fn ended_call(message: Message) -> Int? {
   match message {
     :done(notice) => notice.call
+    :padded(notice) => notice.call
     :impossible(notice) => notice.call
     :replaced(notice) => notice.call
     :canceled(notice) => notice.call
@@ -237,11 +238,20 @@ pub spec fn tells(message: Message, call: Call, report: Report) -> Bool {
       and notice.crop == layout.view
       and notice.caption == layout.caption
       and notice.lost == lost
-    :finished(:impossible(reason)) => message is :impossible(notice)
+    :finished(:padded(layout, lost, bars)) => message is :padded(notice)
+      and notice.call == call.id
+      and notice.label == call.request.label
+      and notice.revision == call.picture.revision
+      and notice.view == layout.view
+      and notice.caption == layout.caption
+      and notice.lost == lost
+      and notice.bars == bars
+    :finished(:impossible(reason, needs)) => message is :impossible(notice)
       and notice.call == call.id
       and notice.label == call.request.label
       and notice.revision == call.picture.revision
       and notice.reason == reason
+      and notice.needs == needs
     :stopped(reason) => message is :failed(notice)
       and notice.call == call.id
       and notice.label == call.request.label
@@ -263,8 +273,23 @@ fn notice_of(call: Call, report: Report) -> Message {
       caption: layout.caption,
       lost,
     })
-    :finished(:impossible(reason)) =>
-      :impossible(Impossible { call: call.id, label, revision, reason, message: reason.message })
+    :finished(:padded(layout, lost, bars)) => :padded(Padded {
+      call: call.id,
+      label,
+      revision,
+      view: layout.view,
+      caption: layout.caption,
+      lost,
+      bars,
+    })
+    :finished(:impossible(reason, needs)) => :impossible(Impossible {
+      call: call.id,
+      label,
+      revision,
+      reason,
+      message: reason.message,
+      needs,
+    })
     :stopped(reason) => :failed(Failed { call: call.id, label, reason })
   }
 }

@@ -25,7 +25,7 @@ test "a second report on a call is dropped" {
   var calls = Calls()
   calls.open_square()
   calls.finish(1, :stopped(:too_slow))
-  calls.finish(1, :finished(:impossible(:picture_too_small)))
+  calls.finish(1, :finished(:impossible(:picture_too_small, none)))
   expect calls.take_outbox() == [
     :opened(Opened { call: 1, label: "square" }),
     :failed(Failed { call: 1, label: "square", reason: :too_slow }),
@@ -49,7 +49,7 @@ test "a move replaces its picture's calls, started or not, and drops their late 
   _ = calls.start_next()
   _ = calls.take_outbox()
   calls.replace_all("dot", dot())
-  calls.finish(1, :finished(:impossible(:picture_too_small)))
+  calls.finish(1, :finished(:impossible(:picture_too_small, none)))
   expect calls.take_outbox() == [
     :replaced(Replaced { call: 1, label: "square", successor: 4 }),
     :replaced(Replaced { call: 3, label: "square", successor: 5 }),

@@ -536,3 +536,71 @@ test "a shutdown says goodbye, and doesn't wait for an idle client" {
     expect send("a", []) == [`{"type":"bye","reason":"shutting_down"}`]
   })
 }
+
+const story = `{"width":1080,"height":1920}`
+const post = `{"width":1080,"height":1080}`
+
+fn pair() -> List<Text> {
+  [subject("ann", rect(20, 30, 16, 30)), subject("bob", rect(67, 30, 16, 30))]
+}
+
+// Uploads a beach of 120 by 80, with every cell 100.
+fn upload_wide(subjects: [Text]) {
+  line = upload("beach", subjects.map(each_one => each_one[..]), extent(120, 80)).cut('\n').0
+  expect send("a", [line + "\n" + "d".repeat(120 * 80)]) == [uploaded]
+}
+
+// Returns the notice that ends a call on the beach.
+fn answer(frame: Str, extras: [(Str, Str)] = []) -> Text {
+  [_, line] = send("a", [open("beach", "s", frame, extras)]) else panic("a reply and a notice")
+  line
+}
+
+const cut = `"reason":"subjects_would_be_cut","message":"no crop with those proportions holds all the required subjects"`
+
+test "a call with too little pad says how much it needs, and one with none doesn't" {
+  with_server(() => {
+    upload_wide(pair())
+    expect answer(story) == `{"type":"impossible","call":1,"label":"s","revision":1,` + cut + "}"
+    expect answer(story, [("pad", "null")]).ends_with(cut + "}")
+    for pad in ["28", "0"] {
+      expect answer(story, [("pad", pad)]).ends_with(cut + `,"needs":29}`)
+    }
+
+    expect answer(story, [("pad", "29")]).ends_with(`"width":63,"height":112},"lost":[],"bars":29}`)
+  })
+}
+
+test "a pad that isn't a whole number from 0 to 90 is refused, and the connection carries on" {
+  with_server(() => {
+    upload_wide(pair())
+    for pad in ["91", "-1", "12.5", "40.0", "4e1", `"40"`] {
+      expect refusal("a", open("beach", "s", story, [("pad", pad)])) == "bad_request"
+    }
+
+    expect answer(story, [("pad", "90")]).starts_with(`{"type":"padded","call":1,`)
+  })
+}
+
+test "a pad doesn't change a crop" {
+  with_server(() => {
+    upload_wide(pair())
+    plain = answer(post)
+    expect plain.starts_with(`{"type":"done"`) and plain.contains(`"width":80,"height":80}`)
+    expect answer(post, [("pad", "40")]) == plain.replace(`"call":1`, `"call":2`)
+  })
+}
+
+test "no pad makes up for a caption that's too wide, or a grid that's too coarse" {
+  with_server(() => {
+    upload_wide(pair())
+    wordy = answer(post, [("pad", "90"), ("caption", extent(1081, 100))])
+    expect wordy.contains("no_room_for_caption") and not wordy.contains("needs")
+    coarse = answer(extent(851, 315), [("pad", "90")])
+    expect coarse.contains("picture_too_small") and not coarse.contains("needs")
+
+    // A view of 121 by 80 would have only 1% bars.
+    close = answer(extent(121, 80), [("pad", "90")])
+    expect close.contains("picture_too_small") and not close.contains("needs")
+  })
+}

@@ -1,13 +1,18 @@
 // Answers one call: it gives a layout for a shape, or says why there can't be one.
+import ./bars
 import ./compose
 import ./detail { DetailMap }
 import ./geometry { Extent, Rect }
 import ./protocol { Hindrance, Name, Subject }
-import ./rules { Layout, Shape, is_crop, is_safe, keeps }
+import ./rules { Layout, Pad, Shape, has_bars_up_to, is_crop, is_safe, keeps }
 import ./search
 
-// `lost` names the optional subjects that are cut, covered or left out.
-pub type Outcome = placed(layout: Layout, lost: List<Name>) | impossible(Hindrance)
+// `lost` names the optional subjects that are cut, covered or left out. `needs` is the least `pad`
+// that would have given a view.
+pub type Outcome =
+  | placed(layout: Layout, lost: List<Name>)
+  | padded(layout: Layout, lost: List<Name>, bars: Pad)
+  | impossible(reason: Hindrance, needs: Pad?)
 
 pub spec fn is_acceptable(
   layout: Layout,
@@ -26,7 +31,7 @@ spec fn is_possible(picture: Extent, shape: Shape, subjects: [Subject]) -> Bool 
   }
 }
 
-// Whether `other` is safe, has a crop of the same size, and keeps every subject that `layout` does.
+// Whether `other` is safe, has a view of the same size, and keeps every subject that `layout` does.
 spec fn is_as_good(
   other: Layout,
   layout: Layout,
@@ -55,37 +60,62 @@ spec fn is_to_blame(reason: Hindrance, picture: Extent, shape: Shape, subjects: 
   }
 }
 
-pub fn choose(map: DetailMap, shape: Shape, subjects: [Subject]) -> Outcome {
-  claim if result is :placed(layout, _) {
-    is_acceptable(layout, map.size, shape, subjects) and is_crop(layout.view, map.size)
-  }
-
+// Whether `lost` is a full and fair list of the subjects that the layout harms.
+spec fn names_losses(
+  lost: [Name],
+  layout: Layout,
+  picture: Extent,
+  shape: Shape,
+  subjects: [Subject],
+) -> Bool {
   // No subject is harmed without the answer saying so.
-  claim if result is :placed(layout, lost) {
-    every subject in subjects { keeps(layout, shape, subject.box) or lost.has(subject.name) }
-  }
-
-  // Only an optional subject that really is harmed is named.
-  claim if result is :placed(layout, lost) {
-    every name in lost {
+  (every subject in subjects { keeps(layout, shape, subject.box) or lost.has(subject.name) })
+    // Only an optional subject that really is harmed is named.
+    and (every name in lost {
       any subject in subjects {
         subject.name == name and not subject.required and not keeps(layout, shape, subject.box)
       }
-    }
-  }
-
-  // A subject isn't lost needlessly: no crop of that size keeps it as well as all that are kept.
-  claim if result is :placed(layout, lost) {
-    every name in lost {
+    })
+    // A subject isn't lost needlessly: no view of that size keeps it as well as all that are kept.
+    and every name in lost {
       any subject in subjects {
         subject.name == name and every other: Layout {
-          if is_as_good(other, layout, map.size, shape, subjects) {
+          if is_as_good(other, layout, picture, shape, subjects) {
             not keeps(other, shape, subject.box)
           }
         }
       }
     }
+}
+
+// Whether the call is one that looks for a view: it has a `pad`, and no crop will do, though the
+// grid is fine enough for one.
+spec fn wants_bars(picture: Extent, shape: Shape, subjects: [Subject]) -> Bool {
+  shape.pad is not none
+    and not is_possible(picture, shape, subjects)
+    and is_possible(picture, Shape { frame: shape.frame }, [])
+}
+
+// Whether this is the least `pad` that would let any layout do.
+spec fn is_least_pad(percent: Int, picture: Extent, shape: Shape, subjects: [Subject]) -> Bool {
+  is_enough(percent, picture, shape, subjects)
+    and not is_enough(percent - 1, picture, shape, subjects)
+}
+
+spec fn is_enough(percent: Int, picture: Extent, shape: Shape, subjects: [Subject]) -> Bool {
+  any layout: Layout {
+    is_acceptable(layout, picture, shape, subjects)
+      and has_bars_up_to(percent, layout.view, picture)
   }
+}
+
+pub fn choose(map: DetailMap, shape: Shape, subjects: [Subject]) -> Outcome {
+  claim if result is :placed(layout, lost) | :padded(layout, lost, _) {
+    is_acceptable(layout, map.size, shape, subjects)
+      and names_losses(lost, layout, map.size, shape, subjects)
+  }
+
+  claim if result is :placed(layout, _) { is_crop(layout.view, map.size) }
 
   // If any crop would do, the call gets one, and its crop is no smaller.
   claim every other: Layout {
@@ -94,15 +124,71 @@ pub fn choose(map: DetailMap, shape: Shape, subjects: [Subject]) -> Outcome {
     }
   }
 
-  claim if result is :impossible(reason) { is_to_blame(reason, map.size, shape, subjects) }
+  claim if result is :impossible(reason, _) { is_to_blame(reason, map.size, shape, subjects) }
+
+  // There are bars only when no crop would do, and no more than were allowed, or than are needed.
+  claim if result is :padded(layout, _, percent) {
+    wants_bars(map.size, shape, subjects)
+      and shape.pad is some(pad)
+      and percent <= pad
+      and has_bars_up_to(percent, layout.view, map.size)
+      and is_least_pad(percent, map.size, shape, subjects)
+  }
+
+  // A call that looks for a view gets the smallest, if `pad` is enough for any.
+  claim every other: Layout {
+    if wants_bars(map.size, shape, subjects)
+        and is_acceptable(other, map.size, shape, subjects)
+        and shape.pad is some(pad)
+        and has_bars_up_to(pad, other.view, map.size) {
+      result is :padded(layout, _, _) and layout.view.width <= other.view.width
+    }
+  }
+
+  claim if result is :impossible(_, needs) {
+    match needs {
+      some(percent) =>
+        wants_bars(map.size, shape, subjects) and is_least_pad(percent, map.size, shape, subjects)
+      none =>
+        not (wants_bars(map.size, shape, subjects) and is_enough(90, map.size, shape, subjects))
+    }
+  }
 
   required = subjects.filter(subject => subject.required).map(subject => subject.box)
-  largest = search.largest(map.size, shape, required)
-    else return :impossible(diagnose(map.size, shape, required))
+  if search.largest(map.size, shape, required) is some(largest) {
+    (layout, lost) = arrange(largest, map, shape, subjects, required)
+    return :placed(layout, lost)
+  }
 
-  var layout = largest, kept = required, lost = List<Name>()
+  reason = diagnose(map.size, shape, required)
+  pad = shape.pad else return :impossible(reason, none)
+  if reason is :picture_too_small { return :impossible(reason, none) }
+  smallest = search.smallest_padded(map.size, shape, required) else return :impossible(reason, none)
+  percent = bars.share(smallest.view.size(), map.size)
+  if percent > pad { return :impossible(reason, percent) }
+  (layout, lost) = arrange(smallest, map, shape, subjects, required)
+  :padded(layout, lost, percent)
+}
+
+// Adds the optional subjects that fit at this size, and returns the best layout and those that
+// don't.
+fn arrange(
+  start: Layout,
+  map: DetailMap,
+  shape: Shape,
+  subjects: [Subject],
+  take required: List<Rect>,
+) -> (Layout, List<Name>) {
+  proved require required
+    == subjects.filter(subject => subject.required).map(subject => subject.box)
+  proved require is_safe(start, map.size, shape, required)
+  claim result.0.view.size() == start.view.size()
+  claim is_acceptable(result.0, map.size, shape, subjects)
+  claim names_losses(result.1, result.0, map.size, shape, subjects)
+
+  var layout = start, kept = required, lost = List<Name>()
   for at, subject in subjects {
-    invariant is_safe(layout, map.size, shape, kept) and layout.view.size() == largest.view.size()
+    invariant is_safe(layout, map.size, shape, kept) and layout.view.size() == start.view.size()
     invariant every each in subjects {
       if each.required { kept.has(each.box) }
     }
@@ -117,7 +203,7 @@ pub fn choose(map: DetailMap, shape: Shape, subjects: [Subject]) -> Outcome {
     invariant every name in lost {
       any done in subjects[..at] {
         done.name == name and not done.required and every other: Layout {
-          if is_safe(other, map.size, shape, kept) and other.view.size() == largest.view.size() {
+          if is_safe(other, map.size, shape, kept) and other.view.size() == start.view.size() {
             not keeps(other, shape, done.box)
           }
         }
@@ -126,7 +212,7 @@ pub fn choose(map: DetailMap, shape: Shape, subjects: [Subject]) -> Outcome {
 
     if subject.required { continue }
     kept.push(subject.box)
-    if search.of_size(largest.view.size(), map.size, shape, kept) is some(found) {
+    if search.of_size(start.view.size(), map.size, shape, kept) is some(found) {
       layout = found
     } else {
       _ = kept.pop()
@@ -134,7 +220,7 @@ pub fn choose(map: DetailMap, shape: Shape, subjects: [Subject]) -> Outcome {
     }
   }
 
-  :placed(compose.improve(layout, map, shape, kept, subjects.map(subject => subject.box)), lost)
+  (compose.improve(layout, map, shape, kept, subjects.map(subject => subject.box)), lost)
 }
 
 // Adds the demands of an impossible call one at a time, and blames the first that can't be met.

@@ -3,8 +3,8 @@ import ./model
 
 fn blank(size: Extent) -> DetailMap { detail.analyze(size, List.filled(size.area(), u8(0))) }
 
-// Compares an outcome with the model, and returns what kind it was.
-fn check_world(dice: model.Dice, required_bits: u8, brightness: [u8]) -> Text {
+// Compares the outcomes with and without `pad` with the model, and returns what kind the first was.
+fn check_world(dice: model.Dice, required_bits: u8, brightness: [u8], pad: Pad) -> Text {
   model.World { picture, shape, boxes } = model.world(dice)
   subjects = List.filled_by(boxes.size, at => Subject {
     name: "{at}",
@@ -13,26 +13,53 @@ fn check_world(dice: model.Dice, required_bits: u8, brightness: [u8]) -> Text {
   })
 
   required = subjects.filter(subject => subject.required).map(subject => subject.box)
-  var best = model.safe_layouts(picture, shape, required)
-  match choose(detail.analyze(picture, brightness[..picture.area()]), shape, subjects) {
-    :impossible(hindrance) => {
-      expect best.is_empty()
-      expect hindrance == plain_hindrance(picture, shape, required)
-      hindrance.name
-    }
-    :placed(layout, lost) => {
-      widest = best.map(other => other.view.width).max()
-      best.retain(other => other.view.width == widest)
-      for subject in subjects {
-        showing = best.filter(other => model.shows(other, shape, subject.box))
-        expect lost.has(subject.name) == showing.is_empty()
-        if not showing.is_empty() { best = showing }
-      }
-
-      expect best.has(layout)
-      if lost.is_empty() { "placed" } else { "placed with a loss" }
-    }
+  map = detail.analyze(picture, brightness[..picture.area()])
+  unpadded = choose(map, shape, subjects)
+  outcome = choose(map, Shape { ..shape, pad }, subjects)
+  crops = model.safe_layouts(picture, shape, required)
+  if crops.map(crop => crop.view.width).max() is some(widest) {
+    expect outcome == unpadded
+    :placed(layout, lost) = outcome else panic("a crop would do")
+    expect keeping_most(crops.filter(crop => crop.view.width == widest), shape, subjects, lost)
+      .has(layout)
+    return if lost.is_empty() { "placed" } else { "placed with a loss" }
   }
+
+  hindrance = plain_hindrance(picture, shape, required)
+  expect unpadded == :impossible(hindrance, none)
+  views = model.smallest_padded_layouts(picture, shape, required)
+  if hindrance is :picture_too_small or views.is_empty() {
+    expect outcome == unpadded
+    return hindrance.name
+  }
+
+  needs = model.bar_share(views[0].view, picture)
+  if needs > pad {
+    expect outcome == :impossible(hindrance, needs)
+    return "needs more"
+  }
+
+  :padded(layout, lost, percent) = outcome else panic("a view would do")
+  expect percent == needs
+  expect keeping_most(views, shape, subjects, lost).has(layout)
+  if lost.is_empty() { "padded" } else { "padded with a loss" }
+}
+
+// Returns the layouts that keep each subject that still fits, and checks that the rest are `lost`.
+fn keeping_most(
+  take layouts: List<Layout>,
+  shape: Shape,
+  subjects: [Subject],
+  lost: [Name],
+) -> List<Layout> {
+  var best = layouts
+  for subject in subjects {
+    showing = best.filter(other => model.shows(other, shape, subject.box))
+    expect lost.has(subject.name) == showing.is_empty()
+    if not showing.is_empty() { best = showing }
+  }
+
+  best
 }
 
 fn plain_hindrance(picture: Extent, shape: Shape, required: [Rect]) -> Hindrance {
@@ -49,8 +76,9 @@ test "an outcome agrees with trying every layout" (
   dice: model.Dice,
   required_bits: u8,
   brightness: [u8; 100],
+  pad: Pad,
 ) {
-  _ = check_world(dice, required_bits, brightness)
+  _ = check_world(dice, required_bits, brightness, pad)
 }
 
 // Generated values lean toward the smallest worlds, so this draws evenly as well.
@@ -61,10 +89,10 @@ test "evenly drawn worlds agree too, and reach every kind of outcome" {
     for edit die in dice { die = u8(rng.below(256)) }
 
     brightness = List.filled_by(100, _ => u8(rng.below(256)))
-    counts.increment(check_world(dice, u8(rng.below(256)), brightness))
+    counts.increment(check_world(dice, u8(rng.below(256)), brightness, rng.below(91)))
   }
 
-  expect counts.size == 6
+  expect counts.size == 9
   expect counts.all((_, count) => count >= 30)
 }
 

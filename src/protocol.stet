@@ -3,7 +3,7 @@
 import json { Json }
 import ./detail
 import ./geometry { Extent, Length, Rect, View }
-import ./rules { Shape }
+import ./rules { Pad, Shape }
 
 const max_subjects = 32
 
@@ -36,6 +36,7 @@ pub type Message =
   | refused(Refused)
   // Each call ends with one of these notices.
   | done(Done)
+  | padded(Padded)
   | impossible(Impossible)
   | replaced(Replaced)
   | canceled(Canceled)
@@ -58,7 +59,25 @@ pub data Done {
   lost: List<Name>,
 }
 
-pub data Impossible { call: Int, label: Name, revision: Int, reason: Hindrance, message: Text }
+pub data Padded {
+  call: Int,
+  label: Name,
+  revision: Int,
+  view: View,
+  caption: Rect?,
+  lost: List<Name>,
+  bars: Pad,
+}
+
+pub data Impossible {
+  call: Int,
+  label: Name,
+  revision: Int,
+  reason: Hindrance,
+  message: Text,
+  needs: Pad?,
+}
+
 pub data Replaced { call: Int, label: Name, successor: Int }
 pub data Canceled { call: Int, label: Name }
 pub data Failed { call: Int, label: Name, reason: Failure }

@@ -8,8 +8,16 @@ pub const max_pad = 90
 
 pub type Buttons = List<Rect> where it.size <= max_buttons
 
-// The screen that a view is scaled to fill. Everything here is in the frame's pixels.
-pub data Shape is Json { frame: Extent, caption: Extent? = none, buttons: Buttons = [] }
+// A share of the frame's area, in percent.
+pub type Pad = Int where 0 <= it <= max_pad
+
+// The screen that a view is scaled to fill. The caption and the buttons are in the frame's pixels.
+pub data Shape is Json {
+  frame: Extent,
+  caption: Extent? = none,
+  buttons: Buttons = [],
+  pad: Pad? = none,  // the most that may be bars, if no crop will do
+}
 
 // The view is in the picture's cells, and the caption is in the frame's pixels.
 pub data Layout { view: View, caption: Rect? }

@@ -16,6 +16,7 @@ pub spec fn has_no_stale_answer(messages: [Message], begun: [Call]) -> Bool {
   every at, message in messages {
     match message {
       :done(notice) => is_current(notice.call, notice.revision, messages[..at], begun)
+      :padded(notice) => is_current(notice.call, notice.revision, messages[..at], begun)
       :impossible(notice) => is_current(notice.call, notice.revision, messages[..at], begun)
       else => true
     }
