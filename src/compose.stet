@@ -1,6 +1,7 @@
 // Chooses the best-looking of the safe layouts. The costs here are a matter of taste, and can be
 // changed freely, since only safe layouts are ever compared.
 import ./area { Area }
+import ./balance
 import ./detail { DetailMap }
 import ./geometry { Extent, Length, Rect, View }
 import ./rules { Layout, Shape, is_safe }
@@ -28,9 +29,11 @@ pub fn improve(
   proved require is_safe(start, map.size, shape, kept)
   claim is_safe(result, map.size, shape, kept) and result.view.size() == start.view.size()
 
-  with_best_caption(with_best_view(start, map, shape, kept, marked), map, shape, kept)
+  even = balance.even_out(start, map.size, shape, kept)
+  with_best_caption(with_best_view(even, map, shape, kept, marked), map, shape, kept)
 }
 
+// The view slides only along a direction that has no bars.
 fn with_best_view(
   start: Layout,
   map: DetailMap,
@@ -42,7 +45,9 @@ fn with_best_view(
   claim is_safe(result, map.size, shape, kept) and result.view.size() == start.view.size()
 
   size = start.view.size()
-  positions = Zoom { view: size, frame: shape.frame }.view_positions(map.size, shape.buttons, kept)
+  slide = balance.with_same_bars(start.view, map.size)
+  positions =
+    Zoom { view: size, frame: shape.frame }.view_positions(map.size, shape.buttons, kept, slide)
   focus = geometry.bounds(kept)
   var best = start, lowest = view_cost(start.view, map, focus, marked)
   for (x, y) in area.samples(positions) {

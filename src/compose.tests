@@ -54,3 +54,22 @@ test "a caption as large as the largest frame has no margin, and still fits" {
   frame = Extent { width: 8192, height: 8192 }
   expect composed(picture(wide, []), Shape { frame, caption: frame }, []).caption == frame.at(0, 0)
 }
+
+fn padded(map: DetailMap, shape: Shape, kept: [Rect]) -> Layout {
+  start = search.smallest_padded(map.size, shape, kept) else panic("bars make it possible")
+  improve(start, map, shape, kept, kept)
+}
+
+test "a view slides as a crop does, along the direction that has no bars" {
+  // The smallest view with bars is 101 cells each way.
+  shape = Shape { frame: square }
+  ann = Rect { x: 50, y: 30, width: 21, height: 20 }
+  expect padded(picture(wide, []), shape, [ann]).view
+    == View { x: 10, y: 0, width: 101, height: 101 }
+  beside = Rect { x: 106, y: 0, width: 15, height: 100 }
+  expect 20 <= padded(picture(wide, [beside]), shape, [ann]).view.x <= 22
+
+  tall = Extent { width: 100, height: 300 }
+  expect padded(picture(tall, []), shape, [Rect { x: 30, y: 50, width: 20, height: 21 }]).view
+    == View { x: 0, y: 10, width: 101, height: 101 }
+}

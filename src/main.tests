@@ -556,6 +556,11 @@ fn answer(frame: Str, extras: [(Str, Str)] = []) -> Text {
   line
 }
 
+// The end of a `padded` notice that has no caption.
+fn padding(view: Str, bars: Int, lost: Str = "[]") -> Text {
+  "\"view\":{view},\"lost\":{lost},\"bars\":{bars}}"
+}
+
 const cut = `"reason":"subjects_would_be_cut","message":"no crop with those proportions holds all the required subjects"`
 
 test "a call with too little pad says how much it needs, and one with none doesn't" {
@@ -567,7 +572,7 @@ test "a call with too little pad says how much it needs, and one with none doesn
       expect answer(story, [("pad", pad)]).ends_with(cut + `,"needs":29}`)
     }
 
-    expect answer(story, [("pad", "29")]).ends_with(`"width":63,"height":112},"lost":[],"bars":29}`)
+    expect answer(story, [("pad", "29")]).ends_with(padding(rect(20, -16, 63, 112), 29))
   })
 }
 
@@ -602,5 +607,57 @@ test "no pad makes up for a caption that's too wide, or a grid that's too coarse
     // A view of 121 by 80 would have only 1% bars.
     close = answer(extent(121, 80), [("pad", "90")])
     expect close.contains("picture_too_small") and not close.contains("needs")
+  })
+}
+
+test "a pair that's too far apart for a story gets equal bars" {
+  with_server(() => {
+    upload_wide(pair())
+    expect answer(story, [("pad", "40")])
+      == `{"type":"padded","call":1,"label":"s","revision":1,"view":{"x":20,"y":-16,"width":63,"height":112},"lost":[],"bars":29}`
+  })
+}
+
+test "the bars are unequal if equal ones would leave a head under a button" {
+  with_server(() => {
+    upload_wide([subject("ann", rect(50, 0, 16, 30))])
+    buttons = "[{rect(0, 0, 1080, 250)}]"
+    expect hindrance(story, [("buttons", buttons)]) == "buttons_would_cover"
+    expect answer(story, [("buttons", buttons), ("pad", "40")])
+      .ends_with(padding(rect(31, -13, 54, 96), 17))
+  })
+}
+
+test "an optional subject may make the bars unequal, but never adds any" {
+  with_server(() => {
+    cat = object([("name", `"cat"`), ("box", rect(100, 40, 10, 10)), ("required", "false")])
+    dog = object([("name", `"dog"`), ("box", rect(45, 0, 10, 10)), ("required", "false")])
+    upload_wide(pair() + [cat, dog])
+    expect answer(story, [("buttons", "[{rect(0, 0, 1080, 400)}]"), ("pad", "90")])
+      .ends_with(padding(rect(20, -24, 63, 112), 29, `["cat"]`))
+  })
+}
+
+test "a successor keeps its predecessor's pad" {
+  with_server(() => {
+    upload_wide(pair())
+    expect send("a", [
+      open("beach", "s", story, [("pad", "40")]),
+      move("beach", "bob", rect(76, 30, 16, 30)),
+    ])
+      == [
+        `{"type":"opened","call":1,"label":"s"}`,
+        `{"type":"replaced","call":1,"label":"s","successor":2}`,
+        `{"type":"moved","picture":"beach","revision":2}`,
+        `{"type":"padded","call":2,"label":"s","revision":2,"view":{"x":20,"y":-24,"width":72,"height":128},"lost":[],"bars":38}`,
+      ]
+  })
+}
+
+test "a view may have bars both ways, and in a tie the top one is the thinner" {
+  with_server(() => {
+    upload_wide([subject("all", rect(0, 0, 120, 80))])
+    expect answer(post, [("buttons", "[{rect(980, 0, 100, 1080)}]"), ("pad", "50")])
+      .ends_with(padding(rect(0, -26, 133, 133), 46))
   })
 }

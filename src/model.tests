@@ -185,3 +185,15 @@ pub fn bar_share(view: View, picture: Extent) -> Int {
 
   percent
 }
+
+// Keeps the layouts whose top and bottom bars are most nearly equal, and then left and right.
+pub fn most_even(layouts: [Layout], picture: Extent) -> List<Layout> {
+  best = layouts.min_by(layout => unevenness(layout.view, picture)) else return []
+  layouts.filter(layout => unevenness(layout.view, picture) == unevenness(best.view, picture))
+}
+
+fn unevenness(view: View, picture: Extent) -> (Int, Int, Int, Int) {
+  (top, bottom) = (max(-view.y, 0), max(view.y + view.height - picture.height, 0))
+  (left, right) = (max(-view.x, 0), max(view.x + view.width - picture.width, 0))
+  ((top - bottom).abs(), top, (left - right).abs(), left)
+}

@@ -41,7 +41,7 @@ fn check_world(dice: model.Dice, required_bits: u8, brightness: [u8], pad: Pad) 
 
   :padded(layout, lost, percent) = outcome else panic("a view would do")
   expect percent == needs
-  expect keeping_most(views, shape, subjects, lost).has(layout)
+  expect model.most_even(keeping_most(views, shape, subjects, lost), picture).has(layout)
   if lost.is_empty() { "padded" } else { "padded with a loss" }
 }
 

@@ -83,19 +83,31 @@ fn in_proportion(width: Length, frame: Extent) -> Extent? {
   Extent { width, height: try Length.of(width * frame.height / frame.width) }
 }
 
-// Returns a safe layout whose view has this size.
-pub fn of_size(size: Extent, picture: Extent, shape: Shape, boxes: [Rect]) -> Layout? {
+// Returns a safe layout whose view has this size, and one of the allowed positions.
+pub fn of_size(
+  size: Extent,
+  picture: Extent,
+  shape: Shape,
+  boxes: [Rect],
+  allowed: Area = zoom.anywhere,
+) -> Layout? {
   proved require size.width * shape.frame.height == size.height * shape.frame.width
   claim if result is some(found) {
-    is_safe(found, picture, shape, boxes) and found.view.size() == size
+    is_safe(found, picture, shape, boxes)
+      and found.view.size() == size
+      and allowed.has(found.view.x, found.view.y)
   }
 
   claim every other: Layout {
-    if is_safe(other, picture, shape, boxes) and other.view.size() == size { result is not none }
+    if is_safe(other, picture, shape, boxes)
+        and other.view.size() == size
+        and allowed.has(other.view.x, other.view.y) {
+      result is not none
+    }
   }
 
   scale = Zoom { view: size, frame: shape.frame }
-  views = scale.view_positions(picture, shape.buttons, boxes)
+  views = scale.view_positions(picture, shape.buttons, boxes, allowed)
   first = try views.first_where(positions => not positions.is_empty())
   caption = shape.caption
     else return Layout { view: size.view_at(first.xs.first, first.ys.first), caption: none }
@@ -105,7 +117,9 @@ pub fn of_size(size: Extent, picture: Extent, shape: Shape, boxes: [Rect]) -> La
 
   // Every safe layout is among the pairs that are searched.
   prove every other: Layout {
-    if is_safe(other, picture, shape, boxes) and other.view.size() == size {
+    if is_safe(other, picture, shape, boxes)
+        and other.view.size() == size
+        and allowed.has(other.view.x, other.view.y) {
       other.caption is some(drawn)
         and are_paired(
           Offsets { cell: other.view.x, pixel: drawn.x },

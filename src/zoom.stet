@@ -6,6 +6,10 @@ import ./area { Area, Span, is_in }
 import ./geometry { Extent, Rect, View }
 import ./rules { Shape, covers, is_framed, is_inside, is_whole, overlaps }
 
+// Every position that a view can have.
+pub const any_offset = Span { first: -geometry.max_side, last: geometry.max_side }
+pub const anywhere = Area { xs: any_offset, ys: any_offset }
+
 // A view's size in cells, and the size in pixels of the frame that it fills. Across, a cell is
 // `frame.width` ticks and a pixel is `view.width` ticks. Down, they're the heights.
 pub data Zoom { view: Extent, frame: Extent }
@@ -49,9 +53,15 @@ pub fn Zoom.clear_positions(self, overlay: Extent, picture: Extent, boxes: [Rect
   area.without([everywhere], boxes.map(box => @hiding(overlay, box)))
 }
 
-// Returns every position of the view that frames the picture, holds the boxes, and leaves them
-// clear of the buttons.
-pub fn Zoom.view_positions(self, picture: Extent, buttons: [Rect], boxes: [Rect]) -> List<Area> {
+// Returns every allowed position of the view that frames the picture, holds the boxes, and leaves
+// them clear of the buttons.
+pub fn Zoom.view_positions(
+  self,
+  picture: Extent,
+  buttons: [Rect],
+  boxes: [Rect],
+  allowed: Area = anywhere,
+) -> List<Area> {
   claim every x: Int, y: Int {
     if is_in(result, x, y) { framing(@view, picture).has(x, y) }
   }
@@ -59,13 +69,13 @@ pub fn Zoom.view_positions(self, picture: Extent, buttons: [Rect], boxes: [Rect]
   claim every view: View {
     if view.size() == @view {
       is_in(result, view.x, view.y)
-        == (is_framed(view, picture) and every box in boxes {
+        == (allowed.has(view.x, view.y) and is_framed(view, picture) and every box in boxes {
           is_whole(box, view) and every button in buttons { not covers(button, box, view, @frame) }
         })
     }
   }
 
-  bounds = holding(@view, picture, boxes)
+  bounds = holding(@view, picture, boxes).common(allowed)
   var free = area.only(bounds)
   for at, box in boxes {
     invariant every x: Int, y: Int {
