@@ -81,6 +81,7 @@ fn view_cost(view: View, map: DetailMap, focus: Rect?, marked: [Rect]) -> F64 {
   }
 }
 
+// Bars have no detail.
 fn detail_in(cells: View, map: DetailMap) -> Int {
   map.within(cells.part_of(map.size) else return 0)
 }
@@ -92,6 +93,7 @@ fn off_center(rect: Rect, view: View) -> F64 {
   across * across + down * down
 }
 
+// The caption goes wholly off the picture if it can, however quiet the picture is.
 fn with_best_caption(start: Layout, map: DetailMap, shape: Shape, kept: [Rect]) -> Layout {
   proved require is_safe(start, map.size, shape, kept)
   claim is_safe(result, map.size, shape, kept) and result.view == start.view
@@ -99,7 +101,13 @@ fn with_best_caption(start: Layout, map: DetailMap, shape: Shape, kept: [Rect]) 
   size = shape.caption else return start
   view = start.view
   roomy = roomy_positions(size, view, shape, kept)
-  positions = area.samples(zoom.caption_positions(size, view, shape, kept))
+  on_bars = area.samples(zoom.caption_positions(size, view, shape, [map.size.at(0, 0)] + kept))
+  positions = if on_bars.is_empty() {
+    area.samples(zoom.caption_positions(size, view, shape, kept))
+  } else {
+    on_bars
+  }
+
   (x, y) = positions.min_by(
     ((left, top)) => caption_cost(size.at(left, top), view, shape.frame, map, roomy)
   ) else panic("the starting layout has room for its caption")
@@ -125,7 +133,7 @@ fn caption_cost(caption: Rect, view: View, frame: Extent, map: DetailMap, roomy:
   busyness + crowding + drift_cost * (across + up)
 }
 
-// The picture's cells that are wholly or partly behind the caption.
+// The cells that are wholly or partly behind the caption, in the picture or its bars.
 fn cells_under(caption: Rect, view: View, frame: Extent) -> View {
   left = caption.x * view.width / frame.width
   top = caption.y * view.height / frame.height

@@ -73,3 +73,16 @@ test "a view slides as a crop does, along the direction that has no bars" {
   expect padded(picture(tall, []), shape, [Rect { x: 30, y: 50, width: 20, height: 21 }]).view
     == View { x: 0, y: 10, width: 101, height: 101 }
 }
+
+test "a caption that's too tall for a bar finds the quiet side, with bars counting as quiet" {
+  // The bars are 50 cells tall and the caption 60, so it has to be over ten of the picture's rows.
+  size = Extent { width: 200, height: 100 }
+  shape = Shape { frame: square, caption: Extent { width: 300, height: 180 } }
+  band = Rect { x: 0, y: 45, width: 200, height: 10 }
+  busy_below = picture(size, [Rect { x: 0, y: 50, width: 200, height: 50 }])
+  expect padded(busy_below, shape, [band]).caption is some(above) and above.bottom() <= 95 * 3
+
+  // With no quiet side, it's over as little of the picture as it can be.
+  layout = padded(picture(size, [size.at(0, 0)]), shape, [band])
+  expect layout.view.y == -50 and layout.caption?.y == 420
+}

@@ -661,3 +661,13 @@ test "a view may have bars both ways, and in a tie the top one is the thinner" {
       .ends_with(padding(rect(0, -26, 133, 133), 46))
   })
 }
+
+test "the caption goes on the top bar, if a button has the bottom one" {
+  with_server(() => {
+    upload_wide(pair())
+    buttons = "[{rect(0, 1580, 1080, 340)}]"
+    line = answer(story, [("pad", "40"), ("caption", extent(800, 200)), ("buttons", buttons)])
+    expect line.contains(`"view":` + rect(20, -16, 63, 112))
+    expect json.parse(line).at("caption").at("y").int() <= 74
+  })
+}

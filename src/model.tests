@@ -197,3 +197,17 @@ fn unevenness(view: View, picture: Extent) -> (Int, Int, Int, Int) {
   (left, right) = (max(-view.x, 0), max(view.x + view.width - picture.width, 0))
   ((top - bottom).abs(), top, (left - right).abs(), left)
 }
+
+pub fn is_caption_on_bars(layout: Layout, shape: Shape, picture: Extent) -> Bool {
+  caption = layout.caption else return false
+  seen = layout.view
+  columns =
+    pixels_showing(max(-seen.x, 0), min(seen.width, picture.width), seen.width, shape.frame.width)
+  rows = pixels_showing(
+    max(-seen.y, 0),
+    min(seen.height, picture.height),
+    seen.height,
+    shape.frame.height,
+  )
+  not columns.any(x => rows.any(y => has_point(caption, x, y)))
+}

@@ -41,7 +41,12 @@ fn check_world(dice: model.Dice, required_bits: u8, brightness: [u8], pad: Pad) 
 
   :padded(layout, lost, percent) = outcome else panic("a view would do")
   expect percent == needs
-  expect model.most_even(keeping_most(views, shape, subjects, lost), picture).has(layout)
+  best = model.most_even(keeping_most(views, shape, subjects, lost), picture)
+  expect best.has(layout)
+  on_bars = best.filter(
+    other => other.view == layout.view and model.is_caption_on_bars(other, shape, picture)
+  )
+  expect on_bars.is_empty() or on_bars.has(layout)
   if lost.is_empty() { "padded" } else { "padded with a loss" }
 }
 
