@@ -15,8 +15,14 @@ type Photo = beach | park
 // The left edge of a subject that's as wide as a square crop. At 5, it sticks out of the picture.
 type Place = Int where 0 <= it <= 5
 
-// A square crop has to be just where the subject is, and a tall one can't hold it.
-type Frame = square | tall
+// A square crop has to be just where the subject is, and a tall one can't hold it. A tall view can,
+// if it's half bars.
+table Frame   | height: Int | pad: Str {
+  square      | 8           | ""
+  tall        | 16          | ""
+  padded      | 16          | ",'pad':50"
+  underpadded | 16          | ",'pad':49"
+}
 
 // What can be wrong with an upload whose size can be read. Each spoils a good line by replacing
 // one part of it.
@@ -68,7 +74,7 @@ fn Step.request(self) -> Text {
       object(members.replace(flaw.good, flaw.bad)) + "\n" + grid
     }
     :open(photo, frame) => {
-      shape = "\{'frame':\{'width':8,'height':{if frame is :square { 8 } else { 16 }}}}"
+      shape = "\{'frame':\{'width':8,'height':{frame.height}}{frame.pad}}"
       object("'type':'open','picture':'{photo.name}','label':'{frame.name}','shape':{shape}") + "\n"
     }
     :move(photo, place) =>
@@ -161,9 +167,13 @@ fn Model.notice(edit self, kind: Str, id: Int, next: Step?) -> Text {
 
   answer = "{names},'revision':{boxes.revision}"
   message = "no crop with those proportions holds all the required subjects"
+  impossible = "'type':'impossible',{answer},'reason':'subjects_would_be_cut','message':'{message}'"
+  view = "\{'x':{boxes.place},'y':-4,'width':8,'height':16}"
   object(match call.frame {
     :square => "'type':'done',{answer},'crop':{box(boxes.place)},'lost':[]"
-    :tall => "'type':'impossible',{answer},'reason':'subjects_would_be_cut','message':'{message}'"
+    :tall => impossible
+    :padded => "'type':'padded',{answer},'view':{view},'lost':[],'bars':50"
+    :underpadded => "{impossible},'needs':50"
   })
 }
 
@@ -215,7 +225,7 @@ test "long sessions agree too, and reach every kind of message" {
         1..=2 => :upload(photo, place)
         3..=4 => :move(photo, place)
         5 => :malformed(photo, Flaw.all[rng.below(Flaw.all.size)], 1 + rng.below(40), 1 + place)
-        else => :open(photo, Frame.all[rng.below(2)])
+        else => :open(photo, Frame.all[rng.below(Frame.all.size)])
       })
     }
 
@@ -224,7 +234,7 @@ test "long sessions agree too, and reach every kind of message" {
 
   with_server(() => simulate(only: [], () => {
     kinds = tasks.map(sessions, steps => run_client(steps)).flat_map(each_one => each_one)
-    expect Set.of(kinds).size == 9
+    expect Set.of(kinds).size == 10
   }))
 }
 
