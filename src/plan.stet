@@ -164,6 +164,16 @@ pub fn choose(map: DetailMap, shape: Shape, subjects: [Subject]) -> Outcome {
   pad = shape.pad else return :impossible(reason, none)
   if reason is :picture_too_small { return :impossible(reason, none) }
   smallest = search.smallest_padded(map.size, shape, required) else return :impossible(reason, none)
+  prove every other: Layout, most: Int {
+    if is_acceptable(other, map.size, shape, subjects)
+        and most <= 90
+        and has_bars_up_to(most, other.view, map.size) {
+      smallest.view.width <= other.view.width and has_bars_up_to(most, smallest.view, map.size)
+    }
+  } by {
+    bars.grow_with_size(smallest.view, other.view, map.size, shape.frame)
+  }
+
   percent = bars.share(smallest.view.size(), map.size)
   if percent > pad { return :impossible(reason, percent) }
   (layout, lost) = arrange(smallest, map, shape, subjects, required)
