@@ -96,11 +96,22 @@ const max_samples = 65
 // Returns positions that are spread evenly over each area. A small area gives all that it has.
 pub fn samples(areas: [Area]) -> List<(Int, Int)> {
   claim every position in result { is_in(areas, position.0, position.1) }
+  claim every x: Int, y: Int {
+    if is_in(areas, x, y) { not result.is_empty() }
+  }
 
   var positions = List<(Int, Int)>()
-  for area in areas {
+  for at, area in areas {
+    invariant if positions.is_empty() {
+      every done in areas[..at] { done.is_empty() }
+    }
+
     xs = area.xs.samples()
-    for y in area.ys.samples() {
+    for row, y in area.ys.samples() {
+      invariant if positions.is_empty() {
+        (row == 0 or xs.is_empty()) and every done in areas[..at] { done.is_empty() }
+      }
+
       for x in xs { positions.push((x, y)) }
     }
   }
@@ -110,6 +121,7 @@ pub fn samples(areas: [Area]) -> List<(Int, Int)> {
 
 fn Span.samples(self) -> List<Int> {
   claim every n in result { @has(n) }
+  claim result.is_empty() == @is_empty()
 
   if @is_empty() { return [] }
   if @first == @last { return [@first] }

@@ -1,7 +1,7 @@
 // Makes the bars on opposite sides of a view as nearly equal as they can be.
 import ./area { Area, Span }
 import ./geometry { Extent, Rect, View }
-import ./rules { Layout, Shape, is_safe }
+import ./rules { Layout, Shape, is_as_even, is_safe }
 import ./search
 import ./zoom { any_offset, anywhere }
 
@@ -10,6 +10,11 @@ import ./zoom { any_offset, anywhere }
 pub fn even_out(start: Layout, picture: Extent, shape: Shape, kept: [Rect]) -> Layout {
   proved require is_safe(start, picture, shape, kept)
   claim is_safe(result, picture, shape, kept) and result.view.size() == start.view.size()
+  claim every other: Layout {
+    if is_safe(other, picture, shape, kept) and other.view.size() == start.view.size() {
+      is_as_even(result.view, other.view, picture)
+    }
+  }
 
   level = most_even(:down, start, anywhere, picture, shape, kept)
   rows = Area { xs: any_offset, ys: with_same_bars(level.view, picture).ys }
@@ -42,10 +47,27 @@ fn most_even(
   proved require is_safe(start, picture, shape, kept) and allowed.has(start.view.x, start.view.y)
   claim is_safe(result, picture, shape, kept) and result.view.size() == start.view.size()
   claim allowed.has(result.view.x, result.view.y)
+  claim every other: Layout {
+    if is_safe(other, picture, shape, kept)
+        and other.view.size() == start.view.size()
+        and allowed.has(other.view.x, other.view.y) {
+      axis.lean(result.view, picture) <= axis.lean(other.view, picture)
+    }
+  }
 
   size = start.view.size()
   var best = start, lowest = 0
   while lowest < axis.lean(best.view, picture) {
+    invariant lowest >= 0 and is_safe(best, picture, shape, kept) and best.view.size() == size
+    invariant allowed.has(best.view.x, best.view.y)
+    invariant every other: Layout {
+      if is_safe(other, picture, shape, kept)
+          and other.view.size() == size
+          and allowed.has(other.view.x, other.view.y) {
+        lowest <= axis.lean(other.view, picture)
+      }
+    }
+
     limit = (lowest + axis.lean(best.view, picture) - 1) / 2
     better = allowed.common(axis.leaning_up_to(limit, size, picture))
     if search.of_size(size, picture, shape, kept, better) is some(found) {

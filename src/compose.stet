@@ -4,7 +4,7 @@ import ./area { Area }
 import ./balance
 import ./detail { DetailMap }
 import ./geometry { Extent, Length, Rect, View }
-import ./rules { Layout, Shape, is_safe }
+import ./rules { Layout, Shape, is_as_even, is_inside, is_safe, prefers_bars }
 import ./zoom { Zoom }
 
 // A view's cost is in shares of the picture's detail, so that leaving all of it out costs 1.
@@ -28,6 +28,12 @@ pub fn improve(
 ) -> Layout {
   proved require is_safe(start, map.size, shape, kept)
   claim is_safe(result, map.size, shape, kept) and result.view.size() == start.view.size()
+  claim if every box in kept { is_inside(box, map.size) } { prefers_bars(result, map.size, shape) }
+  claim every other: Layout {
+    if is_safe(other, map.size, shape, kept) and other.view.size() == start.view.size() {
+      is_as_even(result.view, other.view, map.size)
+    }
+  }
 
   even = balance.even_out(start, map.size, shape, kept)
   with_best_caption(with_best_view(even, map, shape, kept, marked), map, shape, kept)
@@ -43,6 +49,7 @@ fn with_best_view(
 ) -> Layout {
   proved require is_safe(start, map.size, shape, kept)
   claim is_safe(result, map.size, shape, kept) and result.view.size() == start.view.size()
+  claim balance.with_same_bars(start.view, map.size).has(result.view.x, result.view.y)
 
   size = start.view.size()
   slide = balance.with_same_bars(start.view, map.size)
@@ -52,6 +59,7 @@ fn with_best_view(
   var best = start, lowest = view_cost(start.view, map, focus, marked)
   for (x, y) in area.samples(positions) {
     invariant is_safe(best, map.size, shape, kept) and best.view.size() == size
+    invariant slide.has(best.view.x, best.view.y)
 
     view = size.view_at(x, y)
     cost = view_cost(view, map, focus, marked)
@@ -97,6 +105,7 @@ fn off_center(rect: Rect, view: View) -> F64 {
 fn with_best_caption(start: Layout, map: DetailMap, shape: Shape, kept: [Rect]) -> Layout {
   proved require is_safe(start, map.size, shape, kept)
   claim is_safe(result, map.size, shape, kept) and result.view == start.view
+  claim if every box in kept { is_inside(box, map.size) } { prefers_bars(result, map.size, shape) }
 
   size = shape.caption else return start
   view = start.view

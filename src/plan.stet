@@ -3,8 +3,11 @@ import ./bars
 import ./compose
 import ./detail { DetailMap }
 import ./geometry { Extent, Rect }
+import ./picture { are_inside }
 import ./protocol { Hindrance, Name, Subject }
-import ./rules { Layout, Pad, Shape, has_bars_up_to, is_crop, is_safe, keeps }
+import ./rules {
+  Layout, Pad, Shape, has_bars_up_to, is_as_even, is_crop, is_safe, keeps, prefers_bars,
+}
 import ./search
 
 // `lost` names the optional subjects that are cut, covered or left out. `needs` is the least `pad`
@@ -88,6 +91,17 @@ spec fn names_losses(
     }
 }
 
+// Whether no view that's as good has more nearly equal bars, and the caption is on one if it can
+// be.
+spec fn uses_bars_well(layout: Layout, picture: Extent, shape: Shape, subjects: [Subject]) -> Bool {
+  (if are_inside(subjects, picture) { prefers_bars(layout, picture, shape) })
+    and every other: Layout {
+      if is_as_good(other, layout, picture, shape, subjects) {
+        is_as_even(layout.view, other.view, picture)
+      }
+    }
+}
+
 // Whether the call is one that looks for a view: it has a `pad`, and no crop will do, though the
 // grid is fine enough for one.
 spec fn wants_bars(picture: Extent, shape: Shape, subjects: [Subject]) -> Bool {
@@ -134,6 +148,8 @@ pub fn choose(map: DetailMap, shape: Shape, subjects: [Subject]) -> Outcome {
       and has_bars_up_to(percent, layout.view, map.size)
       and is_least_pad(percent, map.size, shape, subjects)
   }
+
+  claim if result is :padded(layout, _, _) { uses_bars_well(layout, map.size, shape, subjects) }
 
   // A call that looks for a view gets the smallest, if `pad` is enough for any.
   claim every other: Layout {
@@ -195,6 +211,7 @@ fn arrange(
   claim result.0.view.size() == start.view.size()
   claim is_acceptable(result.0, map.size, shape, subjects)
   claim names_losses(result.1, result.0, map.size, shape, subjects)
+  claim uses_bars_well(result.0, map.size, shape, subjects)
 
   var layout = start, kept = required, lost = List<Name>()
   for at, subject in subjects {

@@ -69,6 +69,33 @@ pub spec fn has_bars_up_to(percent: Int, view: View, picture: Extent) -> Bool {
   100 * (view.width * view.height - columns * rows) <= percent * (view.width * view.height)
 }
 
+// Whether the top and bottom bars are as nearly equal as those of another view of this size, and
+// if they're the same, whether the left and right ones are.
+pub spec fn is_as_even(view: View, other: View, picture: Extent) -> Bool {
+  is_as_even_along(view.y, other.y, view.height, picture.height)
+    and if max(-view.y, 0) == max(-other.y, 0) {
+      is_as_even_along(view.x, other.x, view.width, picture.width)
+    }
+}
+
+// In a tie, the first bar has to be the thinner.
+pub spec fn is_as_even_along(start: Int, other: Int, length: Int, side: Int) -> Bool {
+  gap = (max(-start, 0) - max(start + length - side, 0)).abs()
+  other_gap = (max(-other, 0) - max(other + length - side, 0)).abs()
+  gap < other_gap or (gap == other_gap and max(-start, 0) <= max(-other, 0))
+}
+
+// Whether the caption is wholly off the picture, if it could be in this view.
+pub spec fn prefers_bars(layout: Layout, picture: Extent, shape: Shape) -> Bool {
+  every caption: Rect {
+    if has_readable_caption(Layout { view: layout.view, caption }, shape)
+        and not covers(caption, picture.at(0, 0), layout.view, shape.frame) {
+      layout.caption is some(chosen)
+        and not covers(chosen, picture.at(0, 0), layout.view, shape.frame)
+    }
+  }
+}
+
 pub spec fn is_whole(box: Rect, view: View) -> Bool {
   view.x <= box.x
     and box.x + box.width <= view.x + view.width
