@@ -67,10 +67,10 @@ fn crowd() -> List<Text> {
   )
 }
 
-fn largest_shape(caption_height: Int) -> Text {
+fn largest_shape(caption_height: Int, extras: Str = "") -> Text {
   buttons = List.filled_by(16, i => rect(400 + 480 * i, i * 7 % 16 * 30, 9, 9))
   `{"frame":{"width":8192,"height":8192},"caption":{"width":8192,"height":`
-    + "{caption_height}},\"buttons\":[{buttons.join(",")}]}"
+    + "{caption_height}},\"buttons\":[{buttons.join(",")}]{extras}}"
 }
 
 // This caption leaves too little room for the crowd, which takes trying every size of crop to show.
@@ -127,6 +127,25 @@ fn check_many_clients(port: net.Port) {
     client.read_one_with(`"crop":` + rect(0, 0, size, size))
     if client.socket.next_line(edit client.lines) { panic("the connection should have ended") }
   })
+}
+
+fn check_largest_views(port: net.Port) {
+  var client = Client(port)
+  grid = List.filled(side * side, u8(0))
+  client.upload("crowd", side, crowd(), grid)
+  client.upload("whole", side, ["\{\"name\":\"all\",\"box\":{rect(0, 0, side, side)}}"], grid)
+  for _ in 0..2 { client.read_one_with(`"uploaded"`) }
+
+  // This tries every size of crop, and then every size of view.
+  client.open("crowd", largest_shape(slow_caption_height, `,"pad":90`))
+  client.read_one_with(`"opened"`)
+  client.read_one_with(`clear of buttons and required subjects"}`)
+
+  // Only the largest view fits the picture beside a button that takes half of the frame.
+  button = rect(0, 0, 4096, 8192)
+  client.open("whole", `{"frame":{"width":8192,"height":8192},"pad":75,"buttons":[` + button + "]}")
+  client.read_one_with(`"opened"`)
+  client.read_one_with(`"view":` + rect(-4096, -2048, 8192, 8192) + `,"lost":[],"bars":75}`)
 }
 
 // The first replies fill the network's buffers, and all the cells that a connection may hold come
@@ -190,6 +209,7 @@ fn main() {
   check_largest_pictures(edit client)
   check_move_during_work(edit client)
   check_many_clients(port)
+  check_largest_views(port)
   check_sending_ahead(port)
   check_malformed_upload(port)
   check_short_grid(port)
