@@ -107,11 +107,7 @@ pub fn samples(areas: [Area]) -> List<(Int, Int)> {
     }
 
     xs = area.xs.samples()
-    for row, y in area.ys.samples() {
-      invariant if positions.is_empty() {
-        (row == 0 or xs.is_empty()) and every done in areas[..at] { done.is_empty() }
-      }
-
+    for y in area.ys.samples() {
       for x in xs { positions.push((x, y)) }
     }
   }

@@ -59,7 +59,6 @@ fn most_even(
   var best = start, lowest = 0
   while lowest < axis.lean(best.view, picture) {
     invariant lowest >= 0 and is_safe(best, picture, shape, kept) and best.view.size() == size
-    invariant allowed.has(best.view.x, best.view.y)
     invariant every other: Layout {
       if is_safe(other, picture, shape, kept)
           and other.view.size() == size

@@ -25,22 +25,17 @@ pub proof fn grow_with_size(small: View, large: View, picture: Extent, frame: Ex
     if has_bars_up_to(percent, large, picture) { has_bars_up_to(percent, small, picture) }
   }
 
-  prove small.height <= large.height
-
   shown_shrinks(small.width, large.width, picture.width)
   shown_shrinks(small.height, large.height, picture.height)
   spec small_shown = min(small.width, picture.width) * min(small.height, picture.height)
   spec large_shown = min(large.width, picture.width) * min(large.height, picture.height)
-  products_keep_order(
-    min(large.width, picture.width) * small.width,
-    min(small.width, picture.width) * large.width,
-    min(large.height, picture.height) * small.height,
-    min(small.height, picture.height) * large.height,
-  )
+
+  // The picture fills no more of the larger view's width or height, and so no more of its area.
   prove large_shown * (small.width * small.height) <= small_shown * (large.width * large.height)
   prove every percent: Int {
     if has_bars_up_to(percent, large, picture) { has_bars_up_to(percent, small, picture) }
   } by {
+    // Wherever a view is, it shows as many columns and rows as it has room for.
     prove min(large.x + large.width, picture.width) - max(large.x, 0)
       == min(large.width, picture.width)
     prove min(large.y + large.height, picture.height) - max(large.y, 0)
@@ -49,7 +44,6 @@ pub proof fn grow_with_size(small: View, large: View, picture: Extent, frame: Ex
       == min(small.width, picture.width)
     prove min(small.y + small.height, picture.height) - max(small.y, 0)
       == min(small.height, picture.height)
-    prove (100 - percent) * (large.width * large.height) <= 100 * large_shown
     ratios_keep_order(
       100 - percent,
       large_shown,
@@ -63,11 +57,6 @@ pub proof fn grow_with_size(small: View, large: View, picture: Extent, frame: Ex
 proof fn shown_shrinks(small: Int, large: Int, side: Int) {
   require 0 < small <= large, 0 < side
   claim min(large, side) * small <= min(small, side) * large
-}
-
-proof fn products_keep_order(a: Int, b: Int, c: Int, d: Int) {
-  require 0 <= a <= b, 0 <= c <= d
-  claim a * c <= b * d
 }
 
 // If percent / 100 <= a / b <= c / d, then percent / 100 <= c / d.

@@ -59,7 +59,6 @@ fn with_best_view(
   var best = start, lowest = view_cost(start.view, map, focus, marked)
   for (x, y) in area.samples(positions) {
     invariant is_safe(best, map.size, shape, kept) and best.view.size() == size
-    invariant slide.has(best.view.x, best.view.y)
 
     view = size.view_at(x, y)
     cost = view_cost(view, map, focus, marked)

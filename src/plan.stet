@@ -180,6 +180,8 @@ pub fn choose(map: DetailMap, shape: Shape, subjects: [Subject]) -> Outcome {
   pad = shape.pad else return :impossible(reason, none)
   if reason is :picture_too_small { return :impossible(reason, none) }
   smallest = search.smallest_padded(map.size, shape, required) else return :impossible(reason, none)
+
+  // No crop will do, and a larger view has at least as great a share of bars.
   prove every other: Layout, most: Int {
     if is_acceptable(other, map.size, shape, subjects)
         and most <= 90
