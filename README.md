@@ -1,6 +1,6 @@
 # One Picture, Many Crops
 
-A TCP server that chooses crops and caption positions for many picture shapes at once, keeping marked subjects whole and clear of on-screen buttons.
+A TCP server that chooses crops and caption positions for many picture shapes at once, keeping marked subjects whole and clear of on-screen buttons. When no crop will do, it can zoom out and pad the picture with bars.
 
     stet build
     tmp/main --listen 127.0.0.1:9000
@@ -45,15 +45,46 @@ It prints this, though the last two lines may come in either order:
 {"type":"impossible","call":4,"label":"story","revision":2,"reason":"subjects_would_be_cut","message":"no crop with those proportions holds all the required subjects"}
 ```
 
+## A padded story
+Two people stand too far apart for any crop of a story, so this one allows up to 40% bars. It has the same helpers and grid as above, on a new connection.
+
+```python
+server = socket.create_connection(("127.0.0.1", 9000))
+server.sendall(
+    line(type="upload", picture="beach", size=size(120, 80),
+         subjects=[dict(name="ann", box=box(20, 30, 16, 30)),
+                   dict(name="bob", box=box(67, 30, 16, 30))])
+    + sky_over_sand
+    + line(type="open", picture="beach", label="story",
+           shape=dict(frame=size(1080, 1920), caption=size(800, 200),
+                      buttons=[box(0, 1600, 1080, 320)], pad=40)))
+server.shutdown(socket.SHUT_WR)
+print(server.makefile().readlines()[-1], end="")
+```
+
+```
+{"type":"padded","call":1,"label":"story","revision":1,"view":{"x":20,"y":-16,"width":63,"height":112},"caption":{"x":140,"y":74,"width":800,"height":200},"lost":[],"bars":29}
+```
+
+With a `pad` under 29, the call would be `impossible`, with `"needs":29`.
+
+**To draw it:**
+1. Fill the frame with the bars' color.
+2. Work out the pixels in a cell: `scale = frame.width / view.width`, which is 17.14 here. It's the same down as across.
+3. Draw the whole photograph at `(-view.x * scale, -view.y * scale)`, with the grid's size times `scale`, and clip it to the frame. Here that's at (-342.9, 274.3), and 2057.1 by 1371.4 pixels, which leaves a bar of 274.3 above and below. Round only at the end.
+4. Draw the caption in its box, which is already in the frame's pixels. Here it's on the top bar.
+
+The same steps draw a `crop`, which leaves no bars.
+
 ## The protocol
-Each message is a JSON object on one line, and its `type` says what it is. Blank lines are skipped, and unknown fields are refused. A *size* is `{width, height}`, and a *box* is `{x, y, width, height}` from the top left, all in whole numbers. Subjects and crops are measured in the grid's cells, which are square. Buttons and captions are measured in the pixels of the *frame*, the screen that the crop is scaled to fill.
+Each message is a JSON object on one line, and its `type` says what it is. Blank lines are skipped, and unknown fields are refused. A *size* is `{width, height}`, and a *box* is `{x, y, width, height}` from the top left, all in whole numbers. Subjects, crops and views are measured in the grid's cells, which are square. Buttons and captions are measured in the pixels of the *frame*, the screen that the crop or view is scaled to fill.
 
 Each request gets one reply, in order, so you can send several without waiting. Start reading before you've sent 80 MiB, or sooner if the server is short of memory. Otherwise it may stop reading too, and it resets a client that takes none of its output for a minute.
 
 | Request | Its fields | Reply |
 |-|-|-|
 | `upload` | `picture` (a name), `size`, and optionally `subjects`. Each has a `name`, a `box` and `required`, which is true if it's left out. Straight after the line's newline comes the grid: one raw byte of brightness for each cell, row by row from the top | `uploaded`, with `revision` 1 |
-| `open` | `picture`, `label` (your name for the call) and `shape`. That has a `frame` (a size), and optionally a `caption` (a size) and `buttons` (boxes) | `opened`, with the number of the `call` |
+| `open` | `picture`, `label` (your name for the call) and `shape`. That has a `frame` (a size), and optionally a `caption` (a size), `buttons` (boxes) and `pad` (0 to 90: the most of the frame's area, in percent, that may be bars) | `opened`, with the number of the `call` |
 | `move` | `picture`, `subject` and its new `box` | `moved`, with the next `revision` |
 | `forget` | `picture` | `forgotten` |
 
@@ -64,10 +95,13 @@ Each call ends with one notice, which has its `call` and `label`. Notices come b
 | Notice | What it says |
 |-|-|
 | `done` | The `crop`, the `caption`'s box if you asked for one, and the `revision` that they're for. `lost` names the optional subjects that are cut, covered or left out |
-| `impossible` | No layout keeps the rules at this `revision`. The `reason` is `picture_too_small`, `subjects_would_be_cut`, `buttons_would_cover` or `no_room_for_caption` |
+| `padded` | No crop will do, but a view within `pad` will. It has the fields of `done`, with `view` in place of `crop`, and `bars`, the view's bar share |
+| `impossible` | No crop keeps the rules at this `revision`, and no view is allowed that does. The `reason` is `picture_too_small`, `subjects_would_be_cut`, `buttons_would_cover` or `no_room_for_caption`, and is about crops. If the shape has a `pad`, and a larger one would have given a view, `needs` is the least that would |
 | `replaced` | A box moved, and the call numbered `successor` does the same work with the new boxes. These come before the `moved` reply |
 | `canceled` | The picture was forgotten |
 | `failed` | The server gave up, with the `reason` `too_slow`, `server_busy` or `internal_error`. The shape may still be possible |
+
+**A view** is a box that's scaled to fill the frame, as a crop is, but it's wider or taller than the picture, or both, so its `x` and `y` may be negative. What's outside the picture is *bars*, and the *bar share* is the percent of the view's area that they take, rounded up. Across, a view either lies within the picture or takes in all of it, and likewise down. Buttons and the caption may lie over bars. A call that's `picture_too_small` is never padded, and has no `needs`.
 
 `bye` ends the connection, and any unfinished calls with it. Its `reason` is `unreadable`, `line_too_long`, `idle`, `server_full` or `shutting_down`. If the server runs right out of memory, it may reset a connection with no `bye`.
 
@@ -77,24 +111,29 @@ Each call ends with one notice, which has its `call` and `label`. Notices come b
 
 After any other malformed line, the refusal is followed by `bye` with `unreadable`. That includes one with `NaN` or with bytes that aren't UTF-8, since it isn't JSON. A line of over 64 KiB gets only `bye` with `line_too_long`, whatever it holds.
 
-**Limits.** A side is at most 8,192, a grid 16,777,216 cells, a name 100 bytes and a line 64 KiB. A picture has up to 32 subjects, and a shape 16 buttons. A connection holds up to 256 unfinished calls, and 256 pictures with the cells of four of the largest grids between them. It's `idle` 30 minutes after its last request, but never while it has an unfinished call. A call gets 10 seconds of processor time: a usual one takes a millisecond or two, and the slowest that a search for hard shapes found takes about three seconds.
+**Limits.** A side is at most 8,192, a grid 16,777,216 cells, a name 100 bytes and a line 64 KiB. A picture has up to 32 subjects, and a shape 16 buttons. A connection holds up to 256 unfinished calls, and 256 pictures with the cells of four of the largest grids between them. It's `idle` 30 minutes after its last request, but never while it has an unfinished call. A call gets 10 seconds of processor time: a usual one takes a few milliseconds at most, padded or not. The slowest that a search for hard shapes found takes about three seconds, or four with a `pad`.
 
 ## How it chooses
 1. An upload is analyzed once. A cell's *detail* is the most that it differs from a neighbor (src/detail.stet).
-2. A call finds the largest crop that keeps the rules (src/rules.stet, src/search.stet).
+2. A call finds the largest crop that keeps the rules (src/rules.stet, src/search.stet). If there's none and it has a `pad`, it finds the smallest view that does, and compares its bar share with `pad` (src/bars.stet).
 3. At that size, it adds each optional subject that still fits, in the order they were listed (src/plan.stet).
-4. It slides the crop to hold the most detail with the subjects near the middle, and then puts the caption over the least detail, with a margin if it can (src/compose.stet).
+4. It makes a view's top and bottom bars as nearly equal as it can, and then its left and right ones. In a tie, the top or left bar is the thinner (src/balance.stet).
+5. It slides the crop, or the view along a direction with no bars, to hold the most detail with the subjects near the middle (src/compose.stet).
+6. It puts the caption wholly off the picture if there's a place for it, and otherwise over the least detail, of which bars have none. It leaves a margin if it can.
 
 src/talk.stet handles a connection, src/session.stet and src/calls.stet hold its state, and src/workers.stet does its long work. src/transcript.stet states the rule about the order of messages.
 
 ## What's proved, and what's tested
 **Proved,** for every picture and shape, of the function that answers a call:
-- The crop lies inside the picture, and has exactly the frame's proportions.
+- A crop lies inside the picture, and a view never has a bar opposite a side that's cut off. Both have exactly the frame's proportions.
 - No required subject is cut, or covered by a button or the caption, even by part of a pixel. `lost` names the other subjects that are, and no more.
-- A subject is lost only if no crop of that size could keep it along with those that are kept.
+- A subject is lost only if no crop or view of that size could keep it along with those that are kept.
 - The caption has the size that was asked for, is inside the frame, and is under no button.
-- If any crop of whole cells, with a caption on whole pixels, keeps those rules, the answer isn't `impossible`, and its crop is the largest that does.
+- If any crop of whole cells, with a caption on whole pixels, keeps those rules, the answer is `done`, whatever the `pad`, and its crop is the largest that does.
 - An impossible call's `reason` is the first demand that can't be met: the proportions, then whole subjects, then the buttons, then the caption.
+- A call is `padded` just when no crop will do, the reason isn't `picture_too_small`, and some view within its `pad` keeps the rules. It gets the smallest. `bars` is that view's bar share, and no view that keeps the rules has less.
+- An impossible call has `needs` just when it has a `pad`, and a larger one up to 90 would have given a view. It's the least that would.
+- No view of that size that keeps the same subjects has more nearly equal bars, with ties settled as above. The caption is wholly off the picture if that view has such a place for it.
 
 **Proved** of a request, once it has been read:
 - An uploaded picture has the size and the subjects that were sent. Its boxes are always inside it.
@@ -107,7 +146,7 @@ src/talk.stet handles a connection, src/session.stet and src/calls.stet hold its
 **Proved** of the messages that are queued for a connection:
 - Every call is either unfinished, or has had exactly one ending notice queued. A late result for a call that has ended is dropped.
 - A worker's answer is the one for its own call's shape and boxes, and the notice says just what that answer does.
-- Each `done` or `impossible` is for the revision in the last `uploaded` or `moved` before it on that picture. So no answer for the old boxes follows a move's reply.
+- Each `done`, `padded` or `impossible` is for the revision in the last `uploaded` or `moved` before it on that picture. So no answer for the old boxes follows a move's reply.
 - Nothing is dropped from the queue or put out of order, and each write from it has its messages in that order.
 
 **Where the proofs stop.** Each is about one step: a request, a worker's turn or a write. That the steps share one session, that a worker takes up the call that the session gave it, and that the next step ever comes, are only tested. So it's tested, and not proved, that every call does end and that every queued message arrives.
@@ -116,7 +155,7 @@ src/talk.stet handles a connection, src/session.stet and src/calls.stet hold its
 - Splitting the input into lines, and reading a request or a malformed upload's size from one.
 - Reading from a client that isn't reading yet, and the JSON that's written.
 - That no connection can see or change another's pictures. Several clients send generated requests at once, malformed uploads among them, and each checks every line against a model of its own requests alone (src/talk.tests). They do share the server's time and memory, so a delay or `server_busy` can show that others are busy.
-- The detail scores, that earlier optional subjects are preferred to later ones, and how good a layout looks. Small pictures are compared with trying every layout, and test/run.stet gives the built server the largest ones.
+- The detail scores, that a `pad` doesn't move a crop or its caption, that earlier optional subjects are preferred to later ones, and how good a layout looks. Small pictures are compared with trying every layout, and test/run.stet gives the built server the largest ones.
 - A client that closes its sending side, even partway through a grid, a shutdown, and a `bye` for `idle` or `server_full`.
 - `failed` with `too_slow` or `server_busy`, under limits that are far smaller than the real ones. test/memory.stet fills the built server's memory, and checks that uploads of any size are refused and that no client is left waiting.
 
