@@ -1,7 +1,8 @@
 # Notes
 
 ## Open questions about the spec
-- **Is a tie between the top and bottom bars settled before the left and right ones are looked at?** It is: the top bar is the thinner, even if the other choice would have let the side bars be more nearly equal. It only matters in a view with bars in both directions.
+- **What if the move that `headroom` asks for would break rule 1, 2 or 3?** It may take the crop off the top of the picture, cut a required subject's feet, put one under a button, or leave no room for the caption. The rules win. The crop goes to the highest place that keeps them and isn't above the one asked for, which may be where it was. The call is still `done`, and nothing in it says that the room fell short.
+- **May a crop go farther up, to get a subject past a button that's in the way?** It doesn't, since that's farther than `headroom` needs (rule 14). It stops short, even if a higher crop would be safe and have all the room.
 
 ## Rules that must always hold
 1. Every crop lies inside the picture, and has exactly the proportions that I asked for.
@@ -16,12 +17,15 @@
 10. I get bars only when no crop would do, and then never more than I allowed, or than are needed.
 11. A padded picture is never stretched, and its required subjects and caption are as safe as in a crop.
 12. There's never a bar on one side while the opposite side of the picture is cut off.
+13. `headroom` never changes a crop's size, and never moves it sideways or down.
+14. A crop never moves farther up than my `headroom` needs.
 
 ## Other rules
 - A picture belongs to the connection that uploaded it, and nobody else can see or change it.
 - A move leaves finished calls alone. Each answer names the revision of the boxes that it was made for.
 - There's no smallest crop. If only a tight one keeps the required subjects clear of the buttons, that's the answer, even with a `pad`.
 - An optional subject never makes a crop smaller or a view larger, though it may make the bars unequal. It's kept whole and clear where it can be, and the answer names it otherwise.
+- An optional subject never holds a crop back from its `headroom`, even if only part of that can be had. In a moved crop they're all considered afresh, so one that was lost may be kept.
 - A caption is only a box. The server lays out no text.
 - `open` isn't refused when memory is short, so pictures that fill the server don't stop anyone's calls. A full queue takes about 300 KB, and clients whose queues overrun the memory may be reset.
 - Quick calls get no priority over other clients' slow ones.
@@ -32,7 +36,8 @@
 - A picture's name can't be reused until it's forgotten, and its revisions then start again at 1. A call's number is never reused on its connection.
 - A successor takes its predecessor's place in the queue. A connection's calls start in order, four at a time.
 - Where the detail doesn't decide, the crop is centered on the subjects, or else on the picture, and the caption goes near the middle of the bottom edge. The crop avoids slicing through an optional subject that it can't keep.
-- A `pad` of 0 allows no bars, but still asks for `needs`. A `pad` of `null` is the same as none, and one that's written as `40.0` or `4e1` is a `bad_request`, like any other whole number.
+- A `pad` of 0 allows no bars, but still asks for `needs`. A `pad` of `null` is the same as none, and one that's written as `40.0` or `4e1` is a `bad_request`, like any other whole number. The same goes for `headroom`.
+- A tie between the top and bottom bars is settled before the side bars are looked at, even if the other choice would have let those be more nearly equal.
 - The bars are never made less equal so that the caption can fit on one. Among the places that are off the picture, it's chosen as in a crop.
 - An upload's `size` with a third field can't be read, and a line that isn't JSON, even by one `NaN`, can't be either. Both end the connection.
 - A client that closes its sending side still gets its answers. A last line with no newline is ignored, and an upload whose grid is cut short is refused as a `bad_request`.
