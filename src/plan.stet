@@ -1,4 +1,5 @@
 // Answers one call: it gives a layout for a shape, or says why there can't be one.
+import ./area { Area }
 import ./bars
 import ./compose
 import ./detail { DetailMap }
@@ -9,6 +10,7 @@ import ./rules {
   Layout, Pad, Shape, has_bars_up_to, is_as_even, is_crop, is_safe, keeps, prefers_bars,
 }
 import ./search
+import ./zoom { anywhere }
 
 // `lost` names the optional subjects that are cut, covered or left out. `needs` is the least `pad`
 // that would have given a view.
@@ -63,10 +65,12 @@ spec fn is_to_blame(reason: Hindrance, picture: Extent, shape: Shape, subjects: 
   }
 }
 
-// Whether `lost` is a full and fair list of the subjects that the layout harms.
+// Whether `lost` is a full and fair list of the subjects that the layout harms, given where its
+// view is allowed to be.
 spec fn names_losses(
   lost: [Name],
   layout: Layout,
+  allowed: Area,
   picture: Extent,
   shape: Shape,
   subjects: [Subject],
@@ -83,7 +87,8 @@ spec fn names_losses(
     and every name in lost {
       any subject in subjects {
         subject.name == name and every other: Layout {
-          if is_as_good(other, layout, picture, shape, subjects) {
+          if is_as_good(other, layout, picture, shape, subjects)
+              and allowed.has(other.view.x, other.view.y) {
             not keeps(other, shape, subject.box)
           }
         }
@@ -126,7 +131,7 @@ spec fn is_enough(percent: Int, picture: Extent, shape: Shape, subjects: [Subjec
 pub fn choose(map: DetailMap, shape: Shape, subjects: [Subject]) -> Outcome {
   claim if result is :placed(layout, lost) | :padded(layout, lost, _) {
     is_acceptable(layout, map.size, shape, subjects)
-      and names_losses(lost, layout, map.size, shape, subjects)
+      and names_losses(lost, layout, anywhere, map.size, shape, subjects)
   }
 
   claim if result is :placed(layout, _) { is_crop(layout.view, map.size) }
@@ -212,12 +217,32 @@ fn arrange(
   proved require is_safe(start, map.size, shape, required)
   claim result.0.view.size() == start.view.size()
   claim is_acceptable(result.0, map.size, shape, subjects)
-  claim names_losses(result.1, result.0, map.size, shape, subjects)
+  claim names_losses(result.1, result.0, anywhere, map.size, shape, subjects)
   claim uses_bars_well(result.0, map.size, shape, subjects)
+
+  (layout, kept, lost) = add_optional(start, anywhere, map.size, shape, subjects, required)
+  (compose.improve(layout, map, shape, kept, subjects.map(subject => subject.box)), lost)
+}
+
+// Adds each optional subject that still fits in a view of this size, at an allowed position.
+// Returns a layout, the boxes that it keeps, and the subjects that didn't fit.
+fn add_optional(
+  start: Layout,
+  allowed: Area,
+  picture: Extent,
+  shape: Shape,
+  subjects: [Subject],
+  take required: List<Rect>,
+) -> (Layout, List<Rect>, List<Name>) {
+  proved require required
+    == subjects.filter(subject => subject.required).map(subject => subject.box)
+  proved require is_safe(start, picture, shape, required)
+    and allowed.has(start.view.x, start.view.y)
 
   var layout = start, kept = required, lost = List<Name>()
   for at, subject in subjects {
-    invariant is_safe(layout, map.size, shape, kept) and layout.view.size() == start.view.size()
+    invariant is_safe(layout, picture, shape, kept) and layout.view.size() == start.view.size()
+    invariant allowed.has(layout.view.x, layout.view.y)
     invariant every each in subjects {
       if each.required { kept.has(each.box) }
     }
@@ -232,7 +257,9 @@ fn arrange(
     invariant every name in lost {
       any done in subjects[..at] {
         done.name == name and not done.required and every other: Layout {
-          if is_safe(other, map.size, shape, kept) and other.view.size() == start.view.size() {
+          if is_safe(other, picture, shape, kept)
+              and other.view.size() == start.view.size()
+              and allowed.has(other.view.x, other.view.y) {
             not keeps(other, shape, done.box)
           }
         }
@@ -241,7 +268,7 @@ fn arrange(
 
     if subject.required { continue }
     kept.push(subject.box)
-    if search.of_size(start.view.size(), map.size, shape, kept) is some(found) {
+    if search.of_size(start.view.size(), picture, shape, kept, allowed) is some(found) {
       layout = found
     } else {
       _ = kept.pop()
@@ -249,7 +276,7 @@ fn arrange(
     }
   }
 
-  (compose.improve(layout, map, shape, kept, subjects.map(subject => subject.box)), lost)
+  (layout, kept, lost)
 }
 
 // Adds the demands of an impossible call one at a time, and blames the first that can't be met.
