@@ -21,6 +21,10 @@ pub fn Span.solve(self, base: Int, step: Int) -> Span {
 
 pub data Area { xs: Span, ys: Span }
 
+pub fn Area.point(x: Int, y: Int) -> Area {
+  Area { xs: Span { first: x, last: x }, ys: Span { first: y, last: y } }
+}
+
 pub fn Area.has(self, x: Int, y: Int) -> Bool { @xs.has(x) and @ys.has(y) }
 
 pub fn Area.is_empty(self) -> Bool { @xs.is_empty() or @ys.is_empty() }

@@ -101,7 +101,7 @@ fn off_center(rect: Rect, view: View) -> F64 {
 }
 
 // The caption goes wholly off the picture if it can, however quiet the picture is.
-fn with_best_caption(start: Layout, map: DetailMap, shape: Shape, kept: [Rect]) -> Layout {
+pub fn with_best_caption(start: Layout, map: DetailMap, shape: Shape, kept: [Rect]) -> Layout {
   proved require is_safe(start, map.size, shape, kept)
   claim is_safe(result, map.size, shape, kept) and result.view == start.view
   claim if every box in kept { is_inside(box, map.size) } { prefers_bars(result, map.size, shape) }

@@ -4,6 +4,7 @@ import ./bars
 import ./compose
 import ./detail { DetailMap }
 import ./geometry { Extent, Rect }
+import ./headroom
 import ./picture { are_inside }
 import ./protocol { Hindrance, Name, Subject }
 import ./rules {
@@ -128,7 +129,20 @@ spec fn is_enough(percent: Int, picture: Extent, shape: Shape, subjects: [Subjec
   }
 }
 
-pub fn choose(map: DetailMap, shape: Shape, subjects: [Subject]) -> Outcome {
+// Chooses a layout as if there were no `headroom`, and then moves a crop up to make that room.
+pub fn answer(map: DetailMap, shape: Shape, subjects: [Subject]) -> Outcome {
+  usual = choose(map, Shape { ..shape, headroom: none }, subjects)
+  :placed(start, _) = usual else return usual
+  required = subjects.filter(subject => subject.required).map(subject => subject.box)
+  raised = headroom.raise(start, map.size, shape, required)
+  if raised.view == start.view { return usual }
+
+  in_place = Area.point(raised.view.x, raised.view.y)
+  (layout, kept, lost) = add_optional(raised, in_place, map.size, shape, subjects, required)
+  :placed(compose.with_best_caption(layout, map, shape, kept), lost)
+}
+
+fn choose(map: DetailMap, shape: Shape, subjects: [Subject]) -> Outcome {
   claim if result is :placed(layout, lost) | :padded(layout, lost, _) {
     is_acceptable(layout, map.size, shape, subjects)
       and names_losses(lost, layout, anywhere, map.size, shape, subjects)

@@ -11,12 +11,16 @@ pub type Buttons = List<Rect> where it.size <= max_buttons
 // A share of the frame's area, in percent.
 pub type Pad = Int where 0 <= it <= max_pad
 
+// A distance in the frame's pixels.
+pub type Headroom = Int where 0 <= it <= geometry.max_side
+
 // The screen that a view is scaled to fill. The caption and the buttons are in the frame's pixels.
 pub data Shape is Json {
   frame: Extent,
   caption: Extent? = none,
   buttons: Buttons = [],
-  pad: Pad? = none,  // the most that may be bars, if no crop will do
+  pad: Pad? = none,            // the most that may be bars, if no crop will do
+  headroom: Headroom? = none,  // the room that's wanted above a crop's highest required subject
 }
 
 // The view is in the picture's cells, and the caption is in the frame's pixels.

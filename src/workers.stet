@@ -69,11 +69,11 @@ fn wait_for_end(id: Int) {
 
 fn work_on(call: Call, limits: tasks.Limits) -> Report {
   claim if result is :finished(answered) {
-    answered == plan.choose(call.picture.detail, call.request.shape, call.picture.subjects)
+    answered == plan.answer(call.picture.detail, call.request.shape, call.picture.subjects)
   }
 
   outcome = tasks.isolated(limits: limits, () => {
-    cores.compute(() => plan.choose(call.picture.detail, call.request.shape, call.picture.subjects))
+    cores.compute(() => plan.answer(call.picture.detail, call.request.shape, call.picture.subjects))
   }) catch stop {
     return :stopped(match stop.reason {
       :cpu => :too_slow
