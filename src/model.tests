@@ -211,3 +211,11 @@ pub fn is_caption_on_bars(layout: Layout, shape: Shape, picture: Extent) -> Bool
   )
   not columns.any(x => rows.any(y => has_point(caption, x, y)))
 }
+
+// Whether a band of this many pixels, along the frame's top edge, is clear of every box.
+pub fn has_room_above(view: View, frame: Extent, boxes: [Rect], headroom: Int) -> Bool {
+  boxes.all(
+    box => pixels_showing(box.y - view.y, box.height, view.height, frame.height)
+      .all(row => row >= headroom)
+  )
+}

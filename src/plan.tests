@@ -1,17 +1,21 @@
 import random
 import ./model
+import ./rules { Headroom }
 
 fn blank(size: Extent) -> DetailMap { detail.analyze(size, List.filled(size.area(), u8(0))) }
 
-// Compares the outcomes with and without `pad` with the model, and returns what kind the first was.
-fn check_world(dice: model.Dice, required_bits: u8, brightness: [u8], pad: Pad) -> Text {
-  model.World { picture, shape, boxes } = model.world(dice)
-  subjects = List.filled_by(boxes.size, at => Subject {
+fn subjects_in(boxes: [Rect], required_bits: u8) -> List<Subject> {
+  List.filled_by(boxes.size, at => Subject {
     name: "{at}",
     box: boxes[at],
     required: (required_bits >> at) % 2 == 0,
   })
+}
 
+// Compares the outcomes with and without `pad` with the model, and returns what kind the first was.
+fn check_world(dice: model.Dice, required_bits: u8, brightness: [u8], pad: Pad) -> Text {
+  model.World { picture, shape, boxes } = model.world(dice)
+  subjects = subjects_in(boxes, required_bits)
   required = subjects.filter(subject => subject.required).map(subject => subject.box)
   map = detail.analyze(picture, brightness[..picture.area()])
   unpadded = choose(map, shape, subjects)
@@ -86,13 +90,18 @@ test "an outcome agrees with trying every layout" (
   _ = check_world(dice, required_bits, brightness, pad)
 }
 
+fn roll(edit rng: random.Rng) -> model.Dice {
+  var dice: model.Dice = [0; 48]
+  for edit die in dice { die = u8(rng.below(256)) }
+
+  dice
+}
+
 // Generated values lean toward the smallest worlds, so this draws evenly as well.
 test "evenly drawn worlds agree too, and reach every kind of outcome" {
   var rng = random.new(1), counts = Map<Text, Int>()
   for _ in 0..3000 {
-    var dice: model.Dice = [0; 48]
-    for edit die in dice { die = u8(rng.below(256)) }
-
+    dice = roll(edit rng)
     brightness = List.filled_by(100, _ => u8(rng.below(256)))
     counts.increment(check_world(dice, u8(rng.below(256)), brightness, rng.below(91)))
   }
@@ -109,4 +118,78 @@ test "of two optional subjects that don't both fit, the one listed first is kept
   expect choose(map, shape, [ann, bob]) is :placed(_, ["bob"])
   expect choose(map, shape, [bob, ann]) is :placed(_, ["ann"])
   expect choose(map, shape, [ann, Subject { ..bob, required: true }]) is :placed(_, ["ann"])
+}
+
+// Compares the answer with moving the usual crop up a row at a time, and returns what kind it was.
+fn check_headroom(
+  world: model.World,
+  required_bits: u8,
+  brightness: [u8],
+  headroom: Headroom,
+) -> Text {
+  model.World { picture, shape, boxes } = world
+  subjects = subjects_in(boxes, required_bits)
+  required = subjects.filter(subject => subject.required).map(subject => subject.box)
+  map = detail.analyze(picture, brightness[..picture.area()])
+  usual = choose(map, shape, subjects)
+  outcome = answer(map, Shape { ..shape, headroom }, subjects)
+  expect answer(map, shape, subjects) == usual
+  :placed(start, _) = usual else {
+    expect outcome == usual
+    return "no crop"
+  }
+
+  safe = model.safe_layouts(picture, shape, required)
+  var wanted = start.view, reached = start.view
+  while wanted.y > 0 and not model.has_room_above(wanted, shape.frame, required, headroom) {
+    wanted.y -= 1
+    if safe.any(other => other.view == wanted) { reached = wanted }
+  }
+
+  has_room = model.has_room_above(reached, shape.frame, required, headroom)
+  if reached == start.view {
+    expect outcome == usual
+    return if has_room { "had the room" } else { "blocked" }
+  }
+
+  :placed(layout, lost) = outcome else panic("it's still a crop")
+  expect keeping_most(safe.filter(other => other.view == reached), shape, subjects, lost)
+    .has(layout)
+  if not lost.is_empty() {
+    "moved with a loss"
+  } else if has_room {
+    "moved"
+  } else {
+    "moved part way"
+  }
+}
+
+test "a headroom agrees with moving the crop a row at a time" (
+  dice: model.Dice,
+  required_bits: u8,
+  brightness: [u8; 100],
+  pad: Pad?,
+  headroom: Headroom,
+) {
+  world = model.world(dice)
+  padded = model.World { ..world, shape: Shape { ..world.shape, pad } }
+  _ = check_headroom(padded, required_bits, brightness, headroom)
+}
+
+// Few small worlds let a crop move, so this adds rows above and below, and draws headrooms that fit
+// in the frame.
+test "evenly drawn headrooms agree too, and reach every kind of move" {
+  var rng = random.new(1), counts = Map<Text, Int>()
+  for _ in 0..8000 {
+    var world = model.world(roll(edit rng))
+    world.picture.height += 6
+    for edit box in world.boxes { box.y += 3 }
+
+    brightness = List.filled_by(160, _ => u8(rng.below(256)))
+    headroom = rng.below(world.shape.frame.height + 1)
+    counts.increment(check_headroom(world, u8(rng.below(256)), brightness, headroom))
+  }
+
+  expect counts.size == 6
+  expect counts.all((_, count) => count >= 100)
 }
