@@ -148,6 +148,17 @@ fn check_largest_views(port: net.Port) {
   client.read_one_with(`"view":` + rect(-4096, -2048, 8192, 8192) + `,"lost":[],"bars":75}`)
 }
 
+// The crop moves until the lowest of the crowd is on its bottom edge.
+fn check_largest_headroom(port: net.Port) {
+  var client = Client(port)
+  client.upload("crowd", side, crowd(), List.filled(side * side, u8(0)))
+  client.read_one_with(`"uploaded"`)
+  shape = largest_shape(1000, `,"headroom":8192`).replace(`"height":8192`, `"height":4096`)
+  client.open("crowd", shape)
+  client.read_one_with(`"opened"`)
+  client.read_one_with(`"crop":` + rect(0, 132, side, side / 2))
+}
+
 // The first replies fill the network's buffers, and all the cells that a connection may hold come
 // after them.
 fn check_sending_ahead(port: net.Port) {
@@ -210,6 +221,7 @@ fn main() {
   check_move_during_work(edit client)
   check_many_clients(port)
   check_largest_views(port)
+  check_largest_headroom(port)
   check_sending_ahead(port)
   check_malformed_upload(port)
   check_short_grid(port)
