@@ -3,12 +3,13 @@ import ./area { Area }
 import ./bars
 import ./compose
 import ./detail { DetailMap }
-import ./geometry { Extent, Rect }
+import ./geometry { Extent, Rect, View }
 import ./headroom
 import ./picture { are_inside }
 import ./protocol { Hindrance, Name, Subject }
 import ./rules {
-  Layout, Pad, Shape, has_bars_up_to, is_as_even, is_crop, is_safe, keeps, prefers_bars,
+  Layout, Pad, Shape, has_bars_up_to, has_room_above, is_as_even, is_crop, is_safe, is_straight_up,
+  keeps, prefers_bars,
 }
 import ./search
 import ./zoom { anywhere }
@@ -129,17 +130,64 @@ spec fn is_enough(percent: Int, picture: Extent, shape: Shape, subjects: [Subjec
   }
 }
 
+// Whether there would be `headroom` above every required subject, with the view's top at this row.
+spec fn has_headroom(row: Int, view: View, shape: Shape, subjects: [Subject]) -> Bool {
+  every subject in subjects {
+    if subject.required { has_room_above(subject.box, row, view, shape) }
+  }
+}
+
 // Chooses a layout as if there were no `headroom`, and then moves a crop up to make that room.
 pub fn answer(map: DetailMap, shape: Shape, subjects: [Subject]) -> Outcome {
+  spec without = choose(map, Shape { ..shape, headroom: none }, subjects)
+
+  // However much room is asked for, it harms no required subject, and the crop stays in the
+  // picture.
+  claim if result is :placed(layout, _) | :padded(layout, _, _) {
+    is_acceptable(layout, map.size, shape, subjects)
+  }
+
+  claim if result is :placed(layout, _) { is_crop(layout.view, map.size) }
+
+  // The answer changes only if it's a crop that lacks the room.
+  claim result == without
+    or (without is :placed(first, _)
+      and not has_headroom(first.view.y, first.view, shape, subjects))
+
+  // It then goes straight up, to where one row less would be too little, and `lost` is about that
+  // crop.
+  claim result == without
+    or (without is :placed(first, _)
+      and result is :placed(layout, lost)
+      and is_straight_up(layout.view, first.view)
+      and layout.view != first.view
+      and not has_headroom(layout.view.y + 1, layout.view, shape, subjects)
+      and names_losses(
+        lost,
+        layout,
+        Area.point(layout.view.x, layout.view.y),
+        map.size,
+        shape,
+        subjects,
+      ))
+
+  // It stops short only if no higher crop keeps the rules, among those that don't go too far.
+  claim every other: Layout {
+    if without is :placed(first, _)
+        and is_straight_up(other.view, first.view)
+        and is_acceptable(other, map.size, shape, subjects)
+        and not has_headroom(other.view.y + 1, other.view, shape, subjects) {
+      result is :placed(layout, _) and layout.view.y <= other.view.y
+    }
+  }
+
   usual = choose(map, Shape { ..shape, headroom: none }, subjects)
   :placed(start, _) = usual else return usual
   required = subjects.filter(subject => subject.required).map(subject => subject.box)
   raised = headroom.raise(start, map.size, shape, required)
   if raised.view == start.view { return usual }
-
-  in_place = Area.point(raised.view.x, raised.view.y)
-  (layout, kept, lost) = add_optional(raised, in_place, map.size, shape, subjects, required)
-  :placed(compose.with_best_caption(layout, map, shape, kept), lost)
+  (layout, lost) = arrange_in_place(raised, map, shape, subjects, required)
+  :placed(layout, lost)
 }
 
 fn choose(map: DetailMap, shape: Shape, subjects: [Subject]) -> Outcome {
@@ -236,6 +284,33 @@ fn arrange(
 
   (layout, kept, lost) = add_optional(start, anywhere, map.size, shape, subjects, required)
   (compose.improve(layout, map, shape, kept, subjects.map(subject => subject.box)), lost)
+}
+
+// Does the same for a view that may not move.
+fn arrange_in_place(
+  start: Layout,
+  map: DetailMap,
+  shape: Shape,
+  subjects: [Subject],
+  take required: List<Rect>,
+) -> (Layout, List<Name>) {
+  proved require required
+    == subjects.filter(subject => subject.required).map(subject => subject.box)
+  proved require is_safe(start, map.size, shape, required)
+  claim result.0.view == start.view
+  claim is_acceptable(result.0, map.size, shape, subjects)
+  claim names_losses(
+    result.1,
+    result.0,
+    Area.point(start.view.x, start.view.y),
+    map.size,
+    shape,
+    subjects,
+  )
+
+  in_place = Area.point(start.view.x, start.view.y)
+  (layout, kept, lost) = add_optional(start, in_place, map.size, shape, subjects, required)
+  (compose.with_best_caption(layout, map, shape, kept), lost)
 }
 
 // Adds each optional subject that still fits in a view of this size, at an allowed position.

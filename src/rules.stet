@@ -100,6 +100,17 @@ pub spec fn prefers_bars(layout: Layout, picture: Extent, shape: Shape) -> Bool 
   }
 }
 
+// Whether the shape's `headroom` would fit above the box, if the view's top edge were at this row.
+pub spec fn has_room_above(box: Rect, row: Int, view: View, shape: Shape) -> Bool {
+  headroom = shape.headroom else return true
+  (box.y - row) * shape.frame.height >= headroom * view.height
+}
+
+// Whether the view is `from`, or differs only in being higher.
+pub spec fn is_straight_up(view: View, from: View) -> Bool {
+  view.size() == from.size() and view.x == from.x and view.y <= from.y
+}
+
 pub spec fn is_whole(box: Rect, view: View) -> Bool {
   view.x <= box.x
     and box.x + box.width <= view.x + view.width
