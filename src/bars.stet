@@ -25,6 +25,7 @@ pub proof fn grow_with_size(small: View, large: View, picture: Extent, frame: Ex
     if has_bars_up_to(percent, large, picture) { has_bars_up_to(percent, small, picture) }
   }
 
+  // The same holds across and down.
   shown_shrinks(small.width, large.width, picture.width)
   shown_shrinks(small.height, large.height, picture.height)
   spec small_shown = min(small.width, picture.width) * min(small.height, picture.height)

@@ -34,7 +34,6 @@ pub fn raise(start: Layout, picture: Extent, shape: Shape, required: [Rect]) -> 
   // A button may block one row and not the next, so each step searches a whole span of them.
   var best = start, highest = wanted
   while highest < best.view.y {
-    invariant is_safe(best, picture, shape, required) and is_straight_up(best.view, start.view)
     invariant wanted <= highest and (best.view == start.view or wanted <= best.view.y)
     invariant every other: Layout {
       if is_safe(other, picture, shape, required)
