@@ -84,7 +84,7 @@ Each request gets one reply, in order, so you can send several without waiting. 
 | Request | Its fields | Reply |
 |-|-|-|
 | `upload` | `picture` (a name), `size`, and optionally `subjects`. Each has a `name`, a `box` and `required`, which is true if it's left out. Straight after the line's newline comes the grid: one raw byte of brightness for each cell, row by row from the top | `uploaded`, with `revision` 1 |
-| `open` | `picture`, `label` (your name for the call) and `shape`. That has a `frame` (a size), and optionally a `caption` (a size), `buttons` (boxes) and `pad` (0 to 90: the most of the frame's area, in percent, that may be bars) | `opened`, with the number of the `call` |
+| `open` | `picture`, `label` (your name for the call) and `shape`. That has a `frame` (a size), and optionally a `caption` (a size), `buttons` (boxes), `pad` (0 to 90: the most of the frame's area, in percent, that may be bars) and `headroom` (0 to 8,192: the frame's pixels to leave above the required subjects) | `opened`, with the number of the `call` |
 | `move` | `picture`, `subject` and its new `box` | `moved`, with the next `revision` |
 | `forget` | `picture` | `forgotten` |
 
@@ -103,6 +103,11 @@ Each call ends with one notice, which has its `call` and `label`. Notices come b
 
 **A view** is a box that's scaled to fill the frame, as a crop is, but it's wider or taller than the picture, or both, so its `x` and `y` may be negative. What's outside the picture is *bars*, and the *bar share* is the percent of the view's area that they take, rounded up. Across, a view either lies within the picture or takes in all of it, and likewise down. Buttons and the caption may lie over bars. A call that's `picture_too_small` is never padded, and has no `needs`.
 
+**Headroom** keeps heads off a crop's top edge. The crop is chosen as usual. If the highest required subject is then less than `headroom` pixels below the top, the crop moves straight up by the fewest whole cells that give it that much. In a 1500 by 500 banner of a grid that's 120 wide, a cell is 12.5 pixels, so a `headroom` of 50 leaves four cells, and 51 leaves five. Leaving it out, or `null`, is the same as 0.
+- The caption and `lost` are for the moved crop. Optional subjects aren't measured to, and may be lost to make the room.
+- You may get less than you asked for, and the answer doesn't say so. If the whole move would leave the picture, cut a required subject, put one under a button or leave no room for the caption, the crop makes the longest shorter move that doesn't, which may be none.
+- It changes nothing if the picture has no required subject, or the call is `padded` or `impossible`.
+
 `bye` ends the connection, and any unfinished calls with it. Its `reason` is `unreadable`, `line_too_long`, `idle`, `server_full` or `shutting_down`. If the server runs right out of memory, it may reset a connection with no `bye`.
 
 **Malformed requests** are refused as `bad_request`. The connection carries on if the server can tell where the next request starts, which is in two cases:
@@ -120,6 +125,7 @@ After any other malformed line, the refusal is followed by `bye` with `unreadabl
 4. It makes a view's top and bottom bars as nearly equal as it can, and then its left and right ones. In a tie, the top or left bar is the thinner (src/balance.stet).
 5. It slides the crop, or the view along a direction with no bars, to hold the most detail with the subjects near the middle (src/compose.stet).
 6. It puts the caption wholly off the picture if there's a place for it, and otherwise over the least detail, of which bars have none. It leaves a margin if it can.
+7. If a crop lacks its `headroom`, it moves it up (src/headroom.stet), and does steps 3 and 6 again with the crop held there.
 
 src/talk.stet handles a connection, src/session.stet and src/calls.stet hold its state, and src/workers.stet does its long work. src/transcript.stet states the rule about the order of messages.
 
@@ -127,13 +133,14 @@ src/talk.stet handles a connection, src/session.stet and src/calls.stet hold its
 **Proved,** for every picture and shape, of the function that answers a call:
 - A crop lies inside the picture, and a view never has a bar opposite a side that's cut off. Both have exactly the frame's proportions.
 - No required subject is cut, or covered by a button or the caption, even by part of a pixel. `lost` names the other subjects that are, and no more.
-- A subject is lost only if no crop or view of that size could keep it along with those that are kept.
+- A subject is lost only if no crop or view of that size could keep it along with those that are kept. If `headroom` has moved the crop, it's lost only if that very crop couldn't.
 - The caption has the size that was asked for, is inside the frame, and is under no button.
 - If any crop of whole cells, with a caption on whole pixels, keeps those rules, the answer is `done`, whatever the `pad`, and its crop is the largest that does.
 - An impossible call's `reason` is the first demand that can't be met: the proportions, then whole subjects, then the buttons, then the caption.
 - A call is `padded` just when no crop will do, the reason isn't `picture_too_small`, and some view within its `pad` keeps the rules. It gets the smallest. `bars` is that view's bar share, and no view that keeps the rules has less.
 - An impossible call has `needs` just when it has a `pad`, and a larger one up to 90 would have given a view. It's the least that would.
 - No view of that size that keeps the same subjects has more nearly equal bars, with ties settled as above. The caption is wholly off the picture if that view has such a place for it.
+- `headroom` changes an answer only if it's a crop that lacks the room, and then only by moving it straight up at the same size, with its caption and `lost` to suit. One cell less would have left too little room. The crop gets all the room if that move keeps the rules above, and otherwise goes as far toward it as any crop that does.
 
 **Proved** of a request, once it has been read:
 - An uploaded picture has the size and the subjects that were sent. Its boxes are always inside it.

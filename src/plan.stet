@@ -190,6 +190,7 @@ pub fn answer(map: DetailMap, shape: Shape, subjects: [Subject]) -> Outcome {
   :placed(layout, lost)
 }
 
+// Finds the best crop, or else a padded view. It pays no attention to `headroom`.
 fn choose(map: DetailMap, shape: Shape, subjects: [Subject]) -> Outcome {
   claim if result is :placed(layout, lost) | :padded(layout, lost, _) {
     is_acceptable(layout, map.size, shape, subjects)
