@@ -130,7 +130,7 @@ After any other malformed line, the refusal is followed by `bye` with `unreadabl
 src/talk.stet handles a connection, src/session.stet and src/calls.stet hold its state, and src/workers.stet does its long work. src/transcript.stet states the rule about the order of messages.
 
 ## What's proved, and what's tested
-**Proved,** for every picture and shape, of the function that answers a call:
+**Proved,** for every picture and shape, of the answer that's worked out for a call. Only views with sides of at most 8,192 count, so a very large grid can be `impossible`, with no `needs`, where a smaller grid of the same photograph would be padded.
 - A crop lies inside the picture, and a view never has a bar opposite a side that's cut off. Both have exactly the frame's proportions.
 - No required subject is cut, or covered by a button or the caption, even by part of a pixel. `lost` names the other subjects that are, and no more.
 - A subject is lost only if no crop or view of that size could keep it along with those that are kept. If `headroom` has moved the crop, it's lost only if that very crop couldn't.
@@ -139,15 +139,16 @@ src/talk.stet handles a connection, src/session.stet and src/calls.stet hold its
 - An impossible call's `reason` is the first demand that can't be met: the proportions, then whole subjects, then the buttons, then the caption.
 - A call is `padded` just when no crop will do, the reason isn't `picture_too_small`, and some view within its `pad` keeps the rules. It gets the smallest. `bars` is that view's bar share, and no view that keeps the rules has less.
 - An impossible call has `needs` just when it has a `pad`, and a larger one up to 90 would have given a view. It's the least that would.
-- No view of that size that keeps the same subjects has more nearly equal bars, with ties settled as above. The caption is wholly off the picture if that view has such a place for it.
-- `headroom` changes an answer only if it's a crop that lacks the room, and then only by moving it straight up at the same size, with its caption and `lost` to suit. One cell less would have left too little room. The crop gets all the room if that move keeps the rules above, and otherwise goes as far toward it as any crop that does.
+- The top and bottom bars are as nearly equal as they can be at that size, with the same subjects kept. So are the left and right ones, once the top and bottom are fixed. The caption is wholly off the picture if that view has such a place for it.
+- `headroom` changes only a crop that lacks the room. That crop moves straight up at the same size, and no farther than it needs to. If the whole move would leave the picture, harm a required subject or leave no room for the caption, it makes the longest shorter move that doesn't, which may be none.
 
 **Proved** of a request, once it has been read:
 - An uploaded picture has the size and the subjects that were sent. Its boxes are always inside it.
-- An `open`, a `move` or a `forget` is accepted unless it names something that isn't there, a box or a button is out of bounds, or an `open` finds 256 unfinished calls. So is an upload with a new name and valid subjects, if the connection has room and the server gets to analyze it. A refusal changes no picture and no call.
+- An `open`, a `move` or a `forget` is accepted unless it names something that isn't there, a box or a button is out of bounds, or an `open` finds 256 unfinished calls. An upload with a new name and valid subjects is accepted once it has been analyzed, if the connection has room. A refusal changes no picture and no call.
 - A new call has the shape that was asked for. Every unfinished call has its picture's latest boxes.
 - A move changes only the named box. It replaces each unfinished call on its picture with a new one for the same request, and queues a notice that names it. A `forget` cancels them. Other pictures and their calls are left alone.
-- Once its size has been read, an upload never leads to `unreadable`. Whether it's accepted or refused, it takes just width times height bytes from the input, unless the connection ends first. A malformed line gets one `bad_request`, and changes no picture and no call.
+- Once its size has been read, an upload never leads to `unreadable`. Whether it's accepted or refused, it takes just width times height bytes from the input, unless the connection ends first.
+- A malformed line gets one `bad_request`. It changes no picture and no call, unless it's `unreadable`, which ends the connection.
 - Only an upload leads to an analysis. Calls and moves share the one that the picture has.
 
 **Proved** of the messages that are queued for a connection:
@@ -158,13 +159,18 @@ src/talk.stet handles a connection, src/session.stet and src/calls.stet hold its
 
 **Where the proofs stop.** Each is about one step: a request, a worker's turn or a write. That the steps share one session, that a worker takes up the call that the session gave it, and that the next step ever comes, are only tested. So it's tested, and not proved, that every call does end and that every queued message arrives.
 
+Nothing proves that a connection stays open. When it ends, its pictures go, and so do any notices that haven't been sent. Even a well-formed upload can end it:
+- If its grid stops arriving for a minute, the client gets `bye` with `idle`, even if it's still owed a notice.
+- If other clients fill the server's memory while its grid is arriving, the client may get `bye` with `server_full` in place of a refusal. That's a bug, which REVIEWS.md describes.
+
 **Also only tested:**
 - Splitting the input into lines, and reading a request or a malformed upload's size from one.
+- That each well-formed request is acted on, that an upload is analyzed when there's memory for it, and that the client is told when either is refused.
 - Reading from a client that isn't reading yet, and the JSON that's written.
 - That no connection can see or change another's pictures. Several clients send generated requests at once, malformed uploads among them, and each checks every line against a model of its own requests alone (src/talk.tests). They do share the server's time and memory, so a delay or `server_busy` can show that others are busy.
 - The detail scores, that a `pad` doesn't move a crop or its caption, that earlier optional subjects are preferred to later ones, and how good a layout looks. Small pictures are compared with trying every layout, and test/run.stet gives the built server the largest ones.
 - A client that closes its sending side, even partway through a grid, a shutdown, and a `bye` for `idle` or `server_full`.
-- `failed` with `too_slow` or `server_busy`, under limits that are far smaller than the real ones. test/memory.stet fills the built server's memory, and checks that uploads of any size are refused and that no client is left waiting.
+- `failed` with `too_slow` or `server_busy`, under limits that are far smaller than the real ones. test/memory.stet fills the built server's memory, and checks that uploads of any size that begin after that are refused, and that no client is left waiting.
 
 **Not tested:** a call that ends with `internal_error`, which takes a bug.
 
