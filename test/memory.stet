@@ -4,6 +4,7 @@ import exec
 import json
 import net
 import settings
+import streams
 import tasks
 
 // Their calls take more than all the memory that the pictures leave.
@@ -81,15 +82,7 @@ fn check_calls_end(socket: net.Conn) {
   }
 }
 
-fn main() {
-  program = Env.get("PROGRAM") else panic("PROGRAM isn't set")
-  port = settings.port("PORT") else panic("PORT isn't set")
-  command = exec.any_program(program, ["--listen", "127.0.0.1:{port}"])
-  limit = exec.EnvVar { name: "STET_MEMORY", value: "32M" }
-  :started(server) = exec.start(command, exec.Start { output: :pipe, settings: [limit] })
-    else panic("the server didn't start")
-  if Exec.stream(server, :output)?.next() is none { panic("the server didn't start") }
-
+fn check_full_server(port: net.Port) {
   var sockets = List<net.Conn>()
   for _ in 0..client_count {
     socket = net.connect("127.0.0.1", port)
@@ -107,6 +100,106 @@ fn main() {
   if hoarder.next() is not none { panic("the connection should have ended") }
   newcomer = net.connect("127.0.0.1", port)
   if not upload(newcomer, "a", 1024).contains(`"uploaded"`) { panic("memory wasn't freed") }
+}
 
+fn upload_line(picture: Str, size: Str) -> Text {
+  "\{\"type\":\"upload\",\"picture\":\"{picture}\",\"size\":{size}}\n"
+}
+
+// A client with a small picture to lose, which sends its large grids a part at a time.
+type Uploader { socket: net.Conn, lines: streams.LineReader }
+
+fn Uploader.new(port: net.Port) -> Uploader {
+  var client = Uploader {
+    socket: net.connect("127.0.0.1", port),
+    lines: streams.LineReader.new_fail_fast(1 << 16),
+  }
+
+  client.socket.add(upload_line("keep", `{"width":120,"height":80}`) + "#".repeat(120 * 80))
+  client.read_one_of([`"uploaded"`])
+  client
+}
+
+fn Uploader.read_one_of(edit self, parts: [Str]) {
+  if not @socket.next_line(edit @lines) { panic("the server closed the connection") }
+  line = @lines.line().utf8_lossy()
+  if not parts.any(part => line.contains(part)) { panic("expected {parts}, and got {line}") }
+}
+
+fn Uploader.send_cells(self, count: Int) { @socket.add(List.filled(count, u8('#'))) }
+
+fn Uploader.read_upload_reply(edit self) {
+  @read_one_of([`"uploaded"`, `"refused","reason":"server_busy"`])
+}
+
+fn Uploader.check_is_served(edit self) {
+  @socket.add(
+    `{"type":"open","picture":"keep","label":"s","shape":{"frame":` + square(1080) + "}}\n"
+  )
+  @read_one_of([`"opened"`])
+  @read_one_of([`"done"`])
+}
+
+// Uploads pictures of this size until one is refused, and returns the connections that hold them.
+fn hoard(port: net.Port, side: Int) -> List<net.Conn> {
+  var sockets = List<net.Conn>()
+  loop {
+    sockets.push(net.connect("127.0.0.1", port))
+    for picture in 0..64 {
+      reply = upload(sockets[sockets.size - 1], "{picture}", side)
+      if reply.contains(`"reason":"server_busy"`) { return sockets }
+      if not reply.contains(`"uploaded"`) { panic("expected server_busy, and got {reply}") }
+    }
+  }
+}
+
+// Others fill the memory when this much of the largest grid has arrived.
+fn check_overtaken_upload(port: net.Port, sent: Int) {
+  var client = Uploader(port)
+  client.socket.add(upload_line("large", square(4096)))
+  client.send_cells(sent)
+  _hoarders = hoard(port, 1024)
+  client.send_cells(4096 * 4096 - sent)
+  client.read_upload_reply()
+  client.check_is_served()
+}
+
+// The grids that are on their way at once would take nearly all of the memory.
+fn check_slow_links(port: net.Port) {
+  tasks.each_index(60, _ => {
+    var client = Uploader(port)
+    for picture in ["a", "b"] {
+      client.socket.add(upload_line(picture, square(4096)))
+      for _ in 0..64 {
+        client.send_cells(256 << 10)
+        _ = tasks.sleep(100ms)
+      }
+
+      client.read_upload_reply()
+    }
+
+    client.check_is_served()
+  })
+}
+
+fn with_server<E>(memory: Setting, check: fn(net.Port) fails E) {
+  program = Env.get("PROGRAM") else panic("PROGRAM isn't set")
+  port = settings.port("PORT") else panic("PORT isn't set")
+  command = exec.any_program(program, ["--listen", "127.0.0.1:{port}"])
+  limit = exec.EnvVar { name: "STET_MEMORY", value: memory }
+  :started(server) = exec.start(command, exec.Start { output: :pipe, settings: [limit] })
+    else panic("the server didn't start")
+  if Exec.stream(server, :output)?.next() is none { panic("the server didn't start") }
+
+  check(port)
   if exec.stop(server, :term, 10s) is not :exited(0) { panic("the server didn't stop cleanly") }
+}
+
+fn main() {
+  with_server("32M", port => check_full_server(port))
+  for sent in [1 << 20, 0, 8 << 20] {
+    with_server("512M", port => check_overtaken_upload(port, sent))
+  }
+
+  with_server("1G", port => check_slow_links(port))
 }
