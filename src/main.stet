@@ -18,6 +18,12 @@ claim never uses Session.finish except [workers.answer]
 // Only one function takes messages from the outbox.
 claim never uses Session.take_outbox except [talk.take_output]
 
+// These wait for memory, or keep a part of a request in the listener's buffer. Either way, it may
+// end the connection when memory is short, where the client should only be refused.
+claim never uses listener.Connection.read_exact
+claim never uses listener.Connection.peek
+claim never uses listener.Connection.reserve_memory
+
 data Options is cli.Cli {
   listen: net.Address,  // where clients connect
 }

@@ -3,6 +3,7 @@
 import exec
 import json
 import net
+import random
 import settings
 import streams
 import tasks
@@ -182,6 +183,29 @@ fn check_slow_links(port: net.Port) {
   })
 }
 
+// A crowd of any size sends grids of any size. Each has got to a point of its own when the memory
+// fills up, and then they all send the rest at once.
+fn check_drawn_shortage(port: net.Port, seed: Int) {
+  var rng = random.new(seed), crowd = List<(Uploader, Int)>()
+  (count, largest_side) = rng.choice([(3, 3000), (30, 2000), (200, 1000), (400, 500)])
+    else panic("there are choices")
+  for _ in 0..1 + rng.below(count) {
+    side = 1 + rng.below(largest_side)
+    sent = rng.choice([0, rng.below(side * side), side * side - 1]) else panic("there are choices")
+    client = Uploader(port)
+    client.socket.add(upload_line("large", square(side)))
+    client.send_cells(sent)
+    crowd.push((client, side * side - sent))
+  }
+
+  _hoarders = hoard(port, 1024)
+  tasks.each(edit crowd, (_, member) => {
+    member.0.send_cells(member.1)
+    member.0.read_upload_reply()
+    member.0.check_is_served()
+  })
+}
+
 fn with_server<E>(memory: Setting, check: fn(net.Port) fails E) {
   program = Env.get("PROGRAM") else panic("PROGRAM isn't set")
   port = settings.port("PORT") else panic("PORT isn't set")
@@ -202,4 +226,5 @@ fn main() {
   }
 
   with_server("1G", port => check_slow_links(port))
+  for seed in 0..16 { with_server("128M", port => check_drawn_shortage(port, seed)) }
 }
