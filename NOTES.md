@@ -19,6 +19,7 @@
 12. There's never a bar on one side while the opposite side of the picture is cut off.
 13. `headroom` never changes a crop's size, and never moves it sideways or down.
 14. A crop never moves farther up than my `headroom` needs.
+15. A well-formed upload that keeps arriving is accepted or refused, and a shortage of memory for its grid never costs me my connection.
 
 ## Other rules
 - A picture belongs to the connection that uploaded it, and nobody else can see or change it.
@@ -43,5 +44,6 @@
 - A client that closes its sending side still gets its answers. A last line with no newline is ignored, and an upload whose grid is cut short is refused as a `bad_request`.
 - At a shutdown, a client that has closed its sending side, or is partway through a request, gets up to four seconds more before its `bye`.
 - A malformed upload is refused as soon as its line is read, and isn't refused again if its grid is cut short.
-- A well-formed upload that there's no memory for is refused as `server_busy` once its grid has arrived, whatever else is wrong with its name or its boxes.
+- A well-formed upload that there's no memory for is refused as `server_busy` once its grid has arrived, whatever else is wrong with its name or its boxes. It doesn't wait for memory, and is refused even if the shortage has passed by then.
+- The part of a grid that has arrived takes memory as a picture does, so slow uploads can make others `server_busy`.
 - A request may pause for a minute, and take ten minutes in all to arrive. Notices wait while a grid is arriving or being analyzed.

@@ -161,7 +161,6 @@ src/talk.stet handles a connection, src/session.stet and src/calls.stet hold its
 
 Nothing proves that a connection stays open. When it ends, its pictures go, and so do any notices that haven't been sent. Even a well-formed upload can end it:
 - If its grid stops arriving for a minute, the client gets `bye` with `idle`, even if it's still owed a notice.
-- If other clients fill the server's memory while its grid is arriving, the client may get `bye` with `server_full` in place of a refusal. That's a bug, which REVIEWS.md describes.
 
 **Also only tested:**
 - Splitting the input into lines, and reading a request or a malformed upload's size from one.
@@ -171,6 +170,7 @@ Nothing proves that a connection stays open. When it ends, its pictures go, and 
 - The detail scores, that a `pad` doesn't move a crop or its caption, that earlier optional subjects are preferred to later ones, and how good a layout looks. Small pictures are compared with trying every layout, and test/run.stet gives the built server the largest ones.
 - A client that closes its sending side, even partway through a grid, a shutdown, and a `bye` for `idle` or `server_full`.
 - `failed` with `too_slow` or `server_busy`, under limits that are far smaller than the real ones. test/memory.stet fills the built server's memory, and checks that uploads of any size that begin after that are refused, and that no client is left waiting.
+- That a shortage of memory never costs an uploader its connection. test/memory.stet fills the memory at drawn points in the grids of up to 400 clients, and each has to get its reply and then have a call served.
 
 **Not tested:** a call that ends with `internal_error`, which takes a bug.
 

@@ -510,6 +510,31 @@ test "a grid that there's no memory for is skipped exactly, unless it's cut shor
   })
 }
 
+// The grid is several of the pieces that it's read in, and only its last rows have any detail.
+test "wherever memory runs short in a grid, the upload is refused or whole, and costs nothing else" {
+  line = photo("park", [], 100, 300).cut('\n').0
+  grid = "d".repeat(100 * 200) + "dx".repeat(50 * 100)
+  (sent, lasts) = (each(0, 1, 8191, 8192, 8193, 20_000, 29_999), each(true, false))
+  with_server(() => {
+    expect send("a", [upload("beach", [])]) == [uploaded]
+    expect write_bytes("a", "{line}\n{grid[..sent]}", 1s).bytes().is_empty()
+    runtime.simulate_memory_shortage(true)
+    expect write_bytes("a", grid[sent..grid.size - 1], 1s).bytes().is_empty()
+    runtime.simulate_memory_shortage(lasts)
+    [reply, opened, done] =
+      send("a", ["x" + open("beach", "wide", extent(12, 8))]) else panic("three lines")
+    expect opened == opened_wide and done == done_wide
+
+    // The last piece begins at 24,576, so a shortage that comes and goes after that isn't noticed.
+    if lasts or sent < 24_576 {
+      expect reply.contains(`"refused","reason":"server_busy"`)
+    } else {
+      expect reply.contains(`"uploaded"`)
+      expect send("a", [open("park", "square", post)])[1].contains(rect(0, 200, 100, 100))
+    }
+  })
+}
+
 test "a line that's too long ends the connection" {
   with_server(() => {
     expect send("a", [" ".repeat(65_537)]) == [`{"type":"bye","reason":"line_too_long"}`]

@@ -2,6 +2,7 @@
 import net
 import tasks
 import server/listener
+import ./grid { Grid }
 import ./protocol { Bye, ByeReason, Message, Refusal, Refused, Request }
 import ./session { Session, Shared }
 import ./workers
@@ -12,10 +13,14 @@ const max_batch_size = 32  // After this many requests, other tasks get a turn.
 // hold, and for the requests about them.
 const max_sent_ahead = 80 << 20
 
+// How much of a grid is read at once. Each client that's sending one holds a few times this much,
+// even when the server has no memory to spare.
+const piece_size = 8 << 10
+
 pub const options: listener.Options = listener.Options {
   idle_timeout: 30m,  // A person may look at the crops for a while before moving a box.
   read_timeout: 60s,
-  request_read_timeout: 10m,  // Memory is set aside for a grid for as long as it takes to arrive.
+  request_read_timeout: 10m,  // A grid holds memory for as long as it takes to arrive.
   shutdown_timeout: 4s,
   files_per_connection: 0,
   memory_per_connection: 28 << 10,  // as measured while idle, with its workers
@@ -187,12 +192,12 @@ fn run(edit connection: listener.Connection, request: Request) {
   match request {
     :upload(upload) => {
       send_outbox(edit connection)  // Earlier replies shouldn't wait for the grid to arrive.
-      brightness = read_grid(edit connection, upload.size.area()) catch listener.EndReason.closed {
+      grid = read_grid(edit connection, upload.size.area()) catch listener.EndReason.closed {
         refuse(:bad_request, "the grid was cut short")
         fail listener.EndReason.closed
       }
 
-      added = workers.analyze(upload, brightness)
+      added = workers.analyze(upload, grid)
       session.change(state => state.add_picture(upload.picture, added))
     }
     :open(open) => session.change(state => state.open(open))
@@ -201,17 +206,48 @@ fn run(edit connection: listener.Connection, request: Request) {
   }
 }
 
-// A grid that there's no memory for is skipped. Waiting to read it would end the whole connection.
-fn read_grid(edit connection: listener.Connection, cells: Size) -> List<u8> {
+// If memory runs short at any point, what has arrived is dropped, and the rest is skipped.
+fn read_grid(edit connection: listener.Connection, cells: Size) -> Grid {
   claim if succeeds {
-    connection.consumed == (old connection).consumed + result and result.size == cells
+    connection.consumed == (old connection).consumed + result.cells()
+      and result.cells().size == cells
   }
 
   claim if fails Refusal(_) { has_taken(connection, old connection, cells) }
 
-  if workers.has_memory_for(cells) { return connection.read_exact(cells) }
-  skip_grid(edit connection, cells)
-  fail Refusal.server_busy
+  var grid = Grid(), unread: Int = cells
+  while unread > 0 {
+    invariant unread >= 0 and grid.cells().size == cells - unread
+    invariant connection.consumed == (old connection).consumed + grid.cells()
+
+    if not workers.has_memory_for(cells) {
+      grid = Grid()
+      skip_grid(edit connection, unread)
+      fail Refusal.server_busy
+    }
+
+    piece = read_piece(edit connection, min(unread, piece_size))
+    unread -= piece.size
+    grid.add(piece)
+  }
+
+  grid
+}
+
+// However finely the network splits a grid, its pieces are whole, so there are never many.
+fn read_piece(edit connection: listener.Connection, size: Size) -> List<u8> {
+  claim if succeeds {
+    connection.consumed == (old connection).consumed + result and result.size == size
+  }
+
+  var piece = List<u8>()
+  while piece.size < size {
+    invariant piece.size <= size and connection.consumed == (old connection).consumed + piece
+
+    piece.append(connection.read_some(size - piece.size))
+  }
+
+  piece
 }
 
 // It goes a piece at a time, so that a grid of any size takes little memory.
@@ -222,7 +258,7 @@ fn skip_grid(edit connection: listener.Connection, cells: Size) {
   while unread > 0 {
     invariant unread >= 0 and has_taken(connection, old connection, cells - unread)
 
-    unread -= connection.read_some(min(unread, 64 << 10)).size
+    unread -= connection.read_some(min(unread, piece_size)).size
   }
 }
 

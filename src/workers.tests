@@ -18,6 +18,12 @@ const large: Shape = Shape { frame, caption: Extent { width: 10, height: 10 } }
 // No crop of the picture has these proportions, which takes almost no work to show.
 const easy: Shape = Shape { frame: Extent { width: 1, height: 8192 } }
 
+fn blank(cells: Size) -> Grid {
+  var grid = Grid()
+  grid.add(List.filled(cells, u8(0)))
+  grid
+}
+
 fn add_crowd() {
   size = Extent { width: 200, height: 200 }
   subjects = List.filled_by(32, i => Subject {
@@ -25,7 +31,7 @@ fn add_crowd() {
     box: Rect { x: 80 + i, y: 80 + i * 13 % 32, width: 1, height: 1 },
   })
 
-  crowd = analyze(Upload { picture: "crowd", size, subjects }, List.filled(size.area(), u8(0)))
+  crowd = analyze(Upload { picture: "crowd", size, subjects }, blank(size.area()))
   session.change(state => state.add_picture("crowd", crowd))
 }
 
@@ -75,6 +81,6 @@ test "under the usual limits, the same call is answered" {
 test "a panic in an analysis only refuses that upload" {
   sim.allow_panics(1)
   upload = Upload { picture: "beach", size: Extent { width: 2, height: 2 } }
-  expect analyze(upload, [0]) fails :internal_error
-  expect analyze(upload, [0, 0, 0, 0]).cells() == 4
+  expect analyze(upload, blank(1)) fails :internal_error
+  expect analyze(upload, blank(4)).cells() == 4
 }

@@ -187,8 +187,8 @@ fn check_slow_links(port: net.Port) {
 // fills up, and then they all send the rest at once.
 fn check_drawn_shortage(port: net.Port, seed: Int) {
   var rng = random.new(seed), crowd = List<(Uploader, Int)>()
-  (count, largest_side) = rng.choice([(3, 3000), (30, 2000), (200, 1000), (400, 500)])
-    else panic("there are choices")
+  (count, largest_side) =
+    rng.choice([(3, 3000), (30, 2000), (200, 1000), (400, 500)]) else panic("there are choices")
   for _ in 0..1 + rng.below(count) {
     side = 1 + rng.below(largest_side)
     sent = rng.choice([0, rng.below(side * side), side * side - 1]) else panic("there are choices")
@@ -203,6 +203,21 @@ fn check_drawn_shortage(port: net.Port, seed: Int) {
     member.0.send_cells(member.1)
     member.0.read_upload_reply()
     member.0.check_is_served()
+  })
+}
+
+// It isn't pictures that take the memory here, but input from clients that don't read.
+fn check_beside_unread_input(port: net.Port) {
+  var crowd = List.filled_by(200, _ => Uploader(port))
+  hogs = List.filled_by(20, _ => net.connect("127.0.0.1", port))
+  input = (`{"type":"forget","picture":"a"}` + "\n").repeat(2_000_000)
+  tasks.each_index(hogs.size, at => { _ = tasks.limit_waits(2s, () => Net.write(hogs[at], input)) })
+
+  tasks.each(edit crowd, (_, client) => {
+    client.socket.add(upload_line("large", square(1024)))
+    client.send_cells(1024 * 1024)
+    client.read_upload_reply()
+    client.check_is_served()
   })
 }
 
@@ -226,5 +241,8 @@ fn main() {
   }
 
   with_server("1G", port => check_slow_links(port))
-  for seed in 0..16 { with_server("128M", port => check_drawn_shortage(port, seed)) }
+  with_server("256M", port => check_beside_unread_input(port))
+  for seed in 0..16 {
+    with_server("128M", port => check_drawn_shortage(port, seed))
+  }
 }
