@@ -705,17 +705,17 @@ fn optional_subject(name: Str, box: Str) -> Text {
 
 fn standing_ann() -> Text { subject("ann", rect(20, 30, 16, 20)) }
 
-// Uploads a beach of 120 by 80 that's flat down to row 50 and checkered below, so that crops slide
-// down. It takes the place of any earlier one.
-fn upload_busy_ground(subjects: [Text]) {
-  line = upload("beach", subjects.map(each_one => each_one[..]), extent(120, 80)).cut('\n').0
-  grid = List.filled_by(120 * 80, at => {
-    (x, y) = (at % 120, at / 120)
-    if y >= 50 and (x + y) % 2 == 1 { u8(200) } else { u8(100) }
-  })
-
+// Uploads a beach whose cells are given by their x and y. It takes the place of any earlier one.
+fn upload_painted(width: Int, height: Int, subjects: [Text], paint: fn(Int, Int) -> u8) {
+  line = upload("beach", subjects.map(each_one => each_one[..]), extent(width, height)).cut('\n').0
+  grid = List.filled_by(width * height, at => paint(at % width, at / width))
   _ = send("a", [forget("beach")])
   expect write_bytes("a", concat([line, "\n", grid]), 1s).bytes() == "{uploaded}\n"
+}
+
+// This one is flat down to row 50 and checkered below, so that crops slide down.
+fn upload_busy_ground(subjects: [Text]) {
+  upload_painted(120, 80, subjects, (x, y) => if y >= 50 and (x + y) % 2 == 1 { 200 } else { 100 })
 }
 
 // Returns all that a `done` notice says after its revision.
@@ -868,5 +868,73 @@ test "a crop passes a button that's in the way only if its headroom takes it tha
     expect cropping(banner, "0", [("buttons", buttons)]) == banner_at(21)
     expect cropping(banner, "212", [("buttons", buttons)]) == banner_at(18)
     expect cropping(banner, "213", [("buttons", buttons)]) == banner_at(12)
+  })
+}
+
+// Returns the x of a crop that has this size and these losses.
+fn crop_x(frame: Str, width: Int, height: Int, lost: Str) -> Int {
+  line = answer(frame)
+  x = json.parse(line).at("crop").at("x").int()
+  expect line.ends_with("\"crop\":{rect(x, 0, width, height)},\"lost\":{lost}}")
+  x
+}
+
+test "a friend in stripes is left cleanly out, though half of him would add detail" {
+  friends = [
+    subject("ann", rect(300, 300, 200, 400)),
+    optional_subject("bob", rect(650, 300, 200, 400)),
+  ]
+  with_server(() => {
+    upload_painted(1200, 800, friends, (x, y) => match (x, y) {
+      (300..=499, 300..=699) => 120
+      (650..=849, 300..=699) if y / 4 % 2 == 1 => 200
+      else => 100
+    })
+
+    expect 50 <= crop_x(story, 450, 800, `["bob"]`) <= 200
+
+    // With no detail to decide, Ann is right in the middle.
+    upload_painted(1200, 800, friends, (_, _) => 100)
+    expect crop_x(story, 450, 800, `["bob"]`) == 175
+  })
+}
+
+test "a friend who's as busy as the required subject is left cleanly out" {
+  friends = [subject("ann", rect(53, 55, 19, 25)), optional_subject("bob", rect(95, 36, 23, 44))]
+  with_server(() => {
+    upload_painted(120, 80, friends, (x, y) => match (x, y) {
+      (53..=71, 55..=79) | (95..=117, 36..=79) if (x + y) % 2 == 1 => 200
+      else => 100
+    })
+
+    expect 8 <= crop_x(extent(1080, 1350), 64, 80, `["bob"]`) <= 31
+  })
+}
+
+test "of two lost subjects that can't both be spared, the one listed first is" {
+  ann = subject("ann", rect(50, 30, 20, 30))
+  bob = optional_subject("bob", rect(80, 30, 20, 30))
+  cat = optional_subject("cat", rect(20, 30, 20, 30))
+  with_server(() => {
+    upload_painted(120, 80, [ann, bob, cat], (_, _) => 100)
+    expect 25 <= crop_x(story, 45, 80, `["bob","cat"]`) <= 35
+    upload_painted(120, 80, [ann, cat, bob], (_, _) => 100)
+    expect 40 <= crop_x(story, 45, 80, `["cat","bob"]`) <= 50
+  })
+}
+
+test "a subject that every crop slices doesn't move the crop" {
+  friends = [subject("ann", rect(50, 30, 20, 30)), optional_subject("bob", rect(65, 30, 40, 30))]
+  with_server(() => {
+    upload_painted(120, 80, friends, (_, _) => 100)
+    expect crop_x(story, 45, 80, `["bob"]`) == 37
+  })
+}
+
+test "headroom comes afterward, even if its move slices an optional subject" {
+  friends = [standing_ann(), optional_subject("cat", rect(90, 60, 10, 8))]
+  with_server(() => {
+    upload_painted(120, 80, friends, (_, _) => 100)
+    expect cropping(banner, "50") == banner_at(26, `["cat"]`)
   })
 }
