@@ -198,6 +198,28 @@ fn unevenness(view: View, picture: Extent) -> (Int, Int, Int, Int) {
   ((top - bottom).abs(), top, (left - right).abs(), left)
 }
 
+// Takes the boxes in order, and keeps the layouts that don't slice each one, if there are any.
+pub fn sparing_most(take layouts: List<Layout>, boxes: [Rect]) -> List<Layout> {
+  var best = layouts
+  for box in boxes {
+    sparing = best.filter(layout => not cuts_through(layout.view, box))
+    if not sparing.is_empty() { best = sparing }
+  }
+
+  best
+}
+
+pub fn cuts_through(view: View, box: Rect) -> Bool {
+  var held = 0
+  for x in box.x..box.x + box.width {
+    for y in box.y..box.y + box.height {
+      if has_point(view.size().at(0, 0), x - view.x, y - view.y) { held += 1 }
+    }
+  }
+
+  0 < held < box.width * box.height
+}
+
 pub fn is_caption_on_bars(layout: Layout, shape: Shape, picture: Extent) -> Bool {
   caption = layout.caption else return false
   seen = layout.view

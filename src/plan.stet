@@ -8,8 +8,8 @@ import ./headroom
 import ./picture { are_inside }
 import ./protocol { Hindrance, Name, Subject }
 import ./rules {
-  Layout, Pad, Shape, has_bars_up_to, has_room_above, is_as_even, is_crop, is_safe, is_straight_up,
-  keeps, prefers_bars,
+  Layout, Pad, Shape, has_bars_up_to, has_room_above, has_same_bars, is_as_even, is_crop, is_safe,
+  is_straight_up, keeps, prefers_bars, spares_as_well,
 }
 import ./search
 import ./zoom { anywhere }
@@ -109,6 +109,22 @@ spec fn uses_bars_well(layout: Layout, picture: Extent, shape: Shape, subjects: 
     }
 }
 
+// Whether no view that's as good, and has the same bars, could spare a subject that this one slices
+// along with the earlier ones that it spares.
+spec fn spares_subjects(
+  layout: Layout,
+  picture: Extent,
+  shape: Shape,
+  subjects: [Subject],
+) -> Bool {
+  every other: Layout {
+    if is_as_good(other, layout, picture, shape, subjects)
+        and has_same_bars(layout.view, other.view) {
+      spares_as_well(layout.view, other.view, subjects.map(subject => subject.box))
+    }
+  }
+}
+
 // Whether the call is one that looks for a view: it has a `pad`, and no crop will do, though the
 // grid is fine enough for one.
 spec fn wants_bars(picture: Extent, shape: Shape, subjects: [Subject]) -> Bool {
@@ -195,6 +211,7 @@ fn choose(map: DetailMap, shape: Shape, subjects: [Subject]) -> Outcome {
   claim if result is :placed(layout, lost) | :padded(layout, lost, _) {
     is_acceptable(layout, map.size, shape, subjects)
       and names_losses(lost, layout, anywhere, map.size, shape, subjects)
+      and spares_subjects(layout, map.size, shape, subjects)
   }
 
   claim if result is :placed(layout, _) { is_crop(layout.view, map.size) }
@@ -282,6 +299,7 @@ fn arrange(
   claim is_acceptable(result.0, map.size, shape, subjects)
   claim names_losses(result.1, result.0, anywhere, map.size, shape, subjects)
   claim uses_bars_well(result.0, map.size, shape, subjects)
+  claim spares_subjects(result.0, map.size, shape, subjects)
 
   (layout, kept, lost) = add_optional(start, anywhere, map.size, shape, subjects, required)
   (compose.improve(layout, map, shape, kept, subjects.map(subject => subject.box)), lost)

@@ -13,8 +13,8 @@ fn subjects_in(boxes: [Rect], required_bits: u8) -> List<Subject> {
 }
 
 // Compares the outcomes with and without `pad` with the model, and returns what kind the first was.
-fn check_world(dice: model.Dice, required_bits: u8, brightness: [u8], pad: Pad) -> Text {
-  model.World { picture, shape, boxes } = model.world(dice)
+fn check_world(world: model.World, required_bits: u8, brightness: [u8], pad: Pad) -> Text {
+  model.World { picture, shape, boxes } = world
   subjects = subjects_in(boxes, required_bits)
   required = subjects.filter(subject => subject.required).map(subject => subject.box)
   map = detail.analyze(picture, brightness[..picture.area()])
@@ -24,8 +24,8 @@ fn check_world(dice: model.Dice, required_bits: u8, brightness: [u8], pad: Pad) 
   if crops.map(crop => crop.view.width).max() is some(widest) {
     expect outcome == unpadded
     :placed(layout, lost) = outcome else panic("a crop would do")
-    expect keeping_most(crops.filter(crop => crop.view.width == widest), shape, subjects, lost)
-      .has(layout)
+    best = keeping_most(crops.filter(crop => crop.view.width == widest), shape, subjects, lost)
+    expect model.sparing_most(best, lost_boxes(subjects, lost)).has(layout)
     return if lost.is_empty() { "placed" } else { "placed with a loss" }
   }
 
@@ -46,12 +46,16 @@ fn check_world(dice: model.Dice, required_bits: u8, brightness: [u8], pad: Pad) 
   :padded(layout, lost, percent) = outcome else panic("a view would do")
   expect percent == needs
   best = model.most_even(keeping_most(views, shape, subjects, lost), picture)
-  expect best.has(layout)
+  expect model.sparing_most(best, lost_boxes(subjects, lost)).has(layout)
   on_bars = best.filter(
     other => other.view == layout.view and model.is_caption_on_bars(other, shape, picture)
   )
   expect on_bars.is_empty() or on_bars.has(layout)
   if lost.is_empty() { "padded" } else { "padded with a loss" }
+}
+
+fn lost_boxes(subjects: [Subject], lost: [Name]) -> List<Rect> {
+  subjects.filter(subject => lost.has(subject.name)).map(subject => subject.box)
 }
 
 // Returns the layouts that keep each subject that still fits, and checks that the rest are `lost`.
@@ -87,7 +91,7 @@ test "an outcome agrees with trying every layout" (
   brightness: [u8; 100],
   pad: Pad,
 ) {
-  _ = check_world(dice, required_bits, brightness, pad)
+  _ = check_world(model.world(dice), required_bits, brightness, pad)
 }
 
 fn roll(edit rng: random.Rng) -> model.Dice {
@@ -103,11 +107,41 @@ test "evenly drawn worlds agree too, and reach every kind of outcome" {
   for _ in 0..3000 {
     dice = roll(edit rng)
     brightness = List.filled_by(100, _ => u8(rng.below(256)))
-    counts.increment(check_world(dice, u8(rng.below(256)), brightness, rng.below(91)))
+    counts.increment(check_world(model.world(dice), u8(rng.below(256)), brightness, rng.below(91)))
   }
 
   expect counts.size == 9
   expect counts.all((_, count) => count >= 30)
+}
+
+// Few small worlds have a lost subject that one place slices and another doesn't. So these have a
+// longer picture, and more and larger boxes, of which at most the first is required.
+test "crowded worlds agree too, with subjects both sliced and spared in crops and in views" {
+  var rng = random.new(1), counts = Map<(Text, Bool), Int>()
+  for _ in 0..4000 {
+    var world = model.world(roll(edit rng))
+    if rng.below(2) == 0 { world.picture.width += 10 } else { world.picture.height += 10 }
+    Extent { width, height } = world.picture
+    world.boxes = List.filled_by(2 + rng.below(5), _ => {
+      size = Extent { width: 1 + rng.below(min(width, 5)), height: 1 + rng.below(min(height, 5)) }
+      size.at(rng.below(width - size.width + 1), rng.below(height - size.height + 1))
+    })
+
+    brightness = List.filled_by(width * height, _ => u8(rng.below(256)))
+    required_bits = u8(254 + rng.below(2))
+    kind = check_world(world, required_bits, brightness, 90)
+    subjects = subjects_in(world.boxes, required_bits)
+    map = detail.analyze(world.picture, brightness)
+    outcome = choose(map, Shape { ..world.shape, pad: 90 }, subjects)
+    if outcome is :placed(layout, lost) | :padded(layout, lost, _) {
+      for box in lost_boxes(subjects, lost) {
+        counts.increment((kind, model.cuts_through(layout.view, box)))
+      }
+    }
+  }
+
+  expect counts.size == 4
+  expect counts.all((_, count) => count >= 100)
 }
 
 test "of two optional subjects that don't both fit, the one listed first is kept" {

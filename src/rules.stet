@@ -111,6 +111,31 @@ pub spec fn is_straight_up(view: View, from: View) -> Bool {
   view.size() == from.size() and view.x == from.x and view.y <= from.y
 }
 
+// Whether two views of one size have the same bars. Crops always do, since they have none.
+pub spec fn has_same_bars(view: View, other: View) -> Bool {
+  max(-view.x, 0) == max(-other.x, 0) and max(-view.y, 0) == max(-other.y, 0)
+}
+
+// Whether `other` spares a box that `view` slices only by slicing an earlier one that it spares.
+pub spec fn spares_as_well(view: View, other: View, boxes: [Rect]) -> Bool {
+  every at in 0..boxes.size {
+    if is_sliced(boxes[at], view) and not is_sliced(boxes[at], other) {
+      any earlier in 0..at {
+        is_sliced(boxes[earlier], other) and not is_sliced(boxes[earlier], view)
+      }
+    }
+  }
+}
+
+// Whether the view holds some of the box, but not all of it.
+pub spec fn is_sliced(box: Rect, view: View) -> Bool {
+  view.x < box.x + box.width
+    and box.x < view.x + view.width
+    and view.y < box.y + box.height
+    and box.y < view.y + view.height
+    and not is_whole(box, view)
+}
+
 pub spec fn is_whole(box: Rect, view: View) -> Bool {
   view.x <= box.x
     and box.x + box.width <= view.x + view.width
