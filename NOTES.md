@@ -20,6 +20,7 @@
 13. `headroom` never changes a crop's size, and never moves it sideways or down.
 14. A crop never moves farther up than my `headroom` needs.
 15. A well-formed upload that keeps arriving is accepted or refused, and a shortage of memory for its grid never costs me my connection.
+16. Before `headroom` moves it, a crop never slices a lost subject that it could have spared at the same size, with the same subjects kept and the same earlier ones spared.
 
 ## Other rules
 - A picture belongs to the connection that uploaded it, and nobody else can see or change it.
@@ -36,7 +37,8 @@
 - A move to the place where the box already is still counts as a move.
 - A picture's name can't be reused until it's forgotten, and its revisions then start again at 1. A call's number is never reused on its connection.
 - A successor takes its predecessor's place in the queue. A connection's calls start in order, four at a time.
-- Where the detail doesn't decide, the crop is centered on the subjects, or else on the picture, and the caption goes near the middle of the bottom edge. The crop avoids slicing through an optional subject that it can't keep.
+- Where the detail doesn't decide, the crop is centered on the subjects, or else on the picture, and the caption goes near the middle of the bottom edge.
+- A lost subject that's wholly in the crop, but under a button or the caption, isn't sliced. So a crop may spare it that way.
 - A `pad` of 0 allows no bars, but still asks for `needs`. A `pad` of `null` is the same as none, and one that's written as `40.0` or `4e1` is a `bad_request`, like any other whole number. The same goes for `headroom`.
 - A tie between the top and bottom bars is settled before the side bars are looked at, even if the other choice would have let those be more nearly equal.
 - The bars are never made less equal so that the caption can fit on one. Among the places that are off the picture, it's chosen as in a crop.

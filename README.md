@@ -103,8 +103,10 @@ Each call ends with one notice, which has its `call` and `label`. Notices come b
 
 **A view** is a box that's scaled to fill the frame, as a crop is, but it's wider or taller than the picture, or both, so its `x` and `y` may be negative. What's outside the picture is *bars*, and the *bar share* is the percent of the view's area that they take, rounded up. Across, a view either lies within the picture or takes in all of it, and likewise down. Buttons and the caption may lie over bars. A call that's `picture_too_small` is never padded, and has no `needs`.
 
+**A crop slices a subject** if it holds some of the box, but not all of it. The lost subjects are taken in the order that they were listed. Each is left unsliced if some crop of that size can do so while it keeps the rules, keeps the same subjects, and slices none of the earlier ones that were left unsliced. So a clean crop wins even when it's off center. A view does the same, among the places that have the same bars. `lost` doesn't say which subjects are sliced.
+
 **Headroom** keeps heads off a crop's top edge. The crop is chosen as usual. If the highest required subject is then less than `headroom` pixels below the top, the crop moves straight up by the fewest whole cells that give it that much. In a 1500 by 500 banner of a grid that's 120 wide, a cell is 12.5 pixels, so a `headroom` of 50 leaves four cells, and 51 leaves five. Leaving it out, or `null`, is the same as 0.
-- The caption and `lost` are for the moved crop. Optional subjects aren't measured to, and may be lost to make the room.
+- The caption and `lost` are for the moved crop. Optional subjects aren't measured to, and may be lost or sliced to make the room.
 - You may get less than you asked for, and the answer doesn't say so. If the whole move would leave the picture, cut a required subject, put one under a button or leave no room for the caption, the crop makes the longest shorter move that doesn't, which may be none.
 - It changes nothing if the picture has no required subject, or the call is `padded` or `impossible`.
 
@@ -123,7 +125,7 @@ After any other malformed line, the refusal is followed by `bye` with `unreadabl
 2. A call finds the largest crop that keeps the rules (src/rules.stet, src/search.stet). If there's none and it has a `pad`, it finds the smallest view that does, and compares its bar share with `pad` (src/bars.stet).
 3. At that size, it adds each optional subject that still fits, in the order they were listed (src/plan.stet).
 4. It makes a view's top and bottom bars as nearly equal as it can, and then its left and right ones. In a tie, the top or left bar is the thinner (src/balance.stet).
-5. It slides the crop, or the view along a direction with no bars, to hold the most detail with the subjects near the middle (src/compose.stet).
+5. It slides the crop, or the view along a direction with no bars, to leave each lost subject unsliced if it can (src/spare.stet). Among the places that remain, it holds the most detail with the subjects near the middle (src/compose.stet).
 6. It puts the caption wholly off the picture if there's a place for it, and otherwise over the least detail, of which bars have none. It leaves a margin if it can.
 7. If a crop lacks its `headroom`, it moves it up (src/headroom.stet), and does steps 3 and 6 again with the crop held there.
 
@@ -134,6 +136,7 @@ src/talk.stet handles a connection, src/session.stet and src/calls.stet hold its
 - A crop lies inside the picture, and a view never has a bar opposite a side that's cut off. Both have exactly the frame's proportions.
 - No required subject is cut, or covered by a button or the caption, even by part of a pixel. `lost` names the other subjects that are, and no more.
 - A subject is lost only if no crop or view of that size could keep it along with those that are kept. If `headroom` has moved the crop, it's lost only if that very crop couldn't.
+- Unless `headroom` has moved it, a crop or view slices a subject only if no other could spare it along with the earlier ones that are spared, at the same size, with the same bars and the same subjects kept.
 - The caption has the size that was asked for, is inside the frame, and is under no button.
 - If any crop of whole cells, with a caption on whole pixels, keeps those rules, the answer is `done`, whatever the `pad`, and its crop is the largest that does.
 - An impossible call's `reason` is the first demand that can't be met: the proportions, then whole subjects, then the buttons, then the caption.
@@ -167,7 +170,7 @@ Nothing proves that a connection stays open. When it ends, its pictures go, and 
 - That each well-formed request is acted on, that an upload is analyzed when there's memory for it, and that the client is told when either is refused.
 - Reading from a client that isn't reading yet, and the JSON that's written.
 - That no connection can see or change another's pictures. Several clients send generated requests at once, malformed uploads among them, and each checks every line against a model of its own requests alone (src/talk.tests). They do share the server's time and memory, so a delay or `server_busy` can show that others are busy.
-- The detail scores, that a `pad` doesn't move a crop or its caption, that earlier optional subjects are preferred to later ones, and how good a layout looks. Small pictures are compared with trying every layout, and test/run.stet gives the built server the largest ones.
+- The detail scores, that a `pad` doesn't move a crop or its caption, that earlier optional subjects are kept in preference to later ones, and how good a layout looks. Small pictures are compared with trying every layout, and test/run.stet gives the built server the largest ones.
 - A client that closes its sending side, even partway through a grid, a shutdown, and a `bye` for `idle` or `server_full`.
 - `failed` with `too_slow` or `server_busy`, under limits that are far smaller than the real ones. test/memory.stet fills the built server's memory, and checks that uploads of any size that begin after that are refused, and that no client is left waiting.
 - That a shortage of memory never costs an uploader its connection. test/memory.stet fills the memory at drawn points in the grids of up to 400 clients, and each has to get its reply and then have a call served.

@@ -1,16 +1,18 @@
 // Chooses the best-looking of the safe layouts. The costs here are a matter of taste, and can be
 // changed freely, since only safe layouts are ever compared.
-import ./area { Area }
+import ./area { Area, is_in }
 import ./balance
 import ./detail { DetailMap }
 import ./geometry { Extent, Length, Rect, View }
-import ./rules { Layout, Shape, is_as_even, is_inside, is_safe, prefers_bars }
+import ./rules {
+  Layout, Shape, has_same_bars, is_as_even, is_inside, is_safe, prefers_bars, spares_as_well,
+}
+import ./spare
 import ./zoom { Zoom }
 
 // A view's cost is in shares of the picture's detail, so that leaving all of it out costs 1.
 const off_center_cost = 3.0  // times the square of how far the subjects are from the view's middle
 const tie_break_cost = 0.05  // the same for the picture's middle, if there are no subjects
-const sliced_cost = 0.25     // for each optional subject that the view's edge runs through
 
 // A caption's cost is in levels of brightness, like the average detail under it.
 const crowded_cost = 8.0  // for having no margin from the frame's edge, a button or a subject
@@ -18,7 +20,7 @@ const drift_cost = 0.5    // times its distance from the middle of the frame's b
 const margins_per_side = 30
 
 // Moves the view and the caption to where they look best. `kept` are the boxes that have to stay
-// whole and clear, and `marked` are all of the picture's.
+// whole and clear, and `marked` are all of the picture's, in the order that they were listed.
 pub fn improve(
   start: Layout,
   map: DetailMap,
@@ -35,33 +37,54 @@ pub fn improve(
     }
   }
 
+  claim every other: Layout {
+    if is_safe(other, map.size, shape, kept)
+        and other.view.size() == start.view.size()
+        and has_same_bars(result.view, other.view) {
+      spares_as_well(result.view, other.view, marked)
+    }
+  }
+
   even = balance.even_out(start, map.size, shape, kept)
-  with_best_caption(with_best_view(even, map, shape, kept, marked), map, shape, kept)
+  slide = balance.with_same_bars(even.view, map.size)  // only along a direction that has no bars
+
+  // A large picture's places are only sampled, so ruling some out could move a view that was fine.
+  favorite = with_best_view(even, slide, [], map, shape, kept)
+  (clean, slicing) = spare.in_order(favorite, slide, map.size, shape, kept, marked)
+  best = if clean == favorite {
+    clean
+  } else {
+    with_best_view(clean, slide, slicing, map, shape, kept)
+  }
+
+  with_best_caption(best, map, shape, kept)
 }
 
-// The view slides only along a direction that has no bars.
+// Moves the view to the best of the allowed positions that aren't ruled out.
 fn with_best_view(
   start: Layout,
+  allowed: Area,
+  ruled_out: [Area],
   map: DetailMap,
   shape: Shape,
   kept: [Rect],
-  marked: [Rect],
 ) -> Layout {
-  proved require is_safe(start, map.size, shape, kept)
+  proved require is_safe(start, map.size, shape, kept) and allowed.has(start.view.x, start.view.y)
+  proved require not is_in(ruled_out, start.view.x, start.view.y)
   claim is_safe(result, map.size, shape, kept) and result.view.size() == start.view.size()
-  claim balance.with_same_bars(start.view, map.size).has(result.view.x, result.view.y)
+  claim allowed.has(result.view.x, result.view.y)
+  claim not is_in(ruled_out, result.view.x, result.view.y)
 
   size = start.view.size()
-  slide = balance.with_same_bars(start.view, map.size)
   positions =
-    Zoom { view: size, frame: shape.frame }.view_positions(map.size, shape.buttons, kept, slide)
+    Zoom { view: size, frame: shape.frame }.view_positions(map.size, shape.buttons, kept, allowed)
   focus = geometry.bounds(kept)
-  var best = start, lowest = view_cost(start.view, map, focus, marked)
-  for (x, y) in area.samples(positions) {
+  var best = start, lowest = view_cost(start.view, map, focus)
+  for (x, y) in area.samples(area.without(positions, ruled_out)) {
     invariant is_safe(best, map.size, shape, kept) and best.view.size() == size
 
     view = size.view_at(x, y)
-    cost = view_cost(view, map, focus, marked)
+    cost = view_cost(view, map, focus)
     if cost >= lowest { continue }
     best = with_any_caption(view, shape, kept) else continue
     lowest = cost
@@ -77,12 +100,11 @@ fn with_any_caption(view: View, shape: Shape, kept: [Rect]) -> Layout? {
   Layout { view, caption: size.at(room.xs.first, room.ys.first) }
 }
 
-fn view_cost(view: View, map: DetailMap, focus: Rect?, marked: [Rect]) -> F64 {
+fn view_cost(view: View, map: DetailMap, focus: Rect?) -> F64 {
   whole = map.size.at(0, 0)
   total = map.within(whole)
   left_out = if total == 0 { 0.0 } else { F64(total - detail_in(view, map)) / F64(total) }
-  sliced = marked.count(box => view.slices(box))
-  left_out + sliced_cost * F64(sliced) + match focus {
+  left_out + match focus {
     some(subjects) => off_center_cost * off_center(subjects, view)
     none => tie_break_cost * off_center(whole, view)
   }

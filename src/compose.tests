@@ -43,6 +43,23 @@ test "a subject that can't be kept is left out rather than sliced" {
   expect composed(picture(wide, []), with_words, [ann], [bob]).view.right() == 105
 }
 
+test "of the places that spare a lost subject, the one with the most detail wins" {
+  // The crop that would hold most of Bob's detail slices him, and the clean ones are on both sides.
+  bob = Rect { x: 100, y: 0, width: 101, height: 100 }
+  size = Extent { width: 320, height: 100 }
+  for (detail_x, crop_x) in [(10, 0), (310, 219)] {
+    busy = Rect { x: detail_x, y: 0, width: 8, height: 100 }
+    expect composed(picture(size, [bob, busy]), with_words, [], [bob]).view.x == crop_x
+  }
+}
+
+test "a subject is spared even if only one place in thousands does it" {
+  size = Extent { width: 8192, height: 100 }
+  left = Rect { x: 0, y: 0, width: 3001, height: 10 }
+  right = Rect { x: 3101, y: 0, width: 5091, height: 10 }
+  expect composed(picture(size, []), with_words, [], [left, right]).view.x == 3001
+}
+
 test "the caption finds the one quiet band" {
   size = Extent { width: 100, height: 100 }
   busy = [Rect { x: 0, y: 0, width: 100, height: 20 }, Rect { x: 0, y: 36, width: 100, height: 64 }]

@@ -4,7 +4,7 @@
 // small enough for both to be whole, and nothing is ever rounded.
 import ./area { Area, Span, is_in }
 import ./geometry { Extent, Rect, View }
-import ./rules { Shape, covers, is_framed, is_inside, is_whole, overlaps }
+import ./rules { Shape, covers, is_framed, is_inside, is_sliced, is_whole, overlaps }
 
 // Every position that a view can have.
 pub const any_offset = Span { first: -geometry.max_side, last: geometry.max_side }
@@ -126,14 +126,31 @@ fn holding(size: Extent, picture: Extent, boxes: [Rect]) -> Area {
   }
 
   var positions = framing(size, picture)
-  for box in boxes {
-    positions = positions.common(Area {
-      xs: Span { first: box.right() - size.width, last: box.x },
-      ys: Span { first: box.bottom() - size.height, last: box.y },
-    })
-  }
+  for box in boxes { positions = positions.common(views_around(size, box)) }
 
   positions
+}
+
+// Returns the positions where a view of this size holds all of the box.
+fn views_around(size: Extent, box: Rect) -> Area {
+  Area {
+    xs: Span { first: box.right() - size.width, last: box.x },
+    ys: Span { first: box.bottom() - size.height, last: box.y },
+  }
+}
+
+// Returns the positions where it holds some of the box, but not all.
+pub fn views_slicing(size: Extent, box: Rect) -> List<Area> {
+  claim every view: View {
+    if view.size() == size { is_in(result, view.x, view.y) == is_sliced(box, view) }
+  }
+
+  overlapping = Area {
+    xs: Span { first: box.x - size.width + 1, last: box.right() - 1 },
+    ys: Span { first: box.y - size.height + 1, last: box.bottom() - 1 },
+  }
+
+  area.without([overlapping], [views_around(size, box)])
 }
 
 // Returns the positions where a view lies within the picture or takes in all of it, each way.

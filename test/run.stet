@@ -159,6 +159,21 @@ fn check_largest_headroom(port: net.Port) {
   client.read_one_with(`"crop":` + rect(0, 132, side, side / 2))
 }
 
+// Each subject is too wide to keep, so the crop stops just short of the leftmost, which is the
+// last.
+fn check_largest_losses(port: net.Port) {
+  var client = Client(port)
+  subjects = List.filled_by(
+    32,
+    i => "\{\"name\":\"{i}\",\"box\":{rect(2031 - i, 100 * i, 1100, 9)},\"required\":false}",
+  )
+  client.upload("wide", side, subjects, List.filled(side * side, u8(0)))
+  client.read_one_with(`"uploaded"`)
+  client.open("wide", `{"frame":{"width":2048,"height":8192},"caption":{"width":900,"height":90}}`)
+  client.read_one_with(`"opened"`)
+  client.read_one_with(`"crop":` + rect(976, 0, 1024, side))
+}
+
 // The first replies fill the network's buffers, and all the cells that a connection may hold come
 // after them.
 fn check_sending_ahead(port: net.Port) {
@@ -222,6 +237,7 @@ fn main() {
   check_many_clients(port)
   check_largest_views(port)
   check_largest_headroom(port)
+  check_largest_losses(port)
   check_sending_ahead(port)
   check_malformed_upload(port)
   check_short_grid(port)

@@ -1,0 +1,79 @@
+// Keeps a view's edges from running through the subjects that it can't keep.
+import ./area { Area, is_in }
+import ./geometry { Extent, Rect, View }
+import ./rules { Layout, Shape, is_safe, is_sliced, spares_as_well }
+import ./search
+import ./zoom
+
+// Takes the marked boxes in order, and spares each one that a safe layout can, along with those
+// that are spared already. Returns such a layout, which is `start` if that will do, and the
+// positions where a view would slice a spared box.
+pub fn in_order(
+  start: Layout,
+  allowed: Area,
+  picture: Extent,
+  shape: Shape,
+  kept: [Rect],
+  marked: [Rect],
+) -> (Layout, List<Area>) {
+  proved require is_safe(start, picture, shape, kept) and allowed.has(start.view.x, start.view.y)
+  claim is_rival(result.0, start, allowed, picture, shape, kept)
+  claim not is_in(result.1, result.0.view.x, result.0.view.y)
+
+  // Any of the places that remain is as good as the one that was found.
+  claim every clean: Layout, other: Layout {
+    if clean.view.size() == start.view.size()
+        and not is_in(result.1, clean.view.x, clean.view.y)
+        and is_rival(other, start, allowed, picture, shape, kept) {
+      spares_as_well(clean.view, other.view, marked)
+    }
+  }
+
+  size = start.view.size()
+  var best = start, slicing = List<Area>()
+  for at, box in marked {
+    invariant is_rival(best, start, allowed, picture, shape, kept)
+    invariant not is_in(slicing, best.view.x, best.view.y)
+    invariant every clean: View, other: View {
+      if clean.size() == size
+          and other.size() == size
+          and not is_in(slicing, clean.x, clean.y)
+          and is_in(slicing, other.x, other.y) {
+        any earlier in 0..at {
+          is_sliced(marked[earlier], other) and not is_sliced(marked[earlier], clean)
+        }
+      }
+    }
+
+    invariant every clean: Layout, other: Layout {
+      if clean.view.size() == size
+          and not is_in(slicing, clean.view.x, clean.view.y)
+          and is_rival(other, start, allowed, picture, shape, kept) {
+        spares_as_well(clean.view, other.view, marked[..at])
+      }
+    }
+
+    stricter = slicing + zoom.views_slicing(size, box)
+    if best.view.slices(box) {
+      best = search.of_size(size, picture, shape, kept, allowed, stricter) else continue
+    }
+
+    slicing = stricter
+  }
+
+  (best, slicing)
+}
+
+// Whether `other` is safe, and has a view of the same size at an allowed position.
+pub spec fn is_rival(
+  other: Layout,
+  layout: Layout,
+  allowed: Area,
+  picture: Extent,
+  shape: Shape,
+  kept: [Rect],
+) -> Bool {
+  is_safe(other, picture, shape, kept)
+    and other.view.size() == layout.view.size()
+    and allowed.has(other.view.x, other.view.y)
+}
