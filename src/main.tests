@@ -422,6 +422,23 @@ test "a client that stalls in a malformed upload's grid is refused, and later to
   })
 }
 
+const idle = `{"type":"bye","reason":"idle"}`
+
+test "a client whose upload stalls gets its earlier calls' notices, and then goodbye" {
+  request = photo("park", [])
+  with_server(() => {
+    socket = net.connect("127.0.0.1", scenarios.port)
+    socket.add(photo("beach", [subject("ann", rect(20, 30, 16, 30))]))
+    expect socket.next() == concat([uploaded, "\n"])
+    socket.add(open_square().repeat(3) + request[..request.size - 4800])
+    stalled_at = Clock.monotonic()
+    lines = read_to_end(socket)
+    expect lines.size == 7 and lines[..3] == List.filled_by(3, at => opened_square(at + 1))
+    expect lines[3..6].sorted() == List.filled_by(3, at => done_square(at + 1))
+    expect lines[6] == idle and 60s <= Clock.monotonic() - stalled_at <= 62s
+  })
+}
+
 test "a grid may hold line feeds, and arrive in pieces" {
   with_server(() => {
     request = upload("beach", []).replace("#", "\n")
@@ -547,7 +564,7 @@ test "a client may be silent for half an hour" {
     wait(29m)
     expect send("a", []).is_empty()
     wait(2m)
-    expect send("a", []) == [`{"type":"bye","reason":"idle"}`]
+    expect send("a", []) == [idle]
   })
 }
 
