@@ -182,11 +182,20 @@ fn run_client(steps: [Step]) -> List<Text> {
   socket = net.connect("127.0.0.1", scenarios.port)
   socket.add(steps.map(step => step.request()).join(""))
   Net.shutdown(socket)
+  check_messages(steps, read_to_end(socket))
+}
+
+fn read_to_end(socket: net.Conn) -> Text {
   var bytes = List<u8>()
   while socket.next() is some(more) { bytes.extend(more) }
 
+  bytes.utf8_lossy()
+}
+
+// Checks that these are all of the replies and notices that are due, and returns their types.
+fn check_messages(steps: [Step], messages: Str) -> List<Text> {
   var model = Model {}, answered = 0, kinds = List<Text>()
-  for line in bytes.utf8_lossy().lines() {
+  for line in messages.lines() {
     message = json.parse(line)
     kind = message.at("type").text()
     if ["uploaded", "opened", "moved", "forgotten", "refused"].has(kind) {
@@ -305,6 +314,39 @@ test "however long a call or its successor takes, it ends before its client coun
         scenarios.wait(30m)
         expect exchange([]) == ["bye"]
       }
+    },
+  )
+}
+
+// The last request stops in its line or its grid, with 20 bytes or more to go. If it trickles, it
+// never pauses for a minute, but is still unfinished after ten.
+test "wherever a request stalls or is too slow, each call before it ends before the goodbye" (
+  earlier: Steps,
+  cut: u8,
+  trickles: Bool,
+  minutes_of_work: u8,
+) {
+  steps: List<Step> = earlier + [:upload(:beach, 0), :open(:beach, :square)]
+  last = Step.upload(:park, 0).request()
+  sent = 1 + Int(cut) % (last.size - 20)
+  scenarios.run(
+    () => slow_main(1m * Int(minutes_of_work)),
+    () => {
+      socket = net.connect("127.0.0.1", scenarios.port)
+      socket.add(steps.map(step => step.request()).join("") + last[..sent])
+      received = tasks.cancel_when(
+        () => read_to_end(socket),
+        () => {
+          for at in sent..if trickles { sent + 19 } else { sent } {
+            if tasks.sleep(50s) is :woke { _ = Net.write(socket, last[at..at + 1]) }
+          }
+
+          _ = tasks.sleep(forever)
+        },
+      )
+
+      messages = received.strip_suffix(goodbye(:idle)) else panic("no goodbye ends {received}")
+      _ = check_messages(steps, messages)
     },
   )
 }
