@@ -21,6 +21,7 @@
 14. A crop never moves farther up than my `headroom` needs.
 15. A well-formed upload that keeps arriving is accepted or refused, and a shortage of memory for its grid never costs me my connection.
 16. Before `headroom` moves it, a crop never slices a lost subject that it could have spared at the same size, with the same subjects kept and the same earlier ones spared.
+17. While I'm reading, neither a stalled request nor closing my sending side costs me the notice of a call that was opened.
 
 ## Other rules
 - A picture belongs to the connection that uploaded it, and nobody else can see or change it.
@@ -48,4 +49,5 @@
 - A malformed upload is refused as soon as its line is read, and isn't refused again if its grid is cut short.
 - A well-formed upload that there's no memory for is refused as `server_busy` once its grid has arrived, whatever else is wrong with its name or its boxes. It doesn't wait for memory, and is refused even if the shortage has passed by then.
 - The part of a grid that has arrived takes memory as a picture does, so slow uploads can make others `server_busy`.
-- A request may pause for a minute, and take ten minutes in all to arrive. Notices wait while a grid is arriving or being analyzed.
+- Notices wait while a grid is arriving or being analyzed.
+- When a full server drops a very slow sender for a newcomer, the sender's calls get their notices before its `bye` with `server_full`. The newcomer may be turned away meanwhile.

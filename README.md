@@ -112,6 +112,8 @@ Each call ends with one notice, which has its `call` and `label`. Notices come b
 
 `bye` ends the connection, and any unfinished calls with it. Its `reason` is `unreadable`, `line_too_long`, `idle`, `server_full` or `shutting_down`. If the server runs right out of memory, it may reset a connection with no `bye`.
 
+**A request that stalls** for a minute, or takes over ten minutes in all to arrive, gets no reply, and the server reads no more. Each call that was opened still gets its notice, and then comes `bye` with `idle`.
+
 **Malformed requests** are refused as `bad_request`. The connection carries on if the server can tell where the next request starts, which is in two cases:
 - The line is an upload whose *size can be read*. That's a JSON object with one `type`, which is `upload`, and one `size`, which has one `width`, one `height` and nothing else. Each is a whole number from 1 to 8,192, written without a point (`12e1` is malformed, but can be read). The width times height bytes that follow are passed over, even if that's more cells than a picture may have, so send the whole grid whatever the reply. The reason is `bad_request` even if the name is taken, or there's no room or memory.
 - The line is a JSON object whose `type` is `open`, `move` or `forget`, with no repeated name, byte-order mark or half of a surrogate pair, and at most 100 levels.
@@ -159,11 +161,11 @@ src/talk.stet handles a connection, src/session.stet and src/calls.stet hold its
 - A worker's answer is the one for its own call's shape and boxes, and the notice says just what that answer does.
 - Each `done`, `padded` or `impossible` is for the revision in the last `uploaded` or `moved` before it on that picture. So no answer for the old boxes follows a move's reply.
 - Nothing is dropped from the queue or put out of order, and each write from it has its messages in that order.
+- When a connection ends because its input was closed, stalled or too slow, no call is still unfinished and no message is still queued. That leaves out one whose write fails, or that's shut down, first.
 
 **Where the proofs stop.** Each is about one step: a request, a worker's turn or a write. That the steps share one session, that a worker takes up the call that the session gave it, and that the next step ever comes, are only tested. So it's tested, and not proved, that every call does end and that every queued message arrives.
 
-Nothing proves that a connection stays open. When it ends, its pictures go, and so do any notices that haven't been sent. Even a well-formed upload can end it:
-- If its grid stops arriving for a minute, the client gets `bye` with `idle`, even if it's still owed a notice.
+Nothing proves that a connection stays open. When it ends, its pictures go, and so do any notices that haven't been sent.
 
 **Also only tested:**
 - Splitting the input into lines, and reading a request or a malformed upload's size from one.
@@ -171,7 +173,7 @@ Nothing proves that a connection stays open. When it ends, its pictures go, and 
 - Reading from a client that isn't reading yet, and the JSON that's written.
 - That no connection can see or change another's pictures. Several clients send generated requests at once, malformed uploads among them, and each checks every line against a model of its own requests alone (src/talk.tests). They do share the server's time and memory, so a delay or `server_busy` can show that others are busy.
 - The detail scores, that a `pad` doesn't move a crop or its caption, that earlier optional subjects are kept in preference to later ones, and how good a layout looks. Small pictures are compared with trying every layout, and test/run.stet gives the built server the largest ones.
-- A client that closes its sending side, even partway through a grid, a shutdown, and a `bye` for `idle` or `server_full`.
+- A client that closes its sending side, even partway through a grid, a request that stalls or trickles at any byte, a shutdown, and a `bye` for `idle` or `server_full`.
 - `failed` with `too_slow` or `server_busy`, under limits that are far smaller than the real ones. test/memory.stet fills the built server's memory, and checks that uploads of any size that begin after that are refused, and that no client is left waiting.
 - That a shortage of memory never costs an uploader its connection. test/memory.stet fills the memory at drawn points in the grids of up to 400 clients, and each has to get its reply and then have a call served.
 

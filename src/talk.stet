@@ -38,9 +38,20 @@ fn converse(edit connection: listener.Connection) {
     send_remaining returned _ and last is_client_waiting returned false
   }
 
-  take_requests(edit connection) catch :closed {
-    send_remaining(edit connection)
-    fail listener.EndReason.closed  // Returning after a grid that was cut short would be a reset.
+  take_requests(edit connection) catch end {
+    match end {
+      :closed => {
+        connection.mark_idle()
+        send_remaining(connection.socket)
+      }
+      :idle | :full => {
+        send_remaining(connection.socket)
+        wait_for_delivery(connection.socket)
+      }
+      :draining | :too_long | :stopped(_) | :aborted => {}
+    }
+
+    fail end  // Returning after a grid that was cut short would be a reset.
   }
 }
 
@@ -98,18 +109,29 @@ fn send_outbox(edit connection: listener.Connection) {
   connection.send_while_reading(output, max_sent_ahead)
 }
 
-// A client that has closed only its sending side still gets its answers. They go straight to the
-// socket, since a Connection sends nothing more once a large read has failed partway.
-fn send_remaining(edit connection: listener.Connection) {
+// A client that's no longer being read from still gets its answers. They go straight to the socket,
+// since a Connection may send nothing more once a read has failed.
+fn send_remaining(socket: net.ConnId) {
   claim before Net.write(_, bytes) { last take_output returned taken and bytes == taken.bytes }
 
-  connection.mark_idle()
   while is_client_waiting() {
     if not session.changed().wait_until(forever, () => has_output()) {
       fail listener.EndReason.draining
     }
 
-    if Net.write(connection.socket, take_output()) is not :sent { fail listener.EndReason.aborted }
+    if Net.write(socket, take_output()) is not :sent { fail listener.EndReason.aborted }
+  }
+}
+
+// A stalled client may start sending again. After the goodbye that resets the connection, and loses
+// whatever hasn't reached the client yet. So this waits for as long as it goes on reading.
+fn wait_for_delivery(socket: net.ConnId) {
+  var undelivered = Net.unacked_bytes(socket), last_progress = Clock.monotonic()
+  while undelivered > 0
+      and Clock.monotonic() - last_progress < options.write_timeout
+      and tasks.sleep(100ms) is :woke {
+    earlier = replace(edit undelivered, Net.unacked_bytes(socket))
+    if undelivered < earlier { last_progress = Clock.monotonic() }
   }
 }
 

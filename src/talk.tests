@@ -266,11 +266,11 @@ test "a malformed upload is passed over exactly, wherever the network splits it"
 }
 
 // Work takes no time in a scene, so this stands in for a server that's far behind with its calls.
-fn slow_main(delay: Duration) -> u8 {
+fn slow_main(delay: Duration, max_connections: Int? = none) -> u8 {
   has_listened = listener.serve(
     "127.0.0.1",
     scenarios.port,
-    options,
+    listener.Options { ..options, max_connections },
     _ => {},
     connection => {
       with Shared = session.new() {
@@ -351,6 +351,21 @@ test "wherever a request stalls or is too slow, each call before it ends before 
   )
 }
 
+test "a shutdown says goodbye to a client that has stalled and is waiting for a notice" {
+  last = Step.upload(:park, 0).request()
+  sent = each(10, last.size - 10)
+  scenarios.run(
+    () => slow_main(10m),
+    () => {
+      expect exchange([:upload(:beach, 0), :open(:beach, :square)]) == ["uploaded", "opened"]
+      expect exchange_text(last[..sent]).is_empty()
+      scenarios.wait(2m)
+      scenarios.send_sigterm()
+      expect scenarios.write_bytes("a", "", 5s).bytes() == goodbye(:shutting_down).bytes
+    },
+  )
+}
+
 fn main_with_one_slot() -> u8 {
   has_listened = listener.serve(
     "127.0.0.1",
@@ -370,4 +385,28 @@ test "a full server turns a newcomer away, and keeps the client that it has" {
     expect reply.bytes() == `{"type":"bye","reason":"server_full"}` + "\n" and reply.is_closed()
     expect exchange([:open(:beach, :square)]) == ["opened", "done"]
   })
+}
+
+test "a slow sender that a full server drops for a newcomer gets its notices first" {
+  scenarios.run(
+    () => slow_main(3m, max_connections: 1),
+    () => {
+      expect exchange([:upload(:beach, 0), :open(:beach, :square)]) == ["uploaded", "opened"]
+      expect exchange_text(Step.upload(:park, 0).request().cut('#').0).is_empty()
+      for _ in 0..3 {
+        scenarios.wait(40s)
+        expect exchange_text("#").is_empty()
+      }
+
+      _ = scenarios.write_bytes("newcomer", Step.upload(:beach, 0).request(), 1s)
+      scenarios.wait(2m)
+      [done, bye] = scenarios.write_bytes("a", "", 1s)
+          .bytes()
+          .utf8_lossy()
+          .lines()
+          .map(line => copy line)
+        else panic("two lines")
+      expect done.contains(`"done"`) and bye == `{"type":"bye","reason":"server_full"}`
+    },
+  )
 }
