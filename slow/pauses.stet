@@ -25,8 +25,8 @@ fn open_wordy_calls(port: net.Port) -> net.Conn {
 }
 
 // Reads 4 KB at a time with a pause after each, and expects every notice and then the last line.
-fn check_notices(socket: net.Conn, pause: Duration, last_kind: Str) {
-  var bytes = List<u8>()
+fn check_notices(socket: net.Conn, pause: Duration, last_kind: Str, take so_far: List<u8> = []) {
+  var bytes = so_far
   while Net.read(socket, edit bytes, 4096) is :ok(_) { _ = tasks.sleep(pause) }
 
   kinds = bytes.utf8_lossy().lines().map(line => json.parse(line).at("type").text())
@@ -38,13 +38,27 @@ fn check_notices(socket: net.Conn, pause: Duration, last_kind: Str) {
 fn check_resumed_upload(port: net.Port) {
   socket = open_wordy_calls(port)
   socket.add(upload_line("b", []) + "#".repeat(4800))
+
+  // The server has to get as far as the grid before the client stops reading.
+  var bytes = List<u8>()
+  while not bytes.contains(`"opened","call":256`) {
+    bytes.extend(socket.next() else panic("the server closed the connection"))
+  }
+
   _ = tasks.sleep(62s)
   tasks.cancel_when(
-    () => check_notices(socket, 100ms, "bye"),
+    () => check_notices(socket, 100ms, "bye", bytes),
     () => {
       while tasks.sleep(500ms) is :woke { _ = Net.write(socket, "#") }
     },
   )
+}
+
+fn check_late_reader(port: net.Port) {
+  socket = open_wordy_calls(port)
+  Net.shutdown(socket)
+  _ = tasks.sleep(50s)
+  check_notices(socket, 0s, "done")
 }
 
 fn main() {
@@ -55,6 +69,6 @@ fn main() {
     else panic("the server didn't start")
   if Exec.stream(server, :output)?.next() is none { panic("the server didn't start") }
 
-  check_resumed_upload(port)
+  tasks.all(() => check_resumed_upload(port), () => check_late_reader(port))
   if exec.stop(server, :term, 10s) is not :exited(0) { panic("the server didn't stop cleanly") }
 }

@@ -366,6 +366,31 @@ test "a shutdown says goodbye to a client that has stalled and is waiting for a 
   )
 }
 
+// Each notice names 32 lost subjects, so together they're far more than the network holds.
+fn open_wordy_calls(count: Int) -> net.Conn {
+  whole = "'box':\{'x':0,'y':0,'width':120,'height':80},'required':false"
+  subjects = List.filled_by(32, i => "\{'name':'{i.zero_pad(100)}',{whole}}").join(",")
+  members = "'picture':'beach','size':\{'width':120,'height':80},'subjects':[{subjects}]"
+  socket = net.connect("127.0.0.1", scenarios.port)
+  socket.add(object("'type':'upload',{members}") + "\n" + "#".repeat(120 * 80))
+  socket.add(Step.open(:beach, :square).request().repeat(count))
+  socket
+}
+
+// The work has to take some time, or the notices would be on their way before the close is seen.
+test "a client that closes its sending side may wait 50 seconds before it reads" {
+  scenarios.run(
+    () => slow_main(1s),
+    () => {
+      socket = open_wordy_calls(256)
+      Net.shutdown(socket)
+      scenarios.wait(50s)
+      messages = read_to_end(socket)
+      expect messages.count(`"opened"`) == 256 and messages.count(`"done"`) == 256
+    },
+  )
+}
+
 fn main_with_one_slot() -> u8 {
   has_listened = listener.serve(
     "127.0.0.1",
