@@ -61,6 +61,13 @@ fn check_late_reader(port: net.Port) {
   check_notices(socket, 0s, "done")
 }
 
+// At 8 KB a second, it's reading for nearly two minutes.
+fn check_slow_reader(port: net.Port) {
+  socket = open_wordy_calls(port)
+  Net.shutdown(socket)
+  check_notices(socket, 500ms, "done")
+}
+
 fn main() {
   program = Env.get("PROGRAM") else panic("PROGRAM isn't set")
   port = settings.port("PORT") else panic("PORT isn't set")
@@ -69,6 +76,10 @@ fn main() {
     else panic("the server didn't start")
   if Exec.stream(server, :output)?.next() is none { panic("the server didn't start") }
 
-  tasks.all(() => check_resumed_upload(port), () => check_late_reader(port))
+  tasks.all(
+    () => check_resumed_upload(port),
+    () => check_late_reader(port),
+    () => check_slow_reader(port),
+  )
   if exec.stop(server, :term, 10s) is not :exited(0) { panic("the server didn't stop cleanly") }
 }

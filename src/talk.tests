@@ -391,6 +391,63 @@ test "a client that closes its sending side may wait 50 seconds before it reads"
   )
 }
 
+// What a client does once it has opened its calls.
+type Afterward = stays | closes | stalls | sends_long_line
+
+// After each pause it takes 64 KB, which is as much as the simulated network holds. The counts put
+// the end of its notices on each side of that. The simulation ends any one write after a minute,
+// even if it's being read, so slow/pauses.stet has the longer ones, on real sockets.
+test "a client that reads now and then is never reset, whatever has become of its input" {
+  afterward = each(Afterward.all)
+  (count, pause) = (each(18, 19, 20, 21, 36), each(5s, 57s))
+  scenarios.run(
+    () => slow_main(1s),
+    () => {
+      socket = open_wordy_calls(count)
+      match afterward {
+        :stays => {}
+        :closes => Net.shutdown(socket)
+        :stalls => socket.add(Step.upload(:park, 0).request().cut('#').0)
+        :sends_long_line => {
+          scenarios.wait(2s)
+          socket.add(" ".repeat(65_537) + "\n")
+        }
+      }
+
+      var bytes = List<u8>()
+      loop {
+        scenarios.wait(pause)
+        match Net.read(socket, edit bytes, 64 << 10) {
+          :ok(_) => {}
+          :closed => break
+          else => panic("it was reset")
+        }
+      }
+
+      messages = bytes.utf8_lossy()
+      if afterward is not :sends_long_line { expect messages.count(`"done"`) == count }
+      expect messages.ends_with(match afterward {
+        :stays | :stalls => goodbye(:idle)
+        :closes => "]}\n"
+        :sends_long_line => goodbye(:line_too_long)
+      })
+    },
+  )
+}
+
+test "a client that takes none of its output for a minute is reset, however its input stands" {
+  is_closed = each(false, true)
+  scenarios.run(
+    () => slow_main(1s),
+    () => {
+      socket = open_wordy_calls(60)
+      if is_closed { Net.shutdown(socket) }
+      scenarios.wait(70s)
+      expect read_to_end(socket) fails _
+    },
+  )
+}
+
 fn main_with_one_slot() -> u8 {
   has_listened = listener.serve(
     "127.0.0.1",
