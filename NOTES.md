@@ -49,5 +49,6 @@
 - A malformed upload is refused as soon as its line is read, and isn't refused again if its grid is cut short.
 - A well-formed upload that there's no memory for is refused as `server_busy` once its grid has arrived, whatever else is wrong with its name or its boxes. It doesn't wait for memory, and is refused even if the shortage has passed by then.
 - The part of a grid that has arrived takes memory as a picture does, so slow uploads can make others `server_busy`.
+- The server sees a client's reading only as the network reports it, in steps of up to a few hundred KB. One that reads less than that in a minute counts as having taken nothing.
 - Notices wait while a grid is arriving or being analyzed.
 - When a full server drops a very slow sender for a newcomer, the sender's calls get their notices before its `bye` with `server_full`. The newcomer may be turned away meanwhile.

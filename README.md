@@ -79,7 +79,7 @@ The same steps draw a `crop`, which leaves no bars.
 ## The protocol
 Each message is a JSON object on one line, and its `type` says what it is. Blank lines are skipped, and unknown fields are refused. A *size* is `{width, height}`, and a *box* is `{x, y, width, height}` from the top left, all in whole numbers. Subjects, crops and views are measured in the grid's cells, which are square. Buttons and captions are measured in the pixels of the *frame*, the screen that the crop or view is scaled to fill.
 
-Each request gets one reply, in order, so you can send several without waiting. Start reading before you've sent 80 MiB, or sooner if the server is short of memory. Otherwise it may stop reading too, and it resets a client that takes none of its output for a minute.
+Each request gets one reply, in order, so you can send several without waiting. Start reading before you've sent 80 MiB, or sooner if the server is short of memory. Otherwise it may stop reading too. Whether or not your sending side is closed, it resets you for not reading only when you've taken none of your output for a minute.
 
 | Request | Its fields | Reply |
 |-|-|-|
@@ -170,7 +170,7 @@ Nothing proves that a connection stays open. When it ends, its pictures go, and 
 **Also only tested:**
 - Splitting the input into lines, and reading a request or a malformed upload's size from one.
 - That each well-formed request is acted on, that an upload is analyzed when there's memory for it, and that the client is told when either is refused.
-- Reading from a client that isn't reading yet, and the JSON that's written.
+- Reading from a client that isn't reading yet, the minute that it has to read, and the JSON that's written. slow/pauses.stet checks the minute on real sockets, and is run by hand.
 - That no connection can see or change another's pictures. Several clients send generated requests at once, malformed uploads among them, and each checks every line against a model of its own requests alone (src/talk.tests). They do share the server's time and memory, so a delay or `server_busy` can show that others are busy.
 - The detail scores, that a `pad` doesn't move a crop or its caption, that earlier optional subjects are kept in preference to later ones, and how good a layout looks. Small pictures are compared with trying every layout, and test/run.stet gives the built server the largest ones.
 - A client that closes its sending side, even partway through a grid, a request that stalls or trickles at any byte, a shutdown, and a `bye` for `idle` or `server_full`.

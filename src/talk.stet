@@ -21,6 +21,7 @@ pub const options: listener.Options = listener.Options {
   idle_timeout: 30m,  // A person may look at the crops for a while before moving a box.
   read_timeout: 60s,
   request_read_timeout: 10m,  // A grid holds memory for as long as it takes to arrive.
+  write_timeout: 60s,
   shutdown_timeout: 4s,
   files_per_connection: 0,
   memory_per_connection: 28 << 10,  // as measured while idle, with its workers
@@ -119,7 +120,10 @@ fn send_remaining(socket: net.ConnId) {
       fail listener.EndReason.draining
     }
 
-    if Net.write(socket, take_output()) is not :sent { fail listener.EndReason.aborted }
+    // By itself, a write would give the client only 30 seconds for each 64 KB.
+    outcome =
+      tasks.idle_write_timeout(options.write_timeout, () => Net.write(socket, take_output()))
+    if outcome is not :sent { fail listener.EndReason.aborted }
   }
 }
 
