@@ -76,6 +76,13 @@ With a `pad` under 29, the call would be `impossible`, with `"needs":29`.
 
 The same steps draw a `crop`, which leaves no bars.
 
+## Choosing your grid's size
+**A grid 1,200 or 2,400 cells wide suits the usual shapes.** An answer never says that the grid's size is at fault, so check it against your frames in two ways.
+
+**Too coarse a grid gives tight crops or needless bars.** A crop has exactly the frame's proportions in whole cells, so its size is a multiple of the frame's in lowest terms. That's 9 by 16 for a story, which hardly matters, but 300 by 157 for a link card of 1200 by 628. On a grid 512 wide, the card's crop is only 300 wide, and subjects that don't fit in that get bars or are `impossible`. On one that's 600 or 1,200 wide, the crop can take the full width. So reduce each frame to its lowest terms, and make the grid's width a multiple of the widest result. For a frame that's narrower in shape than the photograph, it's the height that counts.
+
+**Too fine a grid can't be padded.** A view's sides are at most 8,192 cells, so a story's view is at most 4,608 wide. On a wider grid, a story can be `impossible`, with no `needs`, where a smaller grid of the same photograph would be padded. Keep the grid's width within 8,192 times the frame's width over its height, and the grid's height within 8,192 times the frame's height over its width. Stay well under that if buttons or a caption may need a larger view.
+
 ## The protocol
 Each message is a JSON object on one line, and its `type` says what it is. Blank lines are skipped, and unknown fields are refused. A *size* is `{width, height}`, and a *box* is `{x, y, width, height}` from the top left, all in whole numbers. Subjects, crops and views are measured in the grid's cells, which are square. Buttons and captions are measured in the pixels of the *frame*, the screen that the crop or view is scaled to fill.
 
@@ -131,7 +138,7 @@ After any other malformed line, the refusal is followed by `bye` with `unreadabl
 6. It puts the caption wholly off the picture if there's a place for it, and otherwise over the least detail, of which bars have none. It leaves a margin if it can.
 7. If a crop lacks its `headroom`, it moves it up (src/headroom.stet), and does steps 3 and 6 again with the crop held there.
 
-src/talk.stet handles a connection, src/session.stet and src/calls.stet hold its state, and src/workers.stet does its long work. src/transcript.stet states the rule about the order of messages.
+src/talk.stet handles a connection, src/grid.stet holds a grid as it arrives, src/session.stet and src/calls.stet hold its state, and src/workers.stet does its long work. src/transcript.stet states the rule about the order of messages.
 
 ## What's proved, and what's tested
 **Proved,** for every picture and shape, of the answer that's worked out for a call. Only views with sides of at most 8,192 count, so a very large grid can be `impossible`, with no `needs`, where a smaller grid of the same photograph would be padded.

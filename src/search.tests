@@ -65,3 +65,16 @@ test "a view's sides may be 8,192, and no more" {
   banner = Extent { width: 8192, height: 2048 }
   expect smallest_padded(banner, Shape { frame: square }, [banner.at(0, 0)])?.view.width == 8192
 }
+
+test "the grid sizes that README.md warns of, and those that it advises" {
+  link_card = Shape { frame: Extent { width: 1200, height: 628 } }
+  for (width, crop_width) in [(512, 300), (600, 600), (1200, 1200), (2400, 2400)] {
+    expect largest(Extent { width, height: width * 2 / 3 }, link_card, [])?.view.width == crop_width
+  }
+
+  story = Shape { frame: Extent { width: 1080, height: 1920 } }
+  for width in [4608, 4609] {
+    picture = Extent { width, height: 3072 }
+    expect (smallest_padded(picture, story, [picture.at(0, 0)]) is none) == (width > 4608)
+  }
+}
