@@ -1,8 +1,7 @@
 # Notes
 
 ## Open questions about the spec
-- **What if the move that `headroom` asks for would break rule 1, 2 or 3?** It may take the crop off the top of the picture, cut a required subject's feet, put one under a button, or leave no room for the caption. The rules win. The crop goes to the highest place that keeps them and isn't above the one asked for, which may be where it was. The call is still `done`, and nothing in it says that the room fell short.
-- **May a crop go farther up, to get a subject past a button that's in the way?** It doesn't, since that's farther than `headroom` needs (rule 14). It stops short, even if a higher crop would be safe and have all the room.
+- **Does rule 15 cover an upload that's still arriving after ten minutes?** It doesn't. That's a request that takes too long to arrive, so it gets no reply, and the client gets its notices and `bye` with `idle`.
 
 ## Rules that must always hold
 1. Every crop lies inside the picture, and has exactly the proportions that I asked for.
@@ -29,6 +28,7 @@
 - There's no smallest crop. If only a tight one keeps the required subjects clear of the buttons, that's the answer, even with a `pad`.
 - An optional subject never makes a crop smaller or a view larger, though it may make the bars unequal. It's kept whole and clear where it can be, and the answer names it otherwise.
 - An optional subject never holds a crop back from its `headroom`, even if only part of that can be had. In a moved crop they're all considered afresh, so one that was lost may be kept.
+- A crop doesn't go farther up than its `headroom` needs to get a subject past a button. It stops short, even if a higher crop would be safe and have all the room.
 - A caption is only a box. The server lays out no text.
 - `open` isn't refused when memory is short, so pictures that fill the server don't stop anyone's calls. A full queue takes about 300 KB, and clients whose queues overrun the memory may be reset.
 - Quick calls get no priority over other clients' slow ones.

@@ -1,4 +1,5 @@
 # Reviews
+Each describes the program at the commit that it names. The three bugs below have since been fixed, and a stalled upload no longer loses answers.
 
 ## 2027-01-08, of ff24c10
 One bug, in uploads when memory is short. No wrong crop, view or caption was found.
