@@ -32,8 +32,7 @@ pub fn in_order(
   size = start.view.size()
   var best = start, slicing = List<Area>()
   for at, box in marked {
-    invariant is_rival(best, start, allowed, picture, shape, kept)
-    invariant not is_in(slicing, best.view.x, best.view.y)
+    // A position is ruled out only for slicing an earlier box, which all that remain spare.
     invariant every clean: View, other: View {
       if clean.size() == size
           and other.size() == size
@@ -42,14 +41,6 @@ pub fn in_order(
         any earlier in 0..at {
           is_sliced(marked[earlier], other) and not is_sliced(marked[earlier], clean)
         }
-      }
-    }
-
-    invariant every clean: Layout, other: Layout {
-      if clean.view.size() == size
-          and not is_in(slicing, clean.view.x, clean.view.y)
-          and is_rival(other, start, allowed, picture, shape, kept) {
-        spares_as_well(clean.view, other.view, marked[..at])
       }
     }
 

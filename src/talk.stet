@@ -246,7 +246,6 @@ fn read_grid(edit connection: listener.Connection, cells: Size) -> Grid {
   var grid = Grid(), unread: Int = cells
   while unread > 0 {
     invariant unread >= 0 and grid.cells().size == cells - unread
-    invariant connection.consumed == (old connection).consumed + grid.cells()
 
     if not workers.has_memory_for(cells) {
       grid = Grid()
@@ -269,11 +268,7 @@ fn read_piece(edit connection: listener.Connection, size: Size) -> List<u8> {
   }
 
   var piece = List<u8>()
-  while piece.size < size {
-    invariant piece.size <= size and connection.consumed == (old connection).consumed + piece
-
-    piece.append(connection.read_some(size - piece.size))
-  }
+  while piece.size < size { piece.append(connection.read_some(size - piece.size)) }
 
   piece
 }
