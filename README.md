@@ -168,7 +168,7 @@ src/talk.stet handles a connection, src/grid.stet holds a grid as it arrives, sr
 - A worker's answer is the one for its own call's shape and boxes, and the notice says just what that answer does.
 - Each `done`, `padded` or `impossible` is for the revision in the last `uploaded` or `moved` before it on that picture. So no answer for the old boxes follows a move's reply.
 - Nothing is dropped from the queue or put out of order, and each write from it has its messages in that order.
-- When a connection ends because its input was closed, stalled or too slow, no call is still unfinished and no message is still queued. That leaves out one whose write fails, or that's shut down, first.
+- A connection whose input is closed, stalled or too slow goes on sending until it finds that the client is owed nothing, unless a write fails or the server shuts down first. That it rightly tells what's owed is only tested.
 
 **Where the proofs stop.** Each is about one step: a request, a worker's turn or a write. That the steps share one session, that a worker takes up the call that the session gave it, and that the next step ever comes, are only tested. So it's tested, and not proved, that every call does end and that every queued message arrives.
 
