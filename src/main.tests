@@ -4,6 +4,10 @@ import net
 import runtime
 import tasks
 import server/scenarios { checkpoint, send_sigterm, wait, write_bytes, write_bytes_until }
+import /test/wire {
+  banner, extent, flat_grid, forget, list, move, object, open, optional_subject, rect, square,
+  story, subject, upload, upload_line,
+}
 
 with scenarios
 
@@ -13,10 +17,7 @@ fn with_server(scenario: fn()) {
 
 // Sends the requests at once on the named connection, and returns the lines that come back.
 fn send(connection: Str, requests: [Str]) -> List<Text> {
-  var text = ""
-  for request in requests { text.add("{request}\n") }
-
-  write_bytes(connection, text, 1s).bytes().utf8_lossy().lines().map(line => copy line)
+  write_bytes(connection, requests.join(""), 1s).bytes().utf8_lossy().lines().map(line => copy line)
 }
 
 // Returns the reason that a request is refused for.
@@ -27,61 +28,13 @@ fn refusal(connection: Str, request: Str) -> Text {
   reply.at("reason").text()
 }
 
-// Requests are written without the server's own types, so that a change to the wire shows here.
-fn object(members: [(Str, Str)]) -> Text {
-  "\{" + members.map(((name, value)) => "{json.quote(name)}:{value}").join(",") + "}"
-}
-
-fn rect(x: Int, y: Int, width: Int, height: Int) -> Text {
-  "\{\"x\":{x},\"y\":{y},\"width\":{width},\"height\":{height}}"
-}
-
-fn extent(width: Int, height: Int) -> Text { "\{\"width\":{width},\"height\":{height}}" }
-
-fn subject(name: Str, box: Str) -> Text { "\{\"name\":\"{name}\",\"box\":{box}}" }
-
-// A request to upload a blank grid of 96 cells.
-fn upload(picture: Str, subjects: [Str], size: Str = `{"width":12,"height":8}`) -> Text {
-  object([
-    ("type", `"upload"`),
-    ("picture", json.quote(picture)),
-    ("size", size),
-    ("subjects", "[{subjects.join(",")}]"),
-  ])
-    + "\n"
-    + "#".repeat(96)
-}
-
-// `extras` are the members of the shape besides its frame.
-fn open(picture: Str, label: Str, frame: Str, extras: [(Str, Str)] = []) -> Text {
-  object([
-    ("type", `"open"`),
-    ("picture", json.quote(picture)),
-    ("label", json.quote(label)),
-    ("shape", object([("frame", frame)] + extras)),
-  ])
-}
-
-fn move(picture: Str, name: Str, box: Str) -> Text {
-  object([
-    ("type", `"move"`),
-    ("picture", json.quote(picture)),
-    ("subject", json.quote(name)),
-    ("box", box),
-  ])
-}
-
-fn forget(picture: Str) -> Text {
-  object([("type", `"forget"`), ("picture", json.quote(picture))])
-}
-
 const uploaded = `{"type":"uploaded","picture":"beach","revision":1}`
 
 test "a picture's name is taken only on its own connection" {
   with_server(() => {
-    expect send("a", [upload("beach", [])]) == [uploaded]
-    expect refusal("a", upload("beach", [])) == "picture_exists"
-    expect send("b", [upload("beach", [])]) == [uploaded]
+    expect send("a", [upload("beach")]) == [uploaded]
+    expect refusal("a", upload("beach")) == "picture_exists"
+    expect send("b", [upload("beach")]) == [uploaded]
   })
 }
 
@@ -108,7 +61,7 @@ test "a subject is required unless it says otherwise, and one that isn't may be 
   with_server(() => {
     ann = subject("ann", rect(0, 0, 8, 8))
     bob = subject("bob", rect(11, 0, 1, 1))
-    optional = object([("name", `"bob"`), ("box", rect(11, 0, 1, 1)), ("required", "false")])
+    optional = optional_subject("bob", rect(11, 0, 1, 1))
     _ = send("a", [upload("beach", [ann, bob]), upload("park", [optional, ann])])
     expect hindrance(extent(8, 8)) == "subjects_would_be_cut"
     expect send("a", [open("park", "square", extent(8, 8))])[1]
@@ -127,23 +80,23 @@ fn hindrance(frame: Str, extras: [(Str, Str)] = []) -> Text {
 test "a call that can't be managed says why" {
   with_server(() => {
     _ = send("a", [upload("beach", [subject("ann", rect(4, 0, 8, 6))])])
-    square = extent(80, 80)
+    frame = extent(80, 80)
     expect hindrance(extent(16, 9)) == "picture_too_small"
     expect hindrance(extent(1, 2)) == "subjects_would_be_cut"
-    expect hindrance(square, [("buttons", "[{rect(0, 59, 1, 1)}]")]) == "buttons_would_cover"
-    expect hindrance(square, [("caption", extent(80, 21))]) == "no_room_for_caption"
-    expect hindrance(square, [("caption", extent(81, 1))]) == "no_room_for_caption"
+    expect hindrance(frame, [("buttons", list([rect(0, 59, 1, 1)]))]) == "buttons_would_cover"
+    expect hindrance(frame, [("caption", extent(80, 21))]) == "no_room_for_caption"
+    expect hindrance(frame, [("caption", extent(81, 1))]) == "no_room_for_caption"
   })
 }
 
 test "a bad call is refused" {
   with_server(() => {
-    _ = send("a", [upload("beach", [])])
-    square = extent(8, 8)
-    expect refusal("b", open("beach", "square", square)) == "no_such_picture"
+    _ = send("a", [upload("beach")])
+    frame = extent(8, 8)
+    expect refusal("b", open("beach", "square", frame)) == "no_such_picture"
     expect refusal("a", open("beach", "square", extent(8, 0))) == "bad_request"
-    expect refusal("a", open("beach", "square", square, [("button", "[]")])) == "bad_request"
-    expect refusal("a", open("beach", "square", square, [("buttons", "[{rect(7, 0, 2, 1)}]")]))
+    expect refusal("a", open("beach", "square", frame, [("button", "[]")])) == "bad_request"
+    expect refusal("a", open("beach", "square", frame, [("buttons", list([rect(7, 0, 2, 1)]))]))
       == "outside_frame"
   })
 }
@@ -206,11 +159,11 @@ test "however moves race with workers, each shape gets one answer, for the boxes
         }
 
         // The workers get their turn while an upload is analyzed.
-        if (client + round) % 3 != 0 { requests.push(upload("other-{round}", [])) }
+        if (client + round) % 3 != 0 { requests.push(upload("other-{round}")) }
         requests.push(move("beach", "ann", rect(places[round], 0, 8, 8)))
       }
 
-      reply = write_bytes_until("client-{client}", requests.join("\n") + "\n", 10s, _ => false)
+      reply = write_bytes_until("client-{client}", requests.join(""), 10s, _ => false)
       check_transcript(reply.bytes().utf8_lossy().lines().map(line => copy line), places, 6)
     }))
   })
@@ -229,7 +182,7 @@ test "a bad move is refused, and changes nothing" {
 
 test "forgetting a picture cancels only its own calls, and frees its name" {
   with_server(() => {
-    _ = send("a", [upload("beach", []), upload("park", [])])
+    _ = send("a", [upload("beach"), upload("park")])
     whole = extent(12, 8)
     expect send("a", [open("beach", "wide", whole), open("park", "wide", whole), forget("beach")])
       == [
@@ -241,25 +194,25 @@ test "forgetting a picture cancels only its own calls, and frees its name" {
       ]
 
     expect refusal("a", forget("beach")) == "no_such_picture"
-    expect send("a", [upload("beach", [])]) == [uploaded]
+    expect send("a", [upload("beach")]) == [uploaded]
   })
 }
 
 test "a connection that's full of pictures has room once it forgets one" {
   with_server(() => {
     for number in 0..256 {
-      expect send("a", [upload("{number}", [])])[0].contains("uploaded")
+      expect send("a", [upload("{number}")])[0].contains("uploaded")
     }
 
-    expect refusal("a", upload("beach", [])) == "too_many_pictures"
+    expect refusal("a", upload("beach")) == "too_many_pictures"
     _ = send("a", [forget("7")])
-    expect send("a", [upload("beach", [])]) == [uploaded]
+    expect send("a", [upload("beach")]) == [uploaded]
   })
 }
 
 // Returns the type of the first reply to a request about the beach, on a connection of its own.
 fn reply_type(request: Str) -> Text {
-  lines = read_to_end(send_and_close("{upload("beach", [])}{request}\n"))
+  lines = read_to_end(send_and_close(upload("beach") + request))
   json.parse(lines[1]).at("type").text()
 }
 
@@ -268,12 +221,12 @@ test "a request at each limit is accepted, and one just past it isn't" {
     for extra in 0..=1 {
       (added, opened) = if extra == 0 { ("uploaded", "opened") } else { ("refused", "refused") }
       crowd = List.filled_by(32 + extra, number => subject("{number}", rect(0, 0, 1, 1)))
-      buttons = List.filled(16 + extra, rect(0, 0, 1, 1)).join(",")
+      buttons = list(List.filled(16 + extra, rect(0, 0, 1, 1)))
       expect reply_type(upload("park", crowd)) == added
-      expect reply_type(upload("x".repeat(100 + extra), [])) == added
+      expect reply_type(upload("x".repeat(100 + extra))) == added
       expect reply_type(open("beach", "wide", extent(8192 + extra, 8192))) == opened
-      expect reply_type(open("beach", "wide", extent(8, 8), [("buttons", "[{buttons}]")])) == opened
-      expect reply_type(forget("beach").pad_end(65_536 + extra))
+      expect reply_type(open("beach", "wide", extent(8, 8), [("buttons", buttons)])) == opened
+      expect reply_type(forget("beach").trim_end().pad_end(65_536 + extra) + "\n")
         == if extra == 0 { "forgotten" } else { "bye" }
     }
   })
@@ -282,15 +235,15 @@ test "a request at each limit is accepted, and one just past it isn't" {
 test "an upload with no readable size or a line that's no request ends the connection" {
   with_server(() => {
     for number, request in [
-      `{"type":"upload","picture":"beach"}`,
-      upload("beach", [], extent(0, 8)),
-      upload("beach", [], extent(8193, 8)),
-      upload("beach", [], `{"width":"120","height":80}`),
-      upload("beach", [], "{extent(12, 8)},\"size\":{extent(12, 8)}"),
-      upload("beach", []).replace("upload", "send"),
-      "hello",
+      `{"type":"upload","picture":"beach"}` + "\n",
+      upload_line("beach", [], extent(0, 8)) + flat_grid(96),
+      upload_line("beach", [], extent(8193, 8)) + flat_grid(96),
+      upload_line("beach", [], `{"width":"120","height":80}`) + flat_grid(96),
+      upload_line("beach", [], "{extent(12, 8)},\"size\":{extent(12, 8)}") + flat_grid(96),
+      upload("beach").replace("upload", "send"),
+      "hello\n",
     ] {
-      reply = write_bytes("{number}", "{request}\n{upload("beach", [])}", 1s)
+      reply = write_bytes("{number}", request + upload("beach"), 1s)
       [refused, bye] =
         reply.bytes().utf8_lossy().lines().map(line => copy line) else panic("two lines")
       expect refused.starts_with(`{"type":"refused","reason":"bad_request"`)
@@ -298,11 +251,6 @@ test "an upload with no readable size or a line that's no request ends the conne
       expect reply.is_closed()
     }
   })
-}
-
-// A request to upload a grid whose cells are all 100, and nothing after it.
-fn photo(picture: Str, subjects: [Str], width: Int = 120, height: Int = 80) -> Text {
-  upload(picture, subjects, extent(width, height)).cut('\n').0 + "\n" + "d".repeat(width * height)
 }
 
 fn bad_subject() -> Text { subject("bob", rect(-1, 10, 20, 20)) }
@@ -313,7 +261,7 @@ fn bad_request(message: Str) -> Text {
 
 fn bad_box_refused() -> Text { bad_request(`"subjects[0].box.x": must be 0 to 8191`) }
 
-fn open_square() -> Text { open("beach", "square", extent(1080, 1080)) + "\n" }
+fn open_square() -> Text { open("beach", "square", square) }
 
 fn opened_square(call: Int) -> Text {
   "\{\"type\":\"opened\",\"call\":{call},\"label\":\"square\"}"
@@ -326,7 +274,7 @@ fn done_square(call: Int) -> Text {
 // Uploads the beach on a new connection, and sends the text. It expects the replies in order, and
 // one answer for each square.
 fn check_after_beach(text: Str, replies: [Text], square_count: Int) {
-  beach = photo("beach", [subject("ann", rect(20, 30, 16, 30))])
+  beach = upload("beach", [subject("ann", rect(20, 30, 16, 30))], 120, 80)
   lines = read_to_end(send_and_close(beach + text))
   expect lines[0] == uploaded
   expect lines[1..].filter(line => not line.contains(`"done"`)) == replies
@@ -337,7 +285,7 @@ fn check_after_beach(text: Str, replies: [Text], square_count: Int) {
 test "a malformed upload costs none of the calls around it" {
   with_server(() => simulate(only: [], () => {
     check_after_beach(
-      open_square().repeat(3) + photo("crowd", [bad_subject()]) + open_square(),
+      open_square().repeat(3) + upload("crowd", [bad_subject()], 120, 80) + open_square(),
       [opened_square(1), opened_square(2), opened_square(3), bad_box_refused(), opened_square(4)],
       4,
     )
@@ -348,14 +296,14 @@ test "each malformed upload in a batch says what's wrong, and leaves its name fr
   box = rect(0, 10, 20, 20)
   crowd = List.filled_by(33, number => subject("{number}", box))
   uploads = [
-    photo("crowd", [subject("bob", rect(0, 10, 0, 20))]),
-    photo("crowd", [subject("bob", `{"x":1.5,"y":10,"width":20,"height":20}`)]),
-    photo("crowd", crowd),
-    photo("crowd", [object([("name", `"bob"`), ("box", box), ("confidence", "0.9")])]),
-    photo("crowd", []).replace(`"picture":"crowd",`, ""),
-    photo("x".repeat(101), []),
-    photo("crowd", []).replace("subjects", "subject"),
-    photo("crowd", []),
+    upload("crowd", [subject("bob", rect(0, 10, 0, 20))], 120, 80),
+    upload("crowd", [subject("bob", `{"x":1.5,"y":10,"width":20,"height":20}`)], 120, 80),
+    upload("crowd", crowd, 120, 80),
+    upload("crowd", [object([("name", `"bob"`), ("box", box), ("confidence", "0.9")])], 120, 80),
+    upload("crowd", [], 120, 80).replace(`"picture":"crowd",`, ""),
+    upload("x".repeat(101), [], 120, 80),
+    upload("crowd", [], 120, 80).replace("subjects", "subject"),
+    upload("crowd", [], 120, 80),
   ]
   replies: List<Text> = [
     bad_request(`"subjects[0].box.width": must be 1 to 8192`),
@@ -373,46 +321,46 @@ test "each malformed upload in a batch says what's wrong, and leaves its name fr
 test "a grid with too many cells is passed over" {
   (width, height) = each((4097, 4096), (6000, 4000))
   replies = [bad_request(`"size": has too many cells`), opened_square(1)]
-  with_server(() => check_after_beach(photo("big", [], width, height) + open_square(), replies, 1))
+  with_server(() => check_after_beach(upload("big", [], width, height) + open_square(), replies, 1))
 }
 
 test "a malformed upload's grid isn't taken for a request" {
-  line = photo("crowd", [bad_subject()], 36, 1).cut('\n').0
-  text = "{line}\n{forget("beach")}\n{open_square()}"
+  text = upload_line("crowd", [bad_subject()], extent(36, 1)) + forget("beach") + open_square()
   with_server(() => check_after_beach(text, [bad_box_refused(), opened_square(1)], 1))
 }
 
 test "a malformed upload leaves the picture that has its name alone" {
-  text = photo("beach", [bad_subject()]) + move("beach", "ann", rect(50, 30, 16, 30)) + "\n"
+  text = upload("beach", [bad_subject()], 120, 80) + move("beach", "ann", rect(50, 30, 16, 30))
   replies = [bad_box_refused(), `{"type":"moved","picture":"beach","revision":2}`]
   with_server(() => check_after_beach(text, replies, 0))
 }
 
 test "an upload is refused as malformed even if there's no room or no memory for it" {
   with_server(() => {
-    _ = send("a", [upload("beach", [])])
+    _ = send("a", [upload("beach")])
     if each(true, false) {
-      for number in 1..256 { _ = send("a", [upload("{number}", [])]) }
+      for number in 1..256 { _ = send("a", [upload("{number}")]) }
 
-      expect refusal("a", upload("crowd", [])) == "too_many_pictures"
+      expect refusal("a", upload("crowd")) == "too_many_pictures"
     } else {
       runtime.simulate_memory_shortage(true)
-      expect refusal("a", upload("crowd", [])) == "server_busy"
+      expect refusal("a", upload("crowd")) == "server_busy"
     }
 
-    expect send("a", [photo("crowd", [bad_subject()]) + open("beach", "wide", extent(12, 8))])
-      == [bad_box_refused(), opened_wide, done_wide]
+    expect send("a", [
+      upload("crowd", [bad_subject()], 120, 80) + open("beach", "wide", extent(12, 8)),
+    ]) == [bad_box_refused(), opened_wide, done_wide]
   })
 }
 
 test "a malformed upload whose grid is cut short is refused just once" {
-  request = photo("crowd", [bad_subject()])
+  request = upload("crowd", [bad_subject()], 120, 80)
   text = open_square() + request[..request.size - 9600 + each(0, 5000, 9599)]
   with_server(() => check_after_beach(text, [opened_square(1), bad_box_refused()], 1))
 }
 
 test "a client that stalls in a malformed upload's grid is refused, and later told goodbye" {
-  request = photo("crowd", [bad_subject()])
+  request = upload("crowd", [bad_subject()], 120, 80)
   reason = each("idle", "shutting_down")
   with_server(() => {
     expect send("a", [request[..request.size - 100]]) == [bad_box_refused()]
@@ -425,10 +373,10 @@ test "a client that stalls in a malformed upload's grid is refused, and later to
 const idle = `{"type":"bye","reason":"idle"}`
 
 test "a client whose upload stalls gets its earlier calls' notices, and then goodbye" {
-  request = photo("park", [])
+  request = upload("park", [], 120, 80)
   with_server(() => {
     socket = net.connect("127.0.0.1", scenarios.port)
-    socket.add(photo("beach", [subject("ann", rect(20, 30, 16, 30))]))
+    socket.add(upload("beach", [subject("ann", rect(20, 30, 16, 30))], 120, 80))
     expect socket.next() == concat([uploaded, "\n"])
     socket.add(open_square().repeat(3) + request[..request.size - 4800])
     stalled_at = Clock.monotonic()
@@ -441,8 +389,8 @@ test "a client whose upload stalls gets its earlier calls' notices, and then goo
 
 test "a grid may hold line feeds, and arrive in pieces" {
   with_server(() => {
-    request = upload("beach", []).replace("#", "\n")
-    early = write_bytes("a", "{forget("park")}\n{request[..request.size - 1]}", 1s)
+    request = upload_line("beach", [], extent(12, 8)) + "\n".repeat(96)
+    early = write_bytes("a", forget("park") + request[..request.size - 1], 1s)
     expect early.bytes().contains("no_such_picture") and not early.bytes().contains("uploaded")
     expect write_bytes("a", "\n", 1s).bytes() == "{uploaded}\n"
   })
@@ -467,13 +415,11 @@ fn read_to_end(socket: net.Conn) -> List<Text> {
 const opened_wide = `{"type":"opened","call":1,"label":"wide"}`
 const done_wide = `{"type":"done","call":1,"label":"wide","revision":1,"crop":{"x":0,"y":0,"width":12,"height":8},"lost":[]}`
 
-fn upload_and_open() -> Text {
-  "{upload("beach", [])}{open("beach", "wide", extent(12, 8))}\n"
-}
+fn upload_and_open() -> Text { upload("beach") + open("beach", "wide", extent(12, 8)) }
 
 test "a client that closes its sending side gets its answers, and half a line is ignored" {
   with_server(() => simulate(only: [], () => {
-    for ending in ["", forget("beach")] {
+    for ending in ["", forget("beach").trim_end()] {
       expect read_to_end(send_and_close(upload_and_open() + ending))
         == [uploaded, opened_wide, done_wide]
     }
@@ -484,9 +430,9 @@ test "a client that closes its sending side gets its answers, and half a line is
 test "a client may send a whole album before it reads anything" {
   var requests = ""
   for number in 0..250 {
-    requests.add(upload("{number}", []))
+    requests.add(upload("{number}"))
     for shape in 0..8 {
-      requests.add(open("{number}", "{shape}-".pad_end(100, 'x'), extent(12, 8)) + "\n")
+      requests.add(open("{number}", "{shape}-".pad_end(100, 'x'), extent(12, 8)))
     }
   }
 
@@ -498,14 +444,14 @@ test "a client may send a whole album before it reads anything" {
   })
 }
 
-// The listener reads a grid in one way up to 64 KB, in another up to 128 KB, and then in a third.
+// The smallest grid is less than one of the pieces that a grid is read in, and the others are many.
 test "an upload whose grid is cut short is refused, and the calls before it still end" {
   side = each(10, 300, 400)
-  line = upload("park", [], extent(side, side)).cut('\n').0
-  grid = "#".repeat(each(0, 1, side * side - 1))
+  line = upload_line("park", [], extent(side, side))
+  grid = flat_grid(each(0, 1, side * side - 1))
   refused = `{"type":"refused","reason":"bad_request","message":"the grid was cut short"}`
   with_server(() => {
-    lines = read_to_end(send_and_close("{upload_and_open()}{line}\n{grid}"))
+    lines = read_to_end(send_and_close(upload_and_open() + line + grid))
     expect lines[..2] == [uploaded, opened_wide]
     expect lines[2..].sorted() == [done_wide, refused]
   })
@@ -513,28 +459,29 @@ test "an upload whose grid is cut short is refused, and the calls before it stil
 
 test "a grid that there's no memory for is skipped exactly, unless it's cut short" {
   with_server(() => {
-    expect send("a", [upload("beach", [])]) == [uploaded]
+    expect send("a", [upload("beach")]) == [uploaded]
     runtime.simulate_memory_shortage(true)
-    [busy, opened, done] = send("a", [upload("park", []) + open("beach", "wide", extent(12, 8))])
-      else panic("three lines")
+    [busy, opened, done] =
+      send("a", [upload("park") + open("beach", "wide", extent(12, 8))]) else panic("three lines")
     expect busy.contains("server_busy") and opened == opened_wide and done == done_wide
 
-    [short] = read_to_end(send_and_close(upload("park", [], extent(12, 9)))) else panic("one line")
+    all_but_a_row = upload_line("park", [], extent(12, 9)) + flat_grid(96)
+    [short] = read_to_end(send_and_close(all_but_a_row)) else panic("one line")
     expect short.contains("the grid was cut short")
 
     runtime.simulate_memory_shortage(false)
-    expect send("a", [upload("park", [])])[0].contains("uploaded")
+    expect send("a", [upload("park")])[0].contains("uploaded")
   })
 }
 
 // The grid is several of the pieces that it's read in, and only its last rows have any detail.
 test "wherever memory runs short in a grid, the upload is refused or whole, and costs nothing else" {
-  line = photo("park", [], 100, 300).cut('\n').0
-  grid = "d".repeat(100 * 200) + "dx".repeat(50 * 100)
+  line = upload_line("park", [], extent(100, 300))
+  grid = flat_grid(100 * 200) + "dx".repeat(50 * 100)
   (sent, lasts) = (each(0, 1, 8191, 8192, 8193, 20_000, 29_999), each(true, false))
   with_server(() => {
-    expect send("a", [upload("beach", [])]) == [uploaded]
-    expect write_bytes("a", "{line}\n{grid[..sent]}", 1s).bytes().is_empty()
+    expect send("a", [upload("beach")]) == [uploaded]
+    expect write_bytes("a", line + grid[..sent], 1s).bytes().is_empty()
     runtime.simulate_memory_shortage(true)
     expect write_bytes("a", grid[sent..grid.size - 1], 1s).bytes().is_empty()
     runtime.simulate_memory_shortage(lasts)
@@ -547,20 +494,20 @@ test "wherever memory runs short in a grid, the upload is refused or whole, and 
       expect reply.contains(`"refused","reason":"server_busy"`)
     } else {
       expect reply.contains(`"uploaded"`)
-      expect send("a", [open("park", "square", post)])[1].contains(rect(0, 200, 100, 100))
+      expect send("a", [open("park", "square", square)])[1].contains(rect(0, 200, 100, 100))
     }
   })
 }
 
 test "a line that's too long ends the connection" {
   with_server(() => {
-    expect send("a", [" ".repeat(65_537)]) == [`{"type":"bye","reason":"line_too_long"}`]
+    expect send("a", [" ".repeat(65_537) + "\n"]) == [`{"type":"bye","reason":"line_too_long"}`]
   })
 }
 
 test "a client may be silent for half an hour" {
   with_server(() => {
-    expect send("a", [upload("beach", [])]) == [uploaded]
+    expect send("a", [upload("beach")]) == [uploaded]
     wait(29m)
     expect send("a", []).is_empty()
     wait(2m)
@@ -570,7 +517,7 @@ test "a client may be silent for half an hour" {
 
 test "a shutdown says goodbye, and doesn't wait for an idle client" {
   with_server(() => {
-    expect send("a", [upload("beach", [])]) == [uploaded]
+    expect send("a", [upload("beach")]) == [uploaded]
     since = checkpoint()
     send_sigterm()
     expect since.exit_codes() == [0]
@@ -579,17 +526,13 @@ test "a shutdown says goodbye, and doesn't wait for an idle client" {
   })
 }
 
-const story = `{"width":1080,"height":1920}`
-const post = `{"width":1080,"height":1080}`
-
 fn pair() -> List<Text> {
   [subject("ann", rect(20, 30, 16, 30)), subject("bob", rect(67, 30, 16, 30))]
 }
 
 // Uploads a beach of 120 by 80, with every cell 100.
 fn upload_wide(subjects: [Text]) {
-  line = upload("beach", subjects.map(each_one => each_one[..]), extent(120, 80)).cut('\n').0
-  expect send("a", [line + "\n" + "d".repeat(120 * 80)]) == [uploaded]
+  expect send("a", [upload("beach", subjects, 120, 80)]) == [uploaded]
 }
 
 // Returns the notice that ends a call on the beach.
@@ -632,16 +575,16 @@ test "a pad that isn't a whole number from 0 to 90 is refused, and the connectio
 test "a pad doesn't change a crop" {
   with_server(() => {
     upload_wide(pair())
-    plain = answer(post)
+    plain = answer(square)
     expect plain.starts_with(`{"type":"done"`) and plain.contains(`"width":80,"height":80}`)
-    expect answer(post, [("pad", "40")]) == plain.replace(`"call":1`, `"call":2`)
+    expect answer(square, [("pad", "40")]) == plain.replace(`"call":1`, `"call":2`)
   })
 }
 
 test "no pad makes up for a caption that's too wide, or a grid that's too coarse" {
   with_server(() => {
     upload_wide(pair())
-    wordy = answer(post, [("pad", "90"), ("caption", extent(1081, 100))])
+    wordy = answer(square, [("pad", "90"), ("caption", extent(1081, 100))])
     expect wordy.contains("no_room_for_caption") and not wordy.contains("needs")
     coarse = answer(extent(851, 315), [("pad", "90")])
     expect coarse.contains("picture_too_small") and not coarse.contains("needs")
@@ -663,7 +606,7 @@ test "a pair that's too far apart for a story gets equal bars" {
 test "the bars are unequal if equal ones would leave a head under a button" {
   with_server(() => {
     upload_wide([subject("ann", rect(50, 0, 16, 30))])
-    buttons = "[{rect(0, 0, 1080, 250)}]"
+    buttons = list([rect(0, 0, 1080, 250)])
     expect hindrance(story, [("buttons", buttons)]) == "buttons_would_cover"
     expect answer(story, [("buttons", buttons), ("pad", "40")])
       .ends_with(padding(rect(31, -13, 54, 96), 17))
@@ -672,10 +615,10 @@ test "the bars are unequal if equal ones would leave a head under a button" {
 
 test "an optional subject may make the bars unequal, but never adds any" {
   with_server(() => {
-    cat = object([("name", `"cat"`), ("box", rect(100, 40, 10, 10)), ("required", "false")])
-    dog = object([("name", `"dog"`), ("box", rect(45, 0, 10, 10)), ("required", "false")])
+    cat = optional_subject("cat", rect(100, 40, 10, 10))
+    dog = optional_subject("dog", rect(45, 0, 10, 10))
     upload_wide(pair() + [cat, dog])
-    expect answer(story, [("buttons", "[{rect(0, 0, 1080, 400)}]"), ("pad", "90")])
+    expect answer(story, [("buttons", list([rect(0, 0, 1080, 400)])), ("pad", "90")])
       .ends_with(padding(rect(20, -24, 63, 112), 29, `["cat"]`))
   })
 }
@@ -699,7 +642,7 @@ test "a successor keeps its predecessor's pad" {
 test "a view may have bars both ways, and in a tie the top one is the thinner" {
   with_server(() => {
     upload_wide([subject("all", rect(0, 0, 120, 80))])
-    expect answer(post, [("buttons", "[{rect(980, 0, 100, 1080)}]"), ("pad", "50")])
+    expect answer(square, [("buttons", list([rect(980, 0, 100, 1080)])), ("pad", "50")])
       .ends_with(padding(rect(0, -26, 133, 133), 46))
   })
 }
@@ -707,27 +650,21 @@ test "a view may have bars both ways, and in a tie the top one is the thinner" {
 test "the caption goes on the top bar, if a button has the bottom one" {
   with_server(() => {
     upload_wide(pair())
-    buttons = "[{rect(0, 1580, 1080, 340)}]"
+    buttons = list([rect(0, 1580, 1080, 340)])
     line = answer(story, [("pad", "40"), ("caption", extent(800, 200)), ("buttons", buttons)])
     expect line.contains(`"view":` + rect(20, -16, 63, 112))
     expect json.parse(line).at("caption").at("y").int() <= 74
   })
 }
 
-const banner = `{"width":1500,"height":500}`
-
-fn optional_subject(name: Str, box: Str) -> Text {
-  object([("name", json.quote(name)), ("box", box), ("required", "false")])
-}
-
 fn standing_ann() -> Text { subject("ann", rect(20, 30, 16, 20)) }
 
 // Uploads a beach whose cells are given by their x and y. It takes the place of any earlier one.
 fn upload_painted(width: Int, height: Int, subjects: [Text], paint: fn(Int, Int) -> u8) {
-  line = upload("beach", subjects.map(each_one => each_one[..]), extent(width, height)).cut('\n').0
+  line = upload_line("beach", subjects, extent(width, height))
   grid = List.filled_by(width * height, at => paint(at % width, at / width))
   _ = send("a", [forget("beach")])
-  expect write_bytes("a", concat([line, "\n", grid]), 1s).bytes() == "{uploaded}\n"
+  expect write_bytes("a", concat([line, grid]), 1s).bytes() == "{uploaded}\n"
 }
 
 // This one is flat down to row 50 and checkered below, so that crops slide down.
@@ -824,7 +761,7 @@ test "a crop stays where it is if it has no required subject, or has the room al
     upload_busy_ground([optional_subject("ann", rect(20, 30, 16, 20))])
     expect cropping(banner, "100") == banner_at(29)
     upload_busy_ground([standing_ann()])
-    expect cropping(post, "100") == "\"crop\":{rect(0, 0, 80, 80)},\"lost\":[]}"
+    expect cropping(square, "100") == "\"crop\":{rect(0, 0, 80, 80)},\"lost\":[]}"
   })
 }
 
@@ -866,7 +803,7 @@ test "a crop stops short of its headroom at the picture's top, or at a required 
 test "a crop stops short before a button covers a subject, or the caption has no room" {
   with_server(() => {
     upload_busy_ground([standing_ann()])
-    expect cropping(banner, "200", [("buttons", "[{rect(0, 400, 1500, 100)}]")]) == banner_at(18)
+    expect cropping(banner, "200", [("buttons", list([rect(0, 400, 1500, 100)]))]) == banner_at(18)
 
     // The caption fits below Ann from row 22 down, and above her from row 18 up.
     caption = extent(1500, 150)
@@ -881,7 +818,7 @@ test "a crop passes a button that's in the way only if its headroom takes it tha
   with_server(() => {
     // The button covers Ann in the crops at rows 13 to 17.
     upload_busy_ground([subject("ann", rect(20, 30, 16, 4))])
-    buttons = "[{rect(0, 200, 1500, 25)}]"
+    buttons = list([rect(0, 200, 1500, 25)])
     expect cropping(banner, "0", [("buttons", buttons)]) == banner_at(21)
     expect cropping(banner, "212", [("buttons", buttons)]) == banner_at(18)
     expect cropping(banner, "213", [("buttons", buttons)]) == banner_at(12)

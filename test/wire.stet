@@ -1,0 +1,54 @@
+// Writes requests for the tests. It doesn't use the server's own types, so that a change to the
+// wire shows in them. A request ends with its newline or its grid, so several can be joined with
+// `+`.
+import json
+
+pub fn object(members: [(Str, Str)]) -> Text {
+  "\{" + members.map(((name, value)) => "{json.quote(name)}:{value}").join(",") + "}"
+}
+
+pub fn list(items: [Text]) -> Text { "[{items.join(",")}]" }
+
+pub fn rect(x: Int, y: Int, width: Int, height: Int) -> Text {
+  "\{\"x\":{x},\"y\":{y},\"width\":{width},\"height\":{height}}"
+}
+
+pub fn extent(width: Int, height: Int) -> Text { "\{\"width\":{width},\"height\":{height}}" }
+
+pub const square = extent(1080, 1080)
+pub const banner = extent(1500, 500)
+pub const story = extent(1080, 1920)
+
+pub fn subject(name: Str, box: Str) -> Text { object([("name", json.quote(name)), ("box", box)]) }
+
+pub fn optional_subject(name: Str, box: Str) -> Text {
+  object([("name", json.quote(name)), ("box", box), ("required", "false")])
+}
+
+// An upload without its grid.
+pub fn upload_line(picture: Str, subjects: [Text], size: Str) -> Text {
+  request("upload", picture, [("size", size), ("subjects", list(subjects))])
+}
+
+// Cells that are all 100.
+pub fn flat_grid(cells: Int) -> Text { "d".repeat(cells) }
+
+pub fn upload(picture: Str, subjects: [Text] = [], width: Int = 12, height: Int = 8) -> Text {
+  upload_line(picture, subjects, extent(width, height)) + flat_grid(width * height)
+}
+
+// `extras` are the members of the shape besides its frame.
+pub fn open(picture: Str, label: Str, frame: Str, extras: [(Str, Str)] = []) -> Text {
+  shape = object([("frame", frame)] + extras)
+  request("open", picture, [("label", json.quote(label)), ("shape", shape)])
+}
+
+pub fn move(picture: Str, name: Str, box: Str) -> Text {
+  request("move", picture, [("subject", json.quote(name)), ("box", box)])
+}
+
+pub fn forget(picture: Str) -> Text { request("forget", picture, []) }
+
+fn request(kind: Str, picture: Str, members: [(Str, Str)]) -> Text {
+  object([("type", json.quote(kind)), ("picture", json.quote(picture))] + members) + "\n"
+}
