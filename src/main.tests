@@ -1,6 +1,5 @@
 // These tests run the real main on a simulated network and clock.
 import json
-import net
 import runtime
 import tasks
 import server/scenarios { checkpoint, send_sigterm, wait, write_bytes, write_bytes_until }
@@ -8,33 +7,19 @@ import /test/wire {
   banner, extent, flat_grid, forget, list, move, object, open, optional_subject, rect, square,
   story, subject, upload, upload_line,
 }
+import ./scenes/helpers {
+  answer, bye, connect, cropping, done, done_wide, hindrance, lines_in, moved, open_wide, opened,
+  opened_wide, padding, pair, read_to_end, refusal, refused, send, send_and_close, type_of,
+  upload_beach, uploaded, with_server, would_be_cut,
+}
 
 with scenarios
 
-fn with_server(scenario: fn()) {
-  scenarios.run(main, settings: ["--listen", "127.0.0.1:8090"], scenario)
-}
-
-// Sends the requests at once on the named connection, and returns the lines that come back.
-fn send(connection: Str, requests: [Str]) -> List<Text> {
-  write_bytes(connection, requests.join(""), 1s).bytes().utf8_lossy().lines().map(line => copy line)
-}
-
-// Returns the reason that a request is refused for.
-fn refusal(connection: Str, request: Str) -> Text {
-  [line] = send(connection, [request]) else panic("a request gets one reply")
-  reply = json.parse(line)
-  expect reply.at("type").text() == "refused"
-  reply.at("reason").text()
-}
-
-const uploaded = `{"type":"uploaded","picture":"beach","revision":1}`
-
 test "a picture's name is taken only on its own connection" {
   with_server(() => {
-    expect send("a", [upload("beach")]) == [uploaded]
+    expect send("a", [upload("beach")]) == [uploaded("beach")]
     expect refusal("a", upload("beach")) == "picture_exists"
-    expect send("b", [upload("beach")]) == [uploaded]
+    expect send("b", [upload("beach")]) == [uploaded("beach")]
   })
 }
 
@@ -43,13 +28,13 @@ test "a bad upload is refused, and leaves nothing behind" {
     ann = subject("ann", rect(10, 6, 2, 2))
     expect refusal("a", upload("beach", [subject("ann", rect(11, 6, 2, 2))])) == "outside_picture"
     expect refusal("a", upload("beach", [ann, ann])) == "duplicate_subject"
-    expect send("a", [upload("beach", [ann])]) == [uploaded]
+    expect send("a", [upload("beach", [ann])]) == [uploaded("beach")]
   })
 }
 
 test "a call ends with a crop and a place for the caption" {
   with_server(() => {
-    expect send("a", [upload("beach", [subject("ann", rect(4, 0, 8, 6))])]) == [uploaded]
+    expect send("a", [upload("beach", [subject("ann", rect(4, 0, 8, 6))])]) == [uploaded("beach")]
     expect send("a", [open("beach", "square", extent(80, 80), [("caption", extent(80, 20))])]) == [
       `{"type":"opened","call":1,"label":"square"}`,
       `{"type":"done","call":1,"label":"square","revision":1,"crop":{"x":4,"y":0,"width":8,"height":8},"caption":{"x":0,"y":60,"width":80,"height":20},"lost":[]}`,
@@ -63,29 +48,22 @@ test "a subject is required unless it says otherwise, and one that isn't may be 
     bob = subject("bob", rect(11, 0, 1, 1))
     optional = optional_subject("bob", rect(11, 0, 1, 1))
     _ = send("a", [upload("beach", [ann, bob]), upload("park", [optional, ann])])
-    expect hindrance(extent(8, 8)) == "subjects_would_be_cut"
+    expect hindrance(answer(extent(8, 8))) == "subjects_would_be_cut"
     expect send("a", [open("park", "square", extent(8, 8))])[1]
       == `{"type":"done","call":2,"label":"square","revision":1,"crop":{"x":0,"y":0,"width":8,"height":8},"lost":["bob"]}`
   })
-}
-
-// Returns the reason that a shape of the beach is impossible.
-fn hindrance(frame: Str, extras: [(Str, Str)] = []) -> Text {
-  [_, line] = send("a", [open("beach", "hard", frame, extras)]) else panic("a reply and a notice")
-  notice = json.parse(line)
-  expect notice.at("type").text() == "impossible"
-  notice.at("reason").text()
 }
 
 test "a call that can't be managed says why" {
   with_server(() => {
     _ = send("a", [upload("beach", [subject("ann", rect(4, 0, 8, 6))])])
     frame = extent(80, 80)
-    expect hindrance(extent(16, 9)) == "picture_too_small"
-    expect hindrance(extent(1, 2)) == "subjects_would_be_cut"
-    expect hindrance(frame, [("buttons", list([rect(0, 59, 1, 1)]))]) == "buttons_would_cover"
-    expect hindrance(frame, [("caption", extent(80, 21))]) == "no_room_for_caption"
-    expect hindrance(frame, [("caption", extent(81, 1))]) == "no_room_for_caption"
+    expect hindrance(answer(extent(16, 9))) == "picture_too_small"
+    expect hindrance(answer(extent(1, 2))) == "subjects_would_be_cut"
+    expect hindrance(answer(frame, [("buttons", list([rect(0, 59, 1, 1)]))]))
+      == "buttons_would_cover"
+    expect hindrance(answer(frame, [("caption", extent(80, 21))])) == "no_room_for_caption"
+    expect hindrance(answer(frame, [("caption", extent(81, 1))])) == "no_room_for_caption"
   })
 }
 
@@ -164,7 +142,7 @@ test "however moves race with workers, each shape gets one answer, for the boxes
       }
 
       reply = write_bytes_until("client-{client}", requests.join(""), 10s, _ => false)
-      check_transcript(reply.bytes().utf8_lossy().lines().map(line => copy line), places, 6)
+      check_transcript(lines_in(reply.bytes()), places, 6)
     }))
   })
 }
@@ -194,7 +172,7 @@ test "forgetting a picture cancels only its own calls, and frees its name" {
       ]
 
     expect refusal("a", forget("beach")) == "no_such_picture"
-    expect send("a", [upload("beach")]) == [uploaded]
+    expect send("a", [upload("beach")]) == [uploaded("beach")]
   })
 }
 
@@ -206,26 +184,26 @@ test "a connection that's full of pictures has room once it forgets one" {
 
     expect refusal("a", upload("beach")) == "too_many_pictures"
     _ = send("a", [forget("7")])
-    expect send("a", [upload("beach")]) == [uploaded]
+    expect send("a", [upload("beach")]) == [uploaded("beach")]
   })
 }
 
 // Returns the type of the first reply to a request about the beach, on a connection of its own.
 fn reply_type(request: Str) -> Text {
-  lines = read_to_end(send_and_close(upload("beach") + request))
-  json.parse(lines[1]).at("type").text()
+  lines = send_and_close(upload("beach") + request)
+  type_of(lines[1])
 }
 
 test "a request at each limit is accepted, and one just past it isn't" {
   with_server(() => {
     for extra in 0..=1 {
-      (added, opened) = if extra == 0 { ("uploaded", "opened") } else { ("refused", "refused") }
+      (added, begun) = if extra == 0 { ("uploaded", "opened") } else { ("refused", "refused") }
       crowd = List.filled_by(32 + extra, number => subject("{number}", rect(0, 0, 1, 1)))
       buttons = list(List.filled(16 + extra, rect(0, 0, 1, 1)))
       expect reply_type(upload("park", crowd)) == added
       expect reply_type(upload("x".repeat(100 + extra))) == added
-      expect reply_type(open("beach", "wide", extent(8192 + extra, 8192))) == opened
-      expect reply_type(open("beach", "wide", extent(8, 8), [("buttons", buttons)])) == opened
+      expect reply_type(open("beach", "wide", extent(8192 + extra, 8192))) == begun
+      expect reply_type(open("beach", "wide", extent(8, 8), [("buttons", buttons)])) == begun
       expect reply_type(forget("beach").trim_end().pad_end(65_536 + extra) + "\n")
         == if extra == 0 { "forgotten" } else { "bye" }
     }
@@ -244,49 +222,42 @@ test "an upload with no readable size or a line that's no request ends the conne
       "hello\n",
     ] {
       reply = write_bytes("{number}", request + upload("beach"), 1s)
-      [refused, bye] =
-        reply.bytes().utf8_lossy().lines().map(line => copy line) else panic("two lines")
-      expect refused.starts_with(`{"type":"refused","reason":"bad_request"`)
-      expect bye == `{"type":"bye","reason":"unreadable"}`
+      [first, last] = lines_in(reply.bytes()) else panic("two lines")
+      expect first.starts_with(`{"type":"refused","reason":"bad_request"`)
+      expect last == bye("unreadable")
       expect reply.is_closed()
     }
   })
 }
 
-fn bad_subject() -> Text { subject("bob", rect(-1, 10, 20, 20)) }
+const bad_subject = subject("bob", rect(-1, 10, 20, 20))
 
-fn bad_request(message: Str) -> Text {
-  object([("type", `"refused"`), ("reason", `"bad_request"`), ("message", json.quote(message))])
-}
+const bad_box_refused = refused("bad_request", `"subjects[0].box.x": must be 0 to 8191`)
 
-fn bad_box_refused() -> Text { bad_request(`"subjects[0].box.x": must be 0 to 8191`) }
-
-fn open_square() -> Text { open("beach", "square", square) }
-
-fn opened_square(call: Int) -> Text {
-  "\{\"type\":\"opened\",\"call\":{call},\"label\":\"square\"}"
-}
-
-fn done_square(call: Int) -> Text {
-  "\{\"type\":\"done\",\"call\":{call},\"label\":\"square\",\"revision\":1,\"crop\":{rect(0, 0, 80, 80)},\"lost\":[]}"
-}
+const open_square = open("beach", "square", square)
 
 // Uploads the beach on a new connection, and sends the text. It expects the replies in order, and
 // one answer for each square.
 fn check_after_beach(text: Str, replies: [Text], square_count: Int) {
   beach = upload("beach", [subject("ann", rect(20, 30, 16, 30))], 120, 80)
-  lines = read_to_end(send_and_close(beach + text))
-  expect lines[0] == uploaded
+  lines = send_and_close(beach + text)
+  expect lines[0] == uploaded("beach")
   expect lines[1..].filter(line => not line.contains(`"done"`)) == replies
   expect lines.filter(line => line.contains(`"done"`)).sorted()
-    == List.filled_by(square_count, at => done_square(at + 1))
+    == List.filled_by(square_count, at => done(at + 1, "square", 1, rect(0, 0, 80, 80)))
 }
 
 test "a malformed upload costs none of the calls around it" {
   with_server(() => simulate(only: [], () => {
     check_after_beach(
-      open_square().repeat(3) + upload("crowd", [bad_subject()], 120, 80) + open_square(),
-      [opened_square(1), opened_square(2), opened_square(3), bad_box_refused(), opened_square(4)],
+      open_square.repeat(3) + upload("crowd", [bad_subject], 120, 80) + open_square,
+      [
+        opened(1, "square"),
+        opened(2, "square"),
+        opened(3, "square"),
+        bad_box_refused,
+        opened(4, "square"),
+      ],
       4,
     )
   }))
@@ -305,33 +276,33 @@ test "each malformed upload in a batch says what's wrong, and leaves its name fr
     upload("crowd", [], 120, 80).replace("subjects", "subject"),
     upload("crowd", [], 120, 80),
   ]
-  replies: List<Text> = [
-    bad_request(`"subjects[0].box.width": must be 1 to 8192`),
-    bad_request(`"subjects[0].box.x": must be a whole number`),
-    bad_request(`"subjects": must have at most 32 items`),
-    bad_request(`"subjects[0].confidence": line 1: the name at column 139 isn't allowed here`),
-    bad_request(`"picture": is needed`),
-    bad_request(`"picture": must have 1 to 100 bytes`),
-    bad_request(`"subject": line 1: subject isn't allowed here. Did you mean subjects?`),
-    `{"type":"uploaded","picture":"crowd","revision":1}`,
+  complaints = [
+    `"subjects[0].box.width": must be 1 to 8192`,
+    `"subjects[0].box.x": must be a whole number`,
+    `"subjects": must have at most 32 items`,
+    `"subjects[0].confidence": line 1: the name at column 139 isn't allowed here`,
+    `"picture": is needed`,
+    `"picture": must have 1 to 100 bytes`,
+    `"subject": line 1: subject isn't allowed here. Did you mean subjects?`,
   ]
+  replies = complaints.map(why => refused("bad_request", why)) + [uploaded("crowd")]
   with_server(() => check_after_beach(uploads.join(""), replies, 0))
 }
 
 test "a grid with too many cells is passed over" {
   (width, height) = each((4097, 4096), (6000, 4000))
-  replies = [bad_request(`"size": has too many cells`), opened_square(1)]
-  with_server(() => check_after_beach(upload("big", [], width, height) + open_square(), replies, 1))
+  replies = [refused("bad_request", `"size": has too many cells`), opened(1, "square")]
+  with_server(() => check_after_beach(upload("big", [], width, height) + open_square, replies, 1))
 }
 
 test "a malformed upload's grid isn't taken for a request" {
-  text = upload_line("crowd", [bad_subject()], extent(36, 1)) + forget("beach") + open_square()
-  with_server(() => check_after_beach(text, [bad_box_refused(), opened_square(1)], 1))
+  text = upload_line("crowd", [bad_subject], extent(36, 1)) + forget("beach") + open_square
+  with_server(() => check_after_beach(text, [bad_box_refused, opened(1, "square")], 1))
 }
 
 test "a malformed upload leaves the picture that has its name alone" {
-  text = upload("beach", [bad_subject()], 120, 80) + move("beach", "ann", rect(50, 30, 16, 30))
-  replies = [bad_box_refused(), `{"type":"moved","picture":"beach","revision":2}`]
+  text = upload("beach", [bad_subject], 120, 80) + move("beach", "ann", rect(50, 30, 16, 30))
+  replies = [bad_box_refused, moved("beach", 2)]
   with_server(() => check_after_beach(text, replies, 0))
 }
 
@@ -347,43 +318,40 @@ test "an upload is refused as malformed even if there's no room or no memory for
       expect refusal("a", upload("crowd")) == "server_busy"
     }
 
-    expect send("a", [
-      upload("crowd", [bad_subject()], 120, 80) + open("beach", "wide", extent(12, 8)),
-    ]) == [bad_box_refused(), opened_wide, done_wide]
+    expect send("a", [upload("crowd", [bad_subject], 120, 80), open_wide])
+      == [bad_box_refused, opened_wide, done_wide]
   })
 }
 
 test "a malformed upload whose grid is cut short is refused just once" {
-  request = upload("crowd", [bad_subject()], 120, 80)
-  text = open_square() + request[..request.size - 9600 + each(0, 5000, 9599)]
-  with_server(() => check_after_beach(text, [opened_square(1), bad_box_refused()], 1))
+  request = upload("crowd", [bad_subject], 120, 80)
+  text = open_square + request[..request.size - 9600 + each(0, 5000, 9599)]
+  with_server(() => check_after_beach(text, [opened(1, "square"), bad_box_refused], 1))
 }
 
 test "a client that stalls in a malformed upload's grid is refused, and later told goodbye" {
-  request = upload("crowd", [bad_subject()], 120, 80)
+  request = upload("crowd", [bad_subject], 120, 80)
   reason = each("idle", "shutting_down")
   with_server(() => {
-    expect send("a", [request[..request.size - 100]]) == [bad_box_refused()]
+    expect send("a", [request[..request.size - 100]]) == [bad_box_refused]
     if reason == "shutting_down" { send_sigterm() }
     wait(61s)
-    expect write_bytes("a", "", 1s).bytes() == "\{\"type\":\"bye\",\"reason\":\"{reason}\"}\n"
+    expect send("a", []) == [bye(reason)]
   })
 }
-
-const idle = `{"type":"bye","reason":"idle"}`
 
 test "a client whose upload stalls gets its earlier calls' notices, and then goodbye" {
   request = upload("park", [], 120, 80)
   with_server(() => {
-    socket = net.connect("127.0.0.1", scenarios.port)
-    socket.add(upload("beach", [subject("ann", rect(20, 30, 16, 30))], 120, 80))
-    expect socket.next() == concat([uploaded, "\n"])
-    socket.add(open_square().repeat(3) + request[..request.size - 4800])
+    socket = connect(upload("beach", [subject("ann", rect(20, 30, 16, 30))], 120, 80))
+    expect socket.next() == concat([uploaded("beach"), "\n"])
+    socket.add(open_square.repeat(3) + request[..request.size - 4800])
     stalled_at = Clock.monotonic()
     lines = read_to_end(socket)
-    expect lines.size == 7 and lines[..3] == List.filled_by(3, at => opened_square(at + 1))
-    expect lines[3..6].sorted() == List.filled_by(3, at => done_square(at + 1))
-    expect lines[6] == idle and 60s <= Clock.monotonic() - stalled_at <= 62s
+    expect lines.size == 7 and lines[..3] == List.filled_by(3, at => opened(at + 1, "square"))
+    expect lines[3..6].sorted()
+      == List.filled_by(3, at => done(at + 1, "square", 1, rect(0, 0, 80, 80)))
+    expect lines[6] == bye("idle") and 60s <= Clock.monotonic() - stalled_at <= 62s
   })
 }
 
@@ -392,36 +360,15 @@ test "a grid may hold line feeds, and arrive in pieces" {
     request = upload_line("beach", [], extent(12, 8)) + "\n".repeat(96)
     early = write_bytes("a", forget("park") + request[..request.size - 1], 1s)
     expect early.bytes().contains("no_such_picture") and not early.bytes().contains("uploaded")
-    expect write_bytes("a", "\n", 1s).bytes() == "{uploaded}\n"
+    expect send("a", ["\n"]) == [uploaded("beach")]
   })
 }
-
-// Sends the text on a new connection, and closes the sending side.
-fn send_and_close(text: Str) -> net.Conn {
-  socket = net.connect("127.0.0.1", scenarios.port)
-  socket.add(text)
-  Net.shutdown(socket)
-  socket
-}
-
-// Returns the lines that come before the server closes the connection. A reset is a failure.
-fn read_to_end(socket: net.Conn) -> List<Text> {
-  var bytes = List<u8>()
-  while socket.next() is some(more) { bytes.extend(more) }
-
-  bytes.utf8_lossy().lines().map(line => copy line)
-}
-
-const opened_wide = `{"type":"opened","call":1,"label":"wide"}`
-const done_wide = `{"type":"done","call":1,"label":"wide","revision":1,"crop":{"x":0,"y":0,"width":12,"height":8},"lost":[]}`
-
-fn upload_and_open() -> Text { upload("beach") + open("beach", "wide", extent(12, 8)) }
 
 test "a client that closes its sending side gets its answers, and half a line is ignored" {
   with_server(() => simulate(only: [], () => {
     for ending in ["", forget("beach").trim_end()] {
-      expect read_to_end(send_and_close(upload_and_open() + ending))
-        == [uploaded, opened_wide, done_wide]
+      expect send_and_close(upload("beach") + open_wide + ending)
+        == [uploaded("beach"), opened_wide, done_wide]
     }
   }))
 }
@@ -437,7 +384,7 @@ test "a client may send a whole album before it reads anything" {
   }
 
   with_server(() => {
-    kinds = read_to_end(send_and_close(requests)).map(line => json.parse(line).at("type").text())
+    kinds = send_and_close(requests).map(line => type_of(line))
     expect kinds.count(kind => kind == "uploaded") == 250
     expect kinds.count(kind => kind == "opened") == 2000
     expect kinds.count(kind => kind == "done") == 2000
@@ -449,24 +396,23 @@ test "an upload whose grid is cut short is refused, and the calls before it stil
   side = each(10, 300, 400)
   line = upload_line("park", [], extent(side, side))
   grid = flat_grid(each(0, 1, side * side - 1))
-  refused = `{"type":"refused","reason":"bad_request","message":"the grid was cut short"}`
+  cut_short = refused("bad_request", "the grid was cut short")
   with_server(() => {
-    lines = read_to_end(send_and_close(upload_and_open() + line + grid))
-    expect lines[..2] == [uploaded, opened_wide]
-    expect lines[2..].sorted() == [done_wide, refused]
+    lines = send_and_close(upload("beach") + open_wide + line + grid)
+    expect lines[..2] == [uploaded("beach"), opened_wide]
+    expect lines[2..].sorted() == [done_wide, cut_short]
   })
 }
 
 test "a grid that there's no memory for is skipped exactly, unless it's cut short" {
   with_server(() => {
-    expect send("a", [upload("beach")]) == [uploaded]
+    expect send("a", [upload("beach")]) == [uploaded("beach")]
     runtime.simulate_memory_shortage(true)
-    [busy, opened, done] =
-      send("a", [upload("park") + open("beach", "wide", extent(12, 8))]) else panic("three lines")
-    expect busy.contains("server_busy") and opened == opened_wide and done == done_wide
+    lines = send("a", [upload("park"), open_wide])
+    expect lines[0].contains("server_busy") and lines[1..] == [opened_wide, done_wide]
 
     all_but_a_row = upload_line("park", [], extent(12, 9)) + flat_grid(96)
-    [short] = read_to_end(send_and_close(all_but_a_row)) else panic("one line")
+    [short] = send_and_close(all_but_a_row) else panic("one line")
     expect short.contains("the grid was cut short")
 
     runtime.simulate_memory_shortage(false)
@@ -480,20 +426,19 @@ test "wherever memory runs short in a grid, the upload is refused or whole, and 
   grid = flat_grid(100 * 200) + "dx".repeat(50 * 100)
   (sent, lasts) = (each(0, 1, 8191, 8192, 8193, 20_000, 29_999), each(true, false))
   with_server(() => {
-    expect send("a", [upload("beach")]) == [uploaded]
+    expect send("a", [upload("beach")]) == [uploaded("beach")]
     expect write_bytes("a", line + grid[..sent], 1s).bytes().is_empty()
     runtime.simulate_memory_shortage(true)
     expect write_bytes("a", grid[sent..grid.size - 1], 1s).bytes().is_empty()
     runtime.simulate_memory_shortage(lasts)
-    [reply, opened, done] =
-      send("a", ["x" + open("beach", "wide", extent(12, 8))]) else panic("three lines")
-    expect opened == opened_wide and done == done_wide
+    lines = send("a", ["x", open_wide])
+    expect lines[1..] == [opened_wide, done_wide]
 
     // The last piece begins at 24,576, so a shortage that comes and goes after that isn't noticed.
     if lasts or sent < 24_576 {
-      expect reply.contains(`"refused","reason":"server_busy"`)
+      expect lines[0].contains(`"refused","reason":"server_busy"`)
     } else {
-      expect reply.contains(`"uploaded"`)
+      expect lines[0].contains(`"uploaded"`)
       expect send("a", [open("park", "square", square)])[1].contains(rect(0, 200, 100, 100))
     }
   })
@@ -501,60 +446,39 @@ test "wherever memory runs short in a grid, the upload is refused or whole, and 
 
 test "a line that's too long ends the connection" {
   with_server(() => {
-    expect send("a", [" ".repeat(65_537) + "\n"]) == [`{"type":"bye","reason":"line_too_long"}`]
+    expect send("a", [" ".repeat(65_537) + "\n"]) == [bye("line_too_long")]
   })
 }
 
 test "a client may be silent for half an hour" {
   with_server(() => {
-    expect send("a", [upload("beach")]) == [uploaded]
+    expect send("a", [upload("beach")]) == [uploaded("beach")]
     wait(29m)
     expect send("a", []).is_empty()
     wait(2m)
-    expect send("a", []) == [idle]
+    expect send("a", []) == [bye("idle")]
   })
 }
 
 test "a shutdown says goodbye, and doesn't wait for an idle client" {
   with_server(() => {
-    expect send("a", [upload("beach")]) == [uploaded]
+    expect send("a", [upload("beach")]) == [uploaded("beach")]
     since = checkpoint()
     send_sigterm()
     expect since.exit_codes() == [0]
     expect checkpoint().at - since.at < 1000
-    expect send("a", []) == [`{"type":"bye","reason":"shutting_down"}`]
+    expect send("a", []) == [bye("shutting_down")]
   })
 }
 
-fn pair() -> List<Text> {
-  [subject("ann", rect(20, 30, 16, 30)), subject("bob", rect(67, 30, 16, 30))]
-}
-
-// Uploads a beach of 120 by 80, with every cell 100.
-fn upload_wide(subjects: [Text]) {
-  expect send("a", [upload("beach", subjects, 120, 80)]) == [uploaded]
-}
-
-// Returns the notice that ends a call on the beach.
-fn answer(frame: Str, extras: [(Str, Str)] = []) -> Text {
-  [_, line] = send("a", [open("beach", "s", frame, extras)]) else panic("a reply and a notice")
-  line
-}
-
-// The end of a `padded` notice that has no caption.
-fn padding(view: Str, bars: Int, lost: Str = "[]") -> Text {
-  "\"view\":{view},\"lost\":{lost},\"bars\":{bars}}"
-}
-
-const cut = `"reason":"subjects_would_be_cut","message":"no crop with those proportions holds all the required subjects"`
-
 test "a call with too little pad says how much it needs, and one with none doesn't" {
   with_server(() => {
-    upload_wide(pair())
-    expect answer(story) == `{"type":"impossible","call":1,"label":"s","revision":1,` + cut + "}"
-    expect answer(story, [("pad", "null")]).ends_with(cut + "}")
+    upload_beach(pair)
+    expect answer(story)
+      == `{"type":"impossible","call":1,"label":"s","revision":1,` + would_be_cut + "}"
+    expect answer(story, [("pad", "null")]).ends_with(would_be_cut + "}")
     for pad in ["28", "0"] {
-      expect answer(story, [("pad", pad)]).ends_with(cut + `,"needs":29}`)
+      expect answer(story, [("pad", pad)]).ends_with(would_be_cut + `,"needs":29}`)
     }
 
     expect answer(story, [("pad", "29")]).ends_with(padding(rect(20, -16, 63, 112), 29))
@@ -563,7 +487,7 @@ test "a call with too little pad says how much it needs, and one with none doesn
 
 test "a pad that isn't a whole number from 0 to 90 is refused, and the connection carries on" {
   with_server(() => {
-    upload_wide(pair())
+    upload_beach(pair)
     for pad in ["91", "-1", "12.5", "40.0", "4e1", `"40"`] {
       expect refusal("a", open("beach", "s", story, [("pad", pad)])) == "bad_request"
     }
@@ -574,7 +498,7 @@ test "a pad that isn't a whole number from 0 to 90 is refused, and the connectio
 
 test "a pad doesn't change a crop" {
   with_server(() => {
-    upload_wide(pair())
+    upload_beach(pair)
     plain = answer(square)
     expect plain.starts_with(`{"type":"done"`) and plain.contains(`"width":80,"height":80}`)
     expect answer(square, [("pad", "40")]) == plain.replace(`"call":1`, `"call":2`)
@@ -583,7 +507,7 @@ test "a pad doesn't change a crop" {
 
 test "no pad makes up for a caption that's too wide, or a grid that's too coarse" {
   with_server(() => {
-    upload_wide(pair())
+    upload_beach(pair)
     wordy = answer(square, [("pad", "90"), ("caption", extent(1081, 100))])
     expect wordy.contains("no_room_for_caption") and not wordy.contains("needs")
     coarse = answer(extent(851, 315), [("pad", "90")])
@@ -597,7 +521,7 @@ test "no pad makes up for a caption that's too wide, or a grid that's too coarse
 
 test "a pair that's too far apart for a story gets equal bars" {
   with_server(() => {
-    upload_wide(pair())
+    upload_beach(pair)
     expect answer(story, [("pad", "40")])
       == `{"type":"padded","call":1,"label":"s","revision":1,"view":{"x":20,"y":-16,"width":63,"height":112},"lost":[],"bars":29}`
   })
@@ -605,9 +529,9 @@ test "a pair that's too far apart for a story gets equal bars" {
 
 test "the bars are unequal if equal ones would leave a head under a button" {
   with_server(() => {
-    upload_wide([subject("ann", rect(50, 0, 16, 30))])
+    upload_beach([subject("ann", rect(50, 0, 16, 30))])
     buttons = list([rect(0, 0, 1080, 250)])
-    expect hindrance(story, [("buttons", buttons)]) == "buttons_would_cover"
+    expect hindrance(answer(story, [("buttons", buttons)])) == "buttons_would_cover"
     expect answer(story, [("buttons", buttons), ("pad", "40")])
       .ends_with(padding(rect(31, -13, 54, 96), 17))
   })
@@ -617,7 +541,7 @@ test "an optional subject may make the bars unequal, but never adds any" {
   with_server(() => {
     cat = optional_subject("cat", rect(100, 40, 10, 10))
     dog = optional_subject("dog", rect(45, 0, 10, 10))
-    upload_wide(pair() + [cat, dog])
+    upload_beach(pair + [cat, dog])
     expect answer(story, [("buttons", list([rect(0, 0, 1080, 400)])), ("pad", "90")])
       .ends_with(padding(rect(20, -24, 63, 112), 29, `["cat"]`))
   })
@@ -625,7 +549,7 @@ test "an optional subject may make the bars unequal, but never adds any" {
 
 test "a successor keeps its predecessor's pad" {
   with_server(() => {
-    upload_wide(pair())
+    upload_beach(pair)
     expect send("a", [
       open("beach", "s", story, [("pad", "40")]),
       move("beach", "bob", rect(76, 30, 16, 30)),
@@ -641,7 +565,7 @@ test "a successor keeps its predecessor's pad" {
 
 test "a view may have bars both ways, and in a tie the top one is the thinner" {
   with_server(() => {
-    upload_wide([subject("all", rect(0, 0, 120, 80))])
+    upload_beach([subject("all", rect(0, 0, 120, 80))])
     expect answer(square, [("buttons", list([rect(980, 0, 100, 1080)])), ("pad", "50")])
       .ends_with(padding(rect(0, -26, 133, 133), 46))
   })
@@ -649,7 +573,7 @@ test "a view may have bars both ways, and in a tie the top one is the thinner" {
 
 test "the caption goes on the top bar, if a button has the bottom one" {
   with_server(() => {
-    upload_wide(pair())
+    upload_beach(pair)
     buttons = list([rect(0, 1580, 1080, 340)])
     line = answer(story, [("pad", "40"), ("caption", extent(800, 200)), ("buttons", buttons)])
     expect line.contains(`"view":` + rect(20, -16, 63, 112))
@@ -657,34 +581,26 @@ test "the caption goes on the top bar, if a button has the bottom one" {
   })
 }
 
-fn standing_ann() -> Text { subject("ann", rect(20, 30, 16, 20)) }
-
-// Uploads a beach whose cells are given by their x and y. It takes the place of any earlier one.
-fn upload_painted(width: Int, height: Int, subjects: [Text], paint: fn(Int, Int) -> u8) {
-  line = upload_line("beach", subjects, extent(width, height))
-  grid = List.filled_by(width * height, at => paint(at % width, at / width))
-  _ = send("a", [forget("beach")])
-  expect write_bytes("a", concat([line, grid]), 1s).bytes() == "{uploaded}\n"
-}
+const standing_ann = subject("ann", rect(20, 30, 16, 20))
 
 // This one is flat down to row 50 and checkered below, so that crops slide down.
 fn upload_busy_ground(subjects: [Text]) {
-  upload_painted(120, 80, subjects, (x, y) => if y >= 50 and (x + y) % 2 == 1 { 200 } else { 100 })
+  upload_beach(subjects, 120, 80, (x, y) => if y >= 50 and (x + y) % 2 == 1 { 200 } else { 100 })
 }
 
 // Returns all that a `done` notice says after its revision.
-fn cropping(frame: Str, headroom: Str, extras: [(Str, Str)] = []) -> Text {
+fn with_headroom(frame: Str, headroom: Str, extras: [(Str, Str)] = []) -> Text {
   line = answer(frame, [("headroom", headroom)] + extras)
   expect line.starts_with(`{"type":"done"`)
   line.cut_text(`"revision":1,`).1 else panic("it has a revision")
 }
 
 // The end of a banner's `done` notice that has no caption.
-fn banner_at(y: Int, lost: Str = "[]") -> Text { "\"crop\":{rect(0, y, 120, 40)},\"lost\":{lost}}" }
+fn banner_at(y: Int, lost: Str = "[]") -> Text { cropping(rect(0, y, 120, 40), lost) }
 
 test "a crop moves up by the fewest cells that give it its headroom" {
   with_server(() => {
-    upload_busy_ground([standing_ann()])
+    upload_busy_ground([standing_ann])
     expect answer(banner).ends_with(banner_at(29))
     for (headroom, y) in [
       ("null", 29),
@@ -695,14 +611,14 @@ test "a crop moves up by the fewest cells that give it its headroom" {
       ("51", 25),
       ("100", 22),
     ] {
-      expect cropping(banner, headroom) == banner_at(y)
+      expect with_headroom(banner, headroom) == banner_at(y)
     }
   })
 }
 
 test "a headroom that isn't a whole number up to 8,192 is refused, and the connection carries on" {
   with_server(() => {
-    upload_busy_ground([standing_ann()])
+    upload_busy_ground([standing_ann])
     for headroom in ["-1", "8193", "12.5", "50.0", "5e1", `"50"`] {
       expect refusal("a", open("beach", "s", banner, [("headroom", headroom)])) == "bad_request"
     }
@@ -713,37 +629,37 @@ test "a headroom that isn't a whole number up to 8,192 is refused, and the conne
 
 test "headroom is measured to the highest required subject" {
   with_server(() => {
-    upload_busy_ground([standing_ann(), subject("bob", rect(80, 26, 16, 20))])
-    expect cropping(banner, "0") == banner_at(26)
-    expect cropping(banner, "50") == banner_at(22)
+    upload_busy_ground([standing_ann, subject("bob", rect(80, 26, 16, 20))])
+    expect with_headroom(banner, "0") == banner_at(26)
+    expect with_headroom(banner, "50") == banner_at(22)
 
-    upload_busy_ground([standing_ann(), optional_subject("bob", rect(80, 26, 16, 20))])
-    expect cropping(banner, "50") == banner_at(26)
+    upload_busy_ground([standing_ann, optional_subject("bob", rect(80, 26, 16, 20))])
+    expect with_headroom(banner, "50") == banner_at(26)
   })
 }
 
 test "headroom matters more than an optional subject" {
   with_server(() => {
-    upload_busy_ground([standing_ann(), optional_subject("cat", rect(90, 60, 10, 8))])
-    expect cropping(banner, "0") == banner_at(30)
-    expect cropping(banner, "25") == banner_at(28)
-    expect cropping(banner, "50") == banner_at(26, `["cat"]`)
+    upload_busy_ground([standing_ann, optional_subject("cat", rect(90, 60, 10, 8))])
+    expect with_headroom(banner, "0") == banner_at(30)
+    expect with_headroom(banner, "25") == banner_at(28)
+    expect with_headroom(banner, "50") == banner_at(26, `["cat"]`)
   })
 }
 
 test "a moved crop may keep an optional subject that was lost" {
   with_server(() => {
     cat = optional_subject("cat", rect(90, 60, 10, 8))
-    upload_busy_ground([standing_ann(), cat, optional_subject("gull", rect(90, 23, 4, 4))])
-    expect cropping(banner, "0") == banner_at(30, `["gull"]`)
-    expect cropping(banner, "50") == banner_at(26, `["cat","gull"]`)
-    expect cropping(banner, "100") == banner_at(22, `["cat"]`)
+    upload_busy_ground([standing_ann, cat, optional_subject("gull", rect(90, 23, 4, 4))])
+    expect with_headroom(banner, "0") == banner_at(30, `["gull"]`)
+    expect with_headroom(banner, "50") == banner_at(26, `["cat","gull"]`)
+    expect with_headroom(banner, "100") == banner_at(22, `["cat"]`)
   })
 }
 
 test "the caption finds a quiet place in the moved crop" {
   with_server(() => {
-    upload_busy_ground([standing_ann()])
+    upload_busy_ground([standing_ann])
     notice = json.parse(answer(banner, [("headroom", "100"), ("caption", extent(600, 120))]))
     expect notice.at("crop").json() == rect(0, 22, 120, 40)
 
@@ -757,18 +673,18 @@ test "the caption finds a quiet place in the moved crop" {
 test "a crop stays where it is if it has no required subject, or has the room already" {
   with_server(() => {
     upload_busy_ground([])
-    expect cropping(banner, "100") == banner_at(40)
+    expect with_headroom(banner, "100") == banner_at(40)
     upload_busy_ground([optional_subject("ann", rect(20, 30, 16, 20))])
-    expect cropping(banner, "100") == banner_at(29)
-    upload_busy_ground([standing_ann()])
-    expect cropping(square, "100") == "\"crop\":{rect(0, 0, 80, 80)},\"lost\":[]}"
+    expect with_headroom(banner, "100") == banner_at(29)
+    upload_busy_ground([standing_ann])
+    expect with_headroom(square, "100") == cropping(rect(0, 0, 80, 80))
   })
 }
 
 test "headroom doesn't change a call that's impossible or padded" {
   with_server(() => {
-    upload_busy_ground(pair())
-    expect answer(story, [("headroom", "900")]).ends_with(cut + "}")
+    upload_busy_ground(pair)
+    expect answer(story, [("headroom", "900")]).ends_with(would_be_cut + "}")
     expect answer(story, [("headroom", "900"), ("pad", "40")])
       .ends_with(padding(rect(20, -16, 63, 112), 29))
   })
@@ -776,7 +692,7 @@ test "headroom doesn't change a call that's impossible or padded" {
 
 test "a successor keeps its predecessor's headroom" {
   with_server(() => {
-    upload_busy_ground([standing_ann()])
+    upload_busy_ground([standing_ann])
     expect send("a", [
       open("beach", "s", banner, [("headroom", "50")]),
       move("beach", "ann", rect(20, 24, 16, 20)),
@@ -793,23 +709,24 @@ test "a successor keeps its predecessor's headroom" {
 test "a crop stops short of its headroom at the picture's top, or at a required subject's feet" {
   with_server(() => {
     upload_busy_ground([subject("ann", rect(20, 6, 16, 34))])
-    expect cropping(banner, "0") == banner_at(3)
-    expect cropping(banner, "100") == banner_at(0)
-    upload_busy_ground([standing_ann()])
-    expect cropping(banner, "8192") == banner_at(10)
+    expect with_headroom(banner, "0") == banner_at(3)
+    expect with_headroom(banner, "100") == banner_at(0)
+    upload_busy_ground([standing_ann])
+    expect with_headroom(banner, "8192") == banner_at(10)
   })
 }
 
 test "a crop stops short before a button covers a subject, or the caption has no room" {
   with_server(() => {
-    upload_busy_ground([standing_ann()])
-    expect cropping(banner, "200", [("buttons", list([rect(0, 400, 1500, 100)]))]) == banner_at(18)
+    upload_busy_ground([standing_ann])
+    expect with_headroom(banner, "200", [("buttons", list([rect(0, 400, 1500, 100)]))])
+      == banner_at(18)
 
     // The caption fits below Ann from row 22 down, and above her from row 18 up.
     caption = extent(1500, 150)
-    expect cropping(banner, "125", [("caption", caption)])
+    expect with_headroom(banner, "125", [("caption", caption)])
       == "\"crop\":{rect(0, 22, 120, 40)},\"caption\":{rect(0, 350, 1500, 150)},\"lost\":[]}"
-    expect cropping(banner, "150", [("caption", caption)])
+    expect with_headroom(banner, "150", [("caption", caption)])
       == "\"crop\":{rect(0, 18, 120, 40)},\"caption\":{rect(0, 0, 1500, 150)},\"lost\":[]}"
   })
 }
@@ -819,9 +736,9 @@ test "a crop passes a button that's in the way only if its headroom takes it tha
     // The button covers Ann in the crops at rows 13 to 17.
     upload_busy_ground([subject("ann", rect(20, 30, 16, 4))])
     buttons = list([rect(0, 200, 1500, 25)])
-    expect cropping(banner, "0", [("buttons", buttons)]) == banner_at(21)
-    expect cropping(banner, "212", [("buttons", buttons)]) == banner_at(18)
-    expect cropping(banner, "213", [("buttons", buttons)]) == banner_at(12)
+    expect with_headroom(banner, "0", [("buttons", buttons)]) == banner_at(21)
+    expect with_headroom(banner, "212", [("buttons", buttons)]) == banner_at(18)
+    expect with_headroom(banner, "213", [("buttons", buttons)]) == banner_at(12)
   })
 }
 
@@ -829,7 +746,7 @@ test "a crop passes a button that's in the way only if its headroom takes it tha
 fn crop_x(frame: Str, width: Int, height: Int, lost: Str) -> Int {
   line = answer(frame)
   x = json.parse(line).at("crop").at("x").int()
-  expect line.ends_with("\"crop\":{rect(x, 0, width, height)},\"lost\":{lost}}")
+  expect line.ends_with(cropping(rect(x, 0, width, height), lost))
   x
 }
 
@@ -839,7 +756,7 @@ test "a friend in stripes is left cleanly out, though half of him would add deta
     optional_subject("bob", rect(650, 300, 200, 400)),
   ]
   with_server(() => {
-    upload_painted(1200, 800, friends, (x, y) => match (x, y) {
+    upload_beach(friends, 1200, 800, (x, y) => match (x, y) {
       (300..=499, 300..=699) => 120
       (650..=849, 300..=699) if y / 4 % 2 == 1 => 200
       else => 100
@@ -848,7 +765,7 @@ test "a friend in stripes is left cleanly out, though half of him would add deta
     expect 50 <= crop_x(story, 450, 800, `["bob"]`) <= 200
 
     // With no detail to decide, Ann is right in the middle.
-    upload_painted(1200, 800, friends, (_, _) => 100)
+    upload_beach(friends, 1200, 800)
     expect crop_x(story, 450, 800, `["bob"]`) == 175
   })
 }
@@ -856,7 +773,7 @@ test "a friend in stripes is left cleanly out, though half of him would add deta
 test "a friend who's as busy as the required subject is left cleanly out" {
   friends = [subject("ann", rect(53, 55, 19, 25)), optional_subject("bob", rect(95, 36, 23, 44))]
   with_server(() => {
-    upload_painted(120, 80, friends, (x, y) => match (x, y) {
+    upload_beach(friends, 120, 80, (x, y) => match (x, y) {
       (53..=71, 55..=79) | (95..=117, 36..=79) if (x + y) % 2 == 1 => 200
       else => 100
     })
@@ -870,9 +787,9 @@ test "of two lost subjects that can't both be spared, the one listed first is" {
   bob = optional_subject("bob", rect(80, 30, 20, 30))
   cat = optional_subject("cat", rect(20, 30, 20, 30))
   with_server(() => {
-    upload_painted(120, 80, [ann, bob, cat], (_, _) => 100)
+    upload_beach([ann, bob, cat])
     expect 25 <= crop_x(story, 45, 80, `["bob","cat"]`) <= 35
-    upload_painted(120, 80, [ann, cat, bob], (_, _) => 100)
+    upload_beach([ann, cat, bob])
     expect 40 <= crop_x(story, 45, 80, `["cat","bob"]`) <= 50
   })
 }
@@ -880,15 +797,15 @@ test "of two lost subjects that can't both be spared, the one listed first is" {
 test "a subject that every crop slices doesn't move the crop" {
   friends = [subject("ann", rect(50, 30, 20, 30)), optional_subject("bob", rect(65, 30, 40, 30))]
   with_server(() => {
-    upload_painted(120, 80, friends, (_, _) => 100)
+    upload_beach(friends)
     expect crop_x(story, 45, 80, `["bob"]`) == 37
   })
 }
 
 test "headroom comes afterward, even if its move slices an optional subject" {
-  friends = [standing_ann(), optional_subject("cat", rect(90, 60, 10, 8))]
+  friends = [standing_ann, optional_subject("cat", rect(90, 60, 10, 8))]
   with_server(() => {
-    upload_painted(120, 80, friends, (_, _) => 100)
-    expect cropping(banner, "50") == banner_at(26, `["cat"]`)
+    upload_beach(friends)
+    expect with_headroom(banner, "50") == banner_at(26, `["cat"]`)
   })
 }

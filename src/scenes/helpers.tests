@@ -1,0 +1,133 @@
+// What the scenes in this folder share. A scene runs the real server on a simulated network and
+// clock, and test/wire.stet writes its requests.
+import json
+import net
+import server/scenarios { write_bytes }
+import /test/wire { extent, forget, object, open, rect, subject, upload_line }
+import ../main
+
+pub fn with_server(scene: fn()) {
+  scenarios.run(main.main, settings: ["--listen", "127.0.0.1:8090"], scene)
+}
+
+// Sends the requests at once on the named connection, and returns the lines that come back.
+pub fn send(connection: Str, requests: [Str]) -> List<Text> {
+  lines_in(write_bytes(connection, requests.join(""), 1s).bytes())
+}
+
+// Sends the text on a new connection, and reads nothing yet.
+pub fn connect(text: Str) -> net.Conn {
+  socket = net.connect("127.0.0.1", scenarios.port)
+  socket.add(text)
+  socket
+}
+
+// Returns the lines that come before the server closes the connection. A reset is a failure.
+pub fn read_to_end(socket: net.Conn) -> List<Text> {
+  var bytes = List<u8>()
+  while socket.next() is some(more) { bytes.extend(more) }
+
+  lines_in(bytes)
+}
+
+// Sends the text on a new connection, closes the sending side, and returns all that comes back.
+pub fn send_and_close(text: Str) -> List<Text> {
+  socket = connect(text)
+  Net.shutdown(socket)
+  read_to_end(socket)
+}
+
+pub fn lines_in(output: [u8]) -> List<Text> {
+  expect output.is_empty() or output.ends_with("\n")
+  expect not output.has('\r')
+  output.utf8_lossy().lines().map(line => copy line)
+}
+
+pub fn type_of(line: Str) -> Text { json.parse(line).at("type").text() }
+
+// Returns the reason that a request is refused for.
+pub fn refusal(connection: Str, request: Str) -> Text {
+  [reply] = send(connection, [request]) else panic("a request gets one reply")
+  reason_in(reply, "refused")
+}
+
+// Returns the reason in a notice that has to be `impossible`.
+pub fn hindrance(notice: Str) -> Text { reason_in(notice, "impossible") }
+
+fn reason_in(line: Str, kind: Str) -> Text {
+  expect type_of(line) == kind
+  json.parse(line).at("reason").text()
+}
+
+// Uploads the beach on connection "a", in place of any earlier one. `paint` gives the cell at each
+// x and y.
+pub fn upload_beach(
+  subjects: [Text],
+  width: Int = 120,
+  height: Int = 80,
+  paint: fn(Int, Int) -> u8 = flat,
+) {
+  line = upload_line("beach", subjects, extent(width, height))
+  grid = List.filled_by(width * height, at => paint(at % width, at / width))
+  _ = send("a", [forget("beach")])
+  expect lines_in(write_bytes("a", concat([line, grid]), 1s).bytes()) == [uploaded("beach")]
+}
+
+pub fn flat(_x: Int, _y: Int) -> u8 { 100 }
+
+// Two subjects on that beach who are too far apart for any crop of a story.
+pub const pair: List<Text> = [
+  subject("ann", rect(20, 30, 16, 30)),
+  subject("bob", rect(67, 30, 16, 30)),
+]
+
+// Opens a call on that beach, with the label "s", and returns the notice that ends it.
+pub fn answer(frame: Str, extras: [(Str, Str)] = []) -> Text {
+  [_, notice] = send("a", [open("beach", "s", frame, extras)]) else panic("a reply and a notice")
+  notice
+}
+
+// The rest are lines, or the ends of lines, that the server is expected to send.
+
+// Writes JSON with single quotes, which are easier to read in a string.
+pub fn message(kind: Str, members: Str) -> Text {
+  "\{'type':'{kind}',{members}}".replace("'", "\"")
+}
+
+pub fn uploaded(picture: Str) -> Text { message("uploaded", "'picture':'{picture}','revision':1") }
+
+pub fn opened(call: Int, label: Str) -> Text {
+  message("opened", "'call':{call},'label':'{label}'")
+}
+
+pub fn moved(picture: Str, revision: Int) -> Text {
+  message("moved", "'picture':'{picture}','revision':{revision}")
+}
+
+pub fn refused(reason: Str, why: Str) -> Text {
+  object([("type", `"refused"`), ("reason", json.quote(reason)), ("message", json.quote(why))])
+}
+
+// This is for a call that has no caption.
+pub fn done(call: Int, label: Str, revision: Int, crop: Str, lost: Str = "[]") -> Text {
+  names = "'call':{call},'label':'{label}','revision':{revision}"
+  message("done", "{names},'crop':{crop},'lost':{lost}")
+}
+
+pub fn bye(reason: Str) -> Text { message("bye", "'reason':'{reason}'") }
+
+// The end of a `done` notice that has no caption.
+pub fn cropping(crop: Str, lost: Str = "[]") -> Text { "\"crop\":{crop},\"lost\":{lost}}" }
+
+// The end of a `padded` notice that has no caption.
+pub fn padding(view: Str, bars: Int, lost: Str = "[]") -> Text {
+  "\"view\":{view},\"lost\":{lost},\"bars\":{bars}}"
+}
+
+// The end of an `impossible` notice, up to its `needs` or its closing brace.
+pub const would_be_cut = `"reason":"subjects_would_be_cut","message":"no crop with those proportions holds all the required subjects"`
+
+// A connection's first call, for the whole of a beach of 12 by 8, and the lines that it gets.
+pub const open_wide = open("beach", "wide", extent(12, 8))
+pub const opened_wide = opened(1, "wide")
+pub const done_wide = done(1, "wide", 1, rect(0, 0, 12, 8))
