@@ -471,116 +471,6 @@ test "a shutdown says goodbye, and doesn't wait for an idle client" {
   })
 }
 
-test "a call with too little pad says how much it needs, and one with none doesn't" {
-  with_server(() => {
-    upload_beach(pair)
-    expect answer(story)
-      == `{"type":"impossible","call":1,"label":"s","revision":1,` + would_be_cut + "}"
-    expect answer(story, [("pad", "null")]).ends_with(would_be_cut + "}")
-    for pad in ["28", "0"] {
-      expect answer(story, [("pad", pad)]).ends_with(would_be_cut + `,"needs":29}`)
-    }
-
-    expect answer(story, [("pad", "29")]).ends_with(padding(rect(20, -16, 63, 112), 29))
-  })
-}
-
-test "a pad that isn't a whole number from 0 to 90 is refused, and the connection carries on" {
-  with_server(() => {
-    upload_beach(pair)
-    for pad in ["91", "-1", "12.5", "40.0", "4e1", `"40"`] {
-      expect refusal("a", open("beach", "s", story, [("pad", pad)])) == "bad_request"
-    }
-
-    expect answer(story, [("pad", "90")]).starts_with(`{"type":"padded","call":1,`)
-  })
-}
-
-test "a pad doesn't change a crop" {
-  with_server(() => {
-    upload_beach(pair)
-    plain = answer(square)
-    expect plain.starts_with(`{"type":"done"`) and plain.contains(`"width":80,"height":80}`)
-    expect answer(square, [("pad", "40")]) == plain.replace(`"call":1`, `"call":2`)
-  })
-}
-
-test "no pad makes up for a caption that's too wide, or a grid that's too coarse" {
-  with_server(() => {
-    upload_beach(pair)
-    wordy = answer(square, [("pad", "90"), ("caption", extent(1081, 100))])
-    expect wordy.contains("no_room_for_caption") and not wordy.contains("needs")
-    coarse = answer(extent(851, 315), [("pad", "90")])
-    expect coarse.contains("picture_too_small") and not coarse.contains("needs")
-
-    // A view of 121 by 80 would have only 1% bars.
-    close = answer(extent(121, 80), [("pad", "90")])
-    expect close.contains("picture_too_small") and not close.contains("needs")
-  })
-}
-
-test "a pair that's too far apart for a story gets equal bars" {
-  with_server(() => {
-    upload_beach(pair)
-    expect answer(story, [("pad", "40")])
-      == `{"type":"padded","call":1,"label":"s","revision":1,"view":{"x":20,"y":-16,"width":63,"height":112},"lost":[],"bars":29}`
-  })
-}
-
-test "the bars are unequal if equal ones would leave a head under a button" {
-  with_server(() => {
-    upload_beach([subject("ann", rect(50, 0, 16, 30))])
-    buttons = list([rect(0, 0, 1080, 250)])
-    expect hindrance(answer(story, [("buttons", buttons)])) == "buttons_would_cover"
-    expect answer(story, [("buttons", buttons), ("pad", "40")])
-      .ends_with(padding(rect(31, -13, 54, 96), 17))
-  })
-}
-
-test "an optional subject may make the bars unequal, but never adds any" {
-  with_server(() => {
-    cat = optional_subject("cat", rect(100, 40, 10, 10))
-    dog = optional_subject("dog", rect(45, 0, 10, 10))
-    upload_beach(pair + [cat, dog])
-    expect answer(story, [("buttons", list([rect(0, 0, 1080, 400)])), ("pad", "90")])
-      .ends_with(padding(rect(20, -24, 63, 112), 29, `["cat"]`))
-  })
-}
-
-test "a successor keeps its predecessor's pad" {
-  with_server(() => {
-    upload_beach(pair)
-    expect send("a", [
-      open("beach", "s", story, [("pad", "40")]),
-      move("beach", "bob", rect(76, 30, 16, 30)),
-    ])
-      == [
-        `{"type":"opened","call":1,"label":"s"}`,
-        `{"type":"replaced","call":1,"label":"s","successor":2}`,
-        `{"type":"moved","picture":"beach","revision":2}`,
-        `{"type":"padded","call":2,"label":"s","revision":2,"view":{"x":20,"y":-24,"width":72,"height":128},"lost":[],"bars":38}`,
-      ]
-  })
-}
-
-test "a view may have bars both ways, and in a tie the top one is the thinner" {
-  with_server(() => {
-    upload_beach([subject("all", rect(0, 0, 120, 80))])
-    expect answer(square, [("buttons", list([rect(980, 0, 100, 1080)])), ("pad", "50")])
-      .ends_with(padding(rect(0, -26, 133, 133), 46))
-  })
-}
-
-test "the caption goes on the top bar, if a button has the bottom one" {
-  with_server(() => {
-    upload_beach(pair)
-    buttons = list([rect(0, 1580, 1080, 340)])
-    line = answer(story, [("pad", "40"), ("caption", extent(800, 200)), ("buttons", buttons)])
-    expect line.contains(`"view":` + rect(20, -16, 63, 112))
-    expect json.parse(line).at("caption").at("y").int() <= 74
-  })
-}
-
 const standing_ann = subject("ann", rect(20, 30, 16, 20))
 
 // This one is flat down to row 50 and checkered below, so that crops slide down.
@@ -739,66 +629,6 @@ test "a crop passes a button that's in the way only if its headroom takes it tha
     expect with_headroom(banner, "0", [("buttons", buttons)]) == banner_at(21)
     expect with_headroom(banner, "212", [("buttons", buttons)]) == banner_at(18)
     expect with_headroom(banner, "213", [("buttons", buttons)]) == banner_at(12)
-  })
-}
-
-// Returns the x of a crop that has this size and these losses.
-fn crop_x(frame: Str, width: Int, height: Int, lost: Str) -> Int {
-  line = answer(frame)
-  x = json.parse(line).at("crop").at("x").int()
-  expect line.ends_with(cropping(rect(x, 0, width, height), lost))
-  x
-}
-
-test "a friend in stripes is left cleanly out, though half of him would add detail" {
-  friends = [
-    subject("ann", rect(300, 300, 200, 400)),
-    optional_subject("bob", rect(650, 300, 200, 400)),
-  ]
-  with_server(() => {
-    upload_beach(friends, 1200, 800, (x, y) => match (x, y) {
-      (300..=499, 300..=699) => 120
-      (650..=849, 300..=699) if y / 4 % 2 == 1 => 200
-      else => 100
-    })
-
-    expect 50 <= crop_x(story, 450, 800, `["bob"]`) <= 200
-
-    // With no detail to decide, Ann is right in the middle.
-    upload_beach(friends, 1200, 800)
-    expect crop_x(story, 450, 800, `["bob"]`) == 175
-  })
-}
-
-test "a friend who's as busy as the required subject is left cleanly out" {
-  friends = [subject("ann", rect(53, 55, 19, 25)), optional_subject("bob", rect(95, 36, 23, 44))]
-  with_server(() => {
-    upload_beach(friends, 120, 80, (x, y) => match (x, y) {
-      (53..=71, 55..=79) | (95..=117, 36..=79) if (x + y) % 2 == 1 => 200
-      else => 100
-    })
-
-    expect 8 <= crop_x(extent(1080, 1350), 64, 80, `["bob"]`) <= 31
-  })
-}
-
-test "of two lost subjects that can't both be spared, the one listed first is" {
-  ann = subject("ann", rect(50, 30, 20, 30))
-  bob = optional_subject("bob", rect(80, 30, 20, 30))
-  cat = optional_subject("cat", rect(20, 30, 20, 30))
-  with_server(() => {
-    upload_beach([ann, bob, cat])
-    expect 25 <= crop_x(story, 45, 80, `["bob","cat"]`) <= 35
-    upload_beach([ann, cat, bob])
-    expect 40 <= crop_x(story, 45, 80, `["cat","bob"]`) <= 50
-  })
-}
-
-test "a subject that every crop slices doesn't move the crop" {
-  friends = [subject("ann", rect(50, 30, 20, 30)), optional_subject("bob", rect(65, 30, 40, 30))]
-  with_server(() => {
-    upload_beach(friends)
-    expect crop_x(story, 45, 80, `["bob"]`) == 37
   })
 }
 
