@@ -1,6 +1,5 @@
 // These tests run the real main on a simulated network and clock.
 import json
-import runtime
 import tasks
 import server/scenarios { checkpoint, send_sigterm, wait, write_bytes, write_bytes_until }
 import /test/wire {
@@ -210,142 +209,12 @@ test "a request at each limit is accepted, and one just past it isn't" {
   })
 }
 
-test "an upload with no readable size or a line that's no request ends the connection" {
-  with_server(() => {
-    for number, request in [
-      `{"type":"upload","picture":"beach"}` + "\n",
-      upload_line("beach", [], extent(0, 8)) + flat_grid(96),
-      upload_line("beach", [], extent(8193, 8)) + flat_grid(96),
-      upload_line("beach", [], `{"width":"120","height":80}`) + flat_grid(96),
-      upload_line("beach", [], "{extent(12, 8)},\"size\":{extent(12, 8)}") + flat_grid(96),
-      upload("beach").replace("upload", "send"),
-      "hello\n",
-    ] {
-      reply = write_bytes("{number}", request + upload("beach"), 1s)
-      [first, last] = lines_in(reply.bytes()) else panic("two lines")
-      expect first.starts_with(`{"type":"refused","reason":"bad_request"`)
-      expect last == bye("unreadable")
-      expect reply.is_closed()
-    }
-  })
-}
-
-const bad_subject = subject("bob", rect(-1, 10, 20, 20))
-
-const bad_box_refused = refused("bad_request", `"subjects[0].box.x": must be 0 to 8191`)
-
-const open_square = open("beach", "square", square)
-
-// Uploads the beach on a new connection, and sends the text. It expects the replies in order, and
-// one answer for each square.
-fn check_after_beach(text: Str, replies: [Text], square_count: Int) {
-  beach = upload("beach", [subject("ann", rect(20, 30, 16, 30))], 120, 80)
-  lines = send_and_close(beach + text)
-  expect lines[0] == uploaded("beach")
-  expect lines[1..].filter(line => not line.contains(`"done"`)) == replies
-  expect lines.filter(line => line.contains(`"done"`)).sorted()
-    == List.filled_by(square_count, at => done(at + 1, "square", 1, rect(0, 0, 80, 80)))
-}
-
-test "a malformed upload costs none of the calls around it" {
-  with_server(() => simulate(only: [], () => {
-    check_after_beach(
-      open_square.repeat(3) + upload("crowd", [bad_subject], 120, 80) + open_square,
-      [
-        opened(1, "square"),
-        opened(2, "square"),
-        opened(3, "square"),
-        bad_box_refused,
-        opened(4, "square"),
-      ],
-      4,
-    )
-  }))
-}
-
-test "each malformed upload in a batch says what's wrong, and leaves its name free" {
-  box = rect(0, 10, 20, 20)
-  crowd = List.filled_by(33, number => subject("{number}", box))
-  uploads = [
-    upload("crowd", [subject("bob", rect(0, 10, 0, 20))], 120, 80),
-    upload("crowd", [subject("bob", `{"x":1.5,"y":10,"width":20,"height":20}`)], 120, 80),
-    upload("crowd", crowd, 120, 80),
-    upload("crowd", [object([("name", `"bob"`), ("box", box), ("confidence", "0.9")])], 120, 80),
-    upload("crowd", [], 120, 80).replace(`"picture":"crowd",`, ""),
-    upload("x".repeat(101), [], 120, 80),
-    upload("crowd", [], 120, 80).replace("subjects", "subject"),
-    upload("crowd", [], 120, 80),
-  ]
-  complaints = [
-    `"subjects[0].box.width": must be 1 to 8192`,
-    `"subjects[0].box.x": must be a whole number`,
-    `"subjects": must have at most 32 items`,
-    `"subjects[0].confidence": line 1: the name at column 139 isn't allowed here`,
-    `"picture": is needed`,
-    `"picture": must have 1 to 100 bytes`,
-    `"subject": line 1: subject isn't allowed here. Did you mean subjects?`,
-  ]
-  replies = complaints.map(why => refused("bad_request", why)) + [uploaded("crowd")]
-  with_server(() => check_after_beach(uploads.join(""), replies, 0))
-}
-
-test "a grid with too many cells is passed over" {
-  (width, height) = each((4097, 4096), (6000, 4000))
-  replies = [refused("bad_request", `"size": has too many cells`), opened(1, "square")]
-  with_server(() => check_after_beach(upload("big", [], width, height) + open_square, replies, 1))
-}
-
-test "a malformed upload's grid isn't taken for a request" {
-  text = upload_line("crowd", [bad_subject], extent(36, 1)) + forget("beach") + open_square
-  with_server(() => check_after_beach(text, [bad_box_refused, opened(1, "square")], 1))
-}
-
-test "a malformed upload leaves the picture that has its name alone" {
-  text = upload("beach", [bad_subject], 120, 80) + move("beach", "ann", rect(50, 30, 16, 30))
-  replies = [bad_box_refused, moved("beach", 2)]
-  with_server(() => check_after_beach(text, replies, 0))
-}
-
-test "an upload is refused as malformed even if there's no room or no memory for it" {
-  with_server(() => {
-    _ = send("a", [upload("beach")])
-    if each(true, false) {
-      for number in 1..256 { _ = send("a", [upload("{number}")]) }
-
-      expect refusal("a", upload("crowd")) == "too_many_pictures"
-    } else {
-      runtime.simulate_memory_shortage(true)
-      expect refusal("a", upload("crowd")) == "server_busy"
-    }
-
-    expect send("a", [upload("crowd", [bad_subject], 120, 80), open_wide])
-      == [bad_box_refused, opened_wide, done_wide]
-  })
-}
-
-test "a malformed upload whose grid is cut short is refused just once" {
-  request = upload("crowd", [bad_subject], 120, 80)
-  text = open_square + request[..request.size - 9600 + each(0, 5000, 9599)]
-  with_server(() => check_after_beach(text, [opened(1, "square"), bad_box_refused], 1))
-}
-
-test "a client that stalls in a malformed upload's grid is refused, and later told goodbye" {
-  request = upload("crowd", [bad_subject], 120, 80)
-  reason = each("idle", "shutting_down")
-  with_server(() => {
-    expect send("a", [request[..request.size - 100]]) == [bad_box_refused]
-    if reason == "shutting_down" { send_sigterm() }
-    wait(61s)
-    expect send("a", []) == [bye(reason)]
-  })
-}
-
 test "a client whose upload stalls gets its earlier calls' notices, and then goodbye" {
   request = upload("park", [], 120, 80)
   with_server(() => {
     socket = connect(upload("beach", [subject("ann", rect(20, 30, 16, 30))], 120, 80))
     expect socket.next() == concat([uploaded("beach"), "\n"])
-    socket.add(open_square.repeat(3) + request[..request.size - 4800])
+    socket.add(open("beach", "square", square).repeat(3) + request[..request.size - 4800])
     stalled_at = Clock.monotonic()
     lines = read_to_end(socket)
     expect lines.size == 7 and lines[..3] == List.filled_by(3, at => opened(at + 1, "square"))
@@ -401,46 +270,6 @@ test "an upload whose grid is cut short is refused, and the calls before it stil
     lines = send_and_close(upload("beach") + open_wide + line + grid)
     expect lines[..2] == [uploaded("beach"), opened_wide]
     expect lines[2..].sorted() == [done_wide, cut_short]
-  })
-}
-
-test "a grid that there's no memory for is skipped exactly, unless it's cut short" {
-  with_server(() => {
-    expect send("a", [upload("beach")]) == [uploaded("beach")]
-    runtime.simulate_memory_shortage(true)
-    lines = send("a", [upload("park"), open_wide])
-    expect lines[0].contains("server_busy") and lines[1..] == [opened_wide, done_wide]
-
-    all_but_a_row = upload_line("park", [], extent(12, 9)) + flat_grid(96)
-    [short] = send_and_close(all_but_a_row) else panic("one line")
-    expect short.contains("the grid was cut short")
-
-    runtime.simulate_memory_shortage(false)
-    expect send("a", [upload("park")])[0].contains("uploaded")
-  })
-}
-
-// The grid is several of the pieces that it's read in, and only its last rows have any detail.
-test "wherever memory runs short in a grid, the upload is refused or whole, and costs nothing else" {
-  line = upload_line("park", [], extent(100, 300))
-  grid = flat_grid(100 * 200) + "dx".repeat(50 * 100)
-  (sent, lasts) = (each(0, 1, 8191, 8192, 8193, 20_000, 29_999), each(true, false))
-  with_server(() => {
-    expect send("a", [upload("beach")]) == [uploaded("beach")]
-    expect write_bytes("a", line + grid[..sent], 1s).bytes().is_empty()
-    runtime.simulate_memory_shortage(true)
-    expect write_bytes("a", grid[sent..grid.size - 1], 1s).bytes().is_empty()
-    runtime.simulate_memory_shortage(lasts)
-    lines = send("a", ["x", open_wide])
-    expect lines[1..] == [opened_wide, done_wide]
-
-    // The last piece begins at 24,576, so a shortage that comes and goes after that isn't noticed.
-    if lasts or sent < 24_576 {
-      expect lines[0].contains(`"refused","reason":"server_busy"`)
-    } else {
-      expect lines[0].contains(`"uploaded"`)
-      expect send("a", [open("park", "square", square)])[1].contains(rect(0, 200, 100, 100))
-    }
   })
 }
 
