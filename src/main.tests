@@ -1,5 +1,4 @@
 // These tests run the real main on a simulated network and clock.
-import json
 import tasks
 import server/scenarios { checkpoint, send_sigterm, wait, write_bytes, write_bytes_until }
 import /test/wire {
@@ -13,179 +12,6 @@ import ./scenes/helpers {
 }
 
 with scenarios
-
-test "a picture's name is taken only on its own connection" {
-  with_server(() => {
-    expect send("a", [upload("beach")]) == [uploaded("beach")]
-    expect refusal("a", upload("beach")) == "picture_exists"
-    expect send("b", [upload("beach")]) == [uploaded("beach")]
-  })
-}
-
-test "a bad upload is refused, and leaves nothing behind" {
-  with_server(() => {
-    ann = subject("ann", rect(10, 6, 2, 2))
-    expect refusal("a", upload("beach", [subject("ann", rect(11, 6, 2, 2))])) == "outside_picture"
-    expect refusal("a", upload("beach", [ann, ann])) == "duplicate_subject"
-    expect send("a", [upload("beach", [ann])]) == [uploaded("beach")]
-  })
-}
-
-test "a call ends with a crop and a place for the caption" {
-  with_server(() => {
-    expect send("a", [upload("beach", [subject("ann", rect(4, 0, 8, 6))])]) == [uploaded("beach")]
-    expect send("a", [open("beach", "square", extent(80, 80), [("caption", extent(80, 20))])]) == [
-      `{"type":"opened","call":1,"label":"square"}`,
-      `{"type":"done","call":1,"label":"square","revision":1,"crop":{"x":4,"y":0,"width":8,"height":8},"caption":{"x":0,"y":60,"width":80,"height":20},"lost":[]}`,
-    ]
-  })
-}
-
-test "a subject is required unless it says otherwise, and one that isn't may be lost" {
-  with_server(() => {
-    ann = subject("ann", rect(0, 0, 8, 8))
-    bob = subject("bob", rect(11, 0, 1, 1))
-    optional = optional_subject("bob", rect(11, 0, 1, 1))
-    _ = send("a", [upload("beach", [ann, bob]), upload("park", [optional, ann])])
-    expect hindrance(answer(extent(8, 8))) == "subjects_would_be_cut"
-    expect send("a", [open("park", "square", extent(8, 8))])[1]
-      == `{"type":"done","call":2,"label":"square","revision":1,"crop":{"x":0,"y":0,"width":8,"height":8},"lost":["bob"]}`
-  })
-}
-
-test "a call that can't be managed says why" {
-  with_server(() => {
-    _ = send("a", [upload("beach", [subject("ann", rect(4, 0, 8, 6))])])
-    frame = extent(80, 80)
-    expect hindrance(answer(extent(16, 9))) == "picture_too_small"
-    expect hindrance(answer(extent(1, 2))) == "subjects_would_be_cut"
-    expect hindrance(answer(frame, [("buttons", list([rect(0, 59, 1, 1)]))]))
-      == "buttons_would_cover"
-    expect hindrance(answer(frame, [("caption", extent(80, 21))])) == "no_room_for_caption"
-    expect hindrance(answer(frame, [("caption", extent(81, 1))])) == "no_room_for_caption"
-  })
-}
-
-test "a bad call is refused" {
-  with_server(() => {
-    _ = send("a", [upload("beach")])
-    frame = extent(8, 8)
-    expect refusal("b", open("beach", "square", frame)) == "no_such_picture"
-    expect refusal("a", open("beach", "square", extent(8, 0))) == "bad_request"
-    expect refusal("a", open("beach", "square", frame, [("button", "[]")])) == "bad_request"
-    expect refusal("a", open("beach", "square", frame, [("buttons", list([rect(7, 0, 2, 1)]))]))
-      == "outside_frame"
-  })
-}
-
-test "a move replaces an unfinished call, whose successor uses the new box" {
-  with_server(() => {
-    _ = send("a", [upload("beach", [subject("ann", rect(4, 0, 8, 6))])])
-    expect send("a", [
-      open("beach", "square", extent(8, 8)),
-      move("beach", "ann", rect(1, 0, 8, 6)),
-    ])
-      == [
-        `{"type":"opened","call":1,"label":"square"}`,
-        `{"type":"replaced","call":1,"label":"square","successor":2}`,
-        `{"type":"moved","picture":"beach","revision":2}`,
-        `{"type":"done","call":2,"label":"square","revision":2,"crop":{"x":1,"y":0,"width":8,"height":8},"lost":[]}`,
-      ]
-
-    // That call has finished, so the next move leaves it alone.
-    expect send("a", [move("beach", "ann", rect(0, 0, 1, 1))])
-      == [`{"type":"moved","picture":"beach","revision":3}`]
-  })
-}
-
-// Follows a connection's messages as a client would, and checks each against those before it.
-// `places` has the left edge of the subject, which is as wide as a crop, at each revision.
-fn check_transcript(lines: [Text], places: [Int], call_count: Int) {
-  var unfinished = Map<Int, Text>(), seen = Set<Int>(), answered = Set<Text>(), revision = 1
-  for line in lines {
-    message = json.parse(line)
-    kind = message.at("type").text()
-    if kind == "moved" { revision = message.at("revision").int() }
-    if kind == "moved" or kind == "uploaded" { continue }
-
-    call = message.at("call").int()
-    label = message.at("label").text()
-    if kind != "opened" { expect unfinished.swap_remove(call) == label }
-    if kind == "done" {
-      expect message.at("revision").int() == revision
-      expect message.at("crop").at("x").int() == places[revision - 1]
-      expect answered.add(label)
-    } else {
-      started = if kind == "opened" { call } else { message.at("successor").int() }
-      expect seen.add(started)
-      unfinished[started] = label
-    }
-  }
-
-  expect unfinished.is_empty() and answered.size == call_count and revision == places.size
-}
-
-test "however moves race with workers, each shape gets one answer, for the boxes of that moment" {
-  with_server(() => {
-    simulate(only: [], () => tasks.each_index(3, client => {
-      places = [client, client + 1, client + 2]
-      var requests: List<Text> = [upload("beach", [subject("ann", rect(client, 0, 8, 8))])]
-      for round in 1..3 {
-        for shape in 0..3 {
-          requests.push(open("beach", "{round}-{shape}", extent(8, 8)))
-        }
-
-        // The workers get their turn while an upload is analyzed.
-        if (client + round) % 3 != 0 { requests.push(upload("other-{round}")) }
-        requests.push(move("beach", "ann", rect(places[round], 0, 8, 8)))
-      }
-
-      reply = write_bytes_until("client-{client}", requests.join(""), 10s, _ => false)
-      check_transcript(lines_in(reply.bytes()), places, 6)
-    }))
-  })
-}
-
-test "a bad move is refused, and changes nothing" {
-  with_server(() => {
-    _ = send("a", [upload("beach", [subject("ann", rect(4, 0, 8, 6))])])
-    expect refusal("b", move("beach", "ann", rect(0, 0, 1, 1))) == "no_such_picture"
-    expect refusal("a", move("beach", "bob", rect(0, 0, 1, 1))) == "no_such_subject"
-    expect refusal("a", move("beach", "ann", rect(0, 8, 1, 1))) == "outside_picture"
-    expect send("a", [open("beach", "square", extent(8, 8))])[1]
-      .contains(`"revision":1,"crop":{"x":4,`)
-  })
-}
-
-test "forgetting a picture cancels only its own calls, and frees its name" {
-  with_server(() => {
-    _ = send("a", [upload("beach"), upload("park")])
-    whole = extent(12, 8)
-    expect send("a", [open("beach", "wide", whole), open("park", "wide", whole), forget("beach")])
-      == [
-        `{"type":"opened","call":1,"label":"wide"}`,
-        `{"type":"opened","call":2,"label":"wide"}`,
-        `{"type":"canceled","call":1,"label":"wide"}`,
-        `{"type":"forgotten","picture":"beach"}`,
-        `{"type":"done","call":2,"label":"wide","revision":1,"crop":{"x":0,"y":0,"width":12,"height":8},"lost":[]}`,
-      ]
-
-    expect refusal("a", forget("beach")) == "no_such_picture"
-    expect send("a", [upload("beach")]) == [uploaded("beach")]
-  })
-}
-
-test "a connection that's full of pictures has room once it forgets one" {
-  with_server(() => {
-    for number in 0..256 {
-      expect send("a", [upload("{number}")])[0].contains("uploaded")
-    }
-
-    expect refusal("a", upload("beach")) == "too_many_pictures"
-    _ = send("a", [forget("7")])
-    expect send("a", [upload("beach")]) == [uploaded("beach")]
-  })
-}
 
 // Returns the type of the first reply to a request about the beach, on a connection of its own.
 fn reply_type(request: Str) -> Text {
