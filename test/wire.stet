@@ -49,6 +49,13 @@ pub fn move(picture: Str, name: Str, box: Str) -> Text {
 
 pub fn forget(picture: Str) -> Text { request("forget", picture, []) }
 
+// Uploads a beach and opens calls on it. Each notice names 32 lost subjects, so together they're
+// far more than the network holds.
+pub fn wordy_calls(count: Int) -> Text {
+  subjects = List.filled_by(32, i => optional_subject(i.zero_pad(100), rect(0, 0, 120, 80)))
+  upload("beach", subjects, 120, 80) + open("beach", "square", square).repeat(count)
+}
+
 fn request(kind: Str, picture: Str, members: [(Str, Str)]) -> Text {
   object([("type", json.quote(kind)), ("picture", json.quote(picture))] + members) + "\n"
 }
