@@ -1,245 +1,17 @@
-// Several clients send generated requests at once, about pictures with the same names. Each checks
-// every line that it's sent against a model that knows only its own requests, so nothing that one
-// client does may show in another's messages.
-import json
+// How a connection ends when its calls are slow, or its client is.
 import net
-import random
 import tasks
 import server/scenarios
 import /test/wire {
   extent, forget, list, move, object, open, rect, subject, upload, upload_line, wordy_calls,
 }
 import ./scenes/helpers {
-  bye, connect, done, lines_in, message, moved, opened, read_to_end, refused, send, send_and_close,
-  type_of, uploaded, with_server, would_be_cut,
+  bye, connect, exchange, done, lines_in, message, moved, opened, read_to_end, refused, send,
+  send_and_close, type_of, uploaded, with_server, would_be_cut,
 }
+import ./scenes/steps { Step, Steps, check_messages, requests }
 
 with scenarios
-
-type Photo = beach | park
-
-// The left edge of a subject that's as wide as a square crop. At 5, it sticks out of the picture.
-type Place = Int where 0 <= it <= 5
-
-// A square crop has to be just where the subject is, and a tall one can't hold it. A tall view can,
-// if it's half bars.
-table Frame   | height: Int | pad: Int? {
-  square      | 8           | none
-  tall        | 16          | none
-  padded      | 16          | 50
-  underpadded | 16          | 49
-}
-
-// What can be wrong with an upload whose size can be read. Each spoils a good line by replacing
-// one part of it.
-table Flaw         | good: Str    | bad: Str {
-  negative_place   | `"x":0`      | `"x":-1`
-  far_place        | `"x":0`      | `"x":8192`
-  fractional_place | `"x":0`      | `"x":0.5`
-  huge_place       | `"x":0`      | `"x":1e999`
-  repeated_place   | `"x":0`      | `"x":0,"x":0`
-  missing_place    | `"x":0,`     | ""
-  empty_name       | `"ann"`      | `""`
-  null_name        | `"ann"`      | "null"
-  half_an_emoji    | `"ann"`      | `"\ud83d"`
-  inner_size       | `"ann"`      | `"ann","type":"open","size":{"width":3,"height":3}`
-  misspelled_field | `"subjects"` | `"subject"`
-  repeated_picture | `"picture"`  | `"picture":"beach","picture"`
-  outer_width      | `"picture"`  | `"width":3,"picture"`
-}
-
-type Side = Int where 1 <= it <= 40
-
-type Step =
-  | upload(Photo, Place)
-  | malformed(Photo, Flaw, Side, Side)
-  | open(Photo, Frame)
-  | move(Photo, Place)
-  | forget(Photo)
-
-type Steps = List<Step> where it.size <= 40
-
-fn box(place: Int) -> Text { rect(place, 0, 8, 8) }
-
-fn Step.request(self) -> Text {
-  match self {
-    :upload(photo, place) => upload(photo.name, [subject("ann", box(place))])
-    :malformed(photo, flaw, width, height) => {
-      line = object([
-        ("picture", json.quote(photo.name)),
-        ("subjects", list([subject("ann", box(0))])),
-        ("size", extent(width, height)),
-        ("type", `"upload"`),
-      ])
-
-      // The grid is made of requests, so it shows if any of it is read as one.
-      grid = forget(photo.name).repeat(width * height).first_bytes(width * height)
-      line.replace(flaw.good, flaw.bad) + "\n" + grid
-    }
-    :open(photo, frame) => {
-      size = extent(8, frame.height)
-      pad = frame.pad else return open(photo.name, frame.name, size)
-      open(photo.name, frame.name, size, [("pad", "{pad}")])
-    }
-    :move(photo, place) => move(photo.name, "ann", box(place))
-    :forget(photo) => forget(photo.name)
-  }
-}
-
-fn requests(steps: [Step]) -> Text { steps.map(step => step.request()).join("") }
-
-const missing = refused("no_such_picture", "no picture has that name")
-const outside = refused("outside_picture", "a subject's box must lie inside the picture")
-const taken = refused("picture_exists", "a picture already has that name")
-
-data Boxes { revision: Int, place: Int }
-data Waiting { photo: Photo, frame: Frame, revision: Int }
-
-// What a client knows from the lines that it has read so far.
-type Model {
-  photos: Map<Photo, Boxes> = Map(),
-  calls: Map<Int, Waiting> = Map(),
-  last_call: Int = 0,
-}
-
-// The words of a bad_request come from the JSON reader, and malformed.tests checks them.
-fn malformed(step: Step) -> Text {
-  _ = protocol.parse(step.request().cut('\n').0) catch e {
-    return refused("bad_request", e.public_message())
-  }
-
-  panic("a malformed upload was accepted")
-}
-
-// Returns the reply that's due.
-fn Model.reply(edit self, step: Step) -> Text {
-  match step {
-    :upload(photo, place) => {
-      if place == 5 { return outside }
-      if @photos.has(photo) { return taken }
-      @photos[photo] = Boxes { revision: 1, place }
-      uploaded(photo.name)
-    }
-    :malformed(_, _, _, _) => malformed(step)
-    :open(photo, frame) => {
-      revision = (@photos.get(photo) else return missing).revision
-      @last_call += 1
-      @calls[@last_call] = Waiting { photo, frame, revision }
-      opened(@last_call, frame.name)
-    }
-    :move(photo, place) => {
-      revision = (@photos.get(photo) else return missing).revision + 1
-      if place == 5 { return outside }
-      @photos[photo] = Boxes { revision, place }
-      expect @calls.all((_, call) => call.photo != photo or call.revision == revision)
-      moved(photo.name, revision)
-    }
-    :forget(photo) => {
-      if @photos.swap_remove(photo) is none { return missing }
-      expect @calls.all((_, call) => call.photo != photo)
-      message("forgotten", "'picture':'{photo.name}'")
-    }
-  }
-}
-
-// Returns the notice of this kind that may end the call. `next` is the request that's answered
-// next.
-fn Model.notice(edit self, kind: Str, id: Int, next: Step?) -> Text {
-  call = @calls.swap_remove(id) else panic("call {id} isn't unfinished")
-  boxes = @photos.get(call.photo) else panic("call {id} outlived its picture")
-  expect call.revision == boxes.revision
-  names = "'call':{id},'label':'{call.frame.name}'"
-  if kind == "canceled" and next == :forget(call.photo) { return message("canceled", "{names}") }
-
-  if kind == "replaced"
-      and next is some(:move(photo, place))
-      and photo == call.photo
-      and place < 5 {
-    @last_call += 1
-    @calls[@last_call] = Waiting { ..call, revision: call.revision + 1 }
-    return message("replaced", "{names},'successor':{@last_call}")
-  }
-
-  answer = "{names},'revision':{boxes.revision}"
-  match call.frame {
-    :square => done(id, call.frame.name, boxes.revision, box(boxes.place))
-    :tall => message("impossible", "{answer},{would_be_cut}")
-    :padded =>
-      message("padded", "{answer},'view':{rect(boxes.place, -4, 8, 16)},'lost':[],'bars':50")
-    :underpadded => message("impossible", "{answer},{would_be_cut},'needs':50")
-  }
-}
-
-// Returns the type of each message that the client was sent.
-fn run_client(steps: [Step]) -> List<Text> {
-  check_messages(steps, send_and_close(requests(steps)))
-}
-
-// Checks that these are all of the replies and notices that are due, and returns their types.
-fn check_messages(steps: [Step], lines: [Text]) -> List<Text> {
-  var model = Model {}, answered = 0
-  for line in lines {
-    kind = type_of(line)
-    if ["uploaded", "opened", "moved", "forgotten", "refused"].has(kind) {
-      expect line == model.reply(steps[answered])
-      answered += 1
-    } else {
-      expect line == model.notice(kind, json.parse(line).at("call").int(), steps.get(answered))
-    }
-  }
-
-  expect answered == steps.size and model.calls.is_empty()
-  lines.map(line => type_of(line))
-}
-
-test "each client's messages agree with a model of its own requests" (clients: [Steps; 3]) {
-  with_server(() => simulate(only: [], () => {
-    _ = tasks.map(clients, steps => run_client(steps))
-  }))
-}
-
-// Generated lists are mostly short, and so mostly refused.
-test "long sessions agree too, and reach every kind of message" {
-  var rng = random.new(1), sessions = List<List<Step>>()
-  for _ in 0..4 {
-    var steps = List<Step>()
-    for _ in 0..200 {
-      (photo, place) = (Photo.all[rng.below(2)], rng.below(6))
-      steps.push(match rng.below(11) {
-        0 => :forget(photo)
-        1..=2 => :upload(photo, place)
-        3..=4 => :move(photo, place)
-        5 => :malformed(photo, Flaw.all[rng.below(Flaw.all.size)], 1 + rng.below(40), 1 + place)
-        else => :open(photo, Frame.all[rng.below(Frame.all.size)])
-      })
-    }
-
-    sessions.push(steps)
-  }
-
-  with_server(() => simulate(only: [], () => {
-    kinds = tasks.map(sessions, steps => run_client(steps)).flat_map(each_one => each_one)
-    expect Set.of(kinds).size == 10
-  }))
-}
-
-test "no flaw in an upload costs a picture, a call or the next request" {
-  bad = Step.malformed(:beach, each(Flaw.all), each(1, 36, 37), each(1, 40))
-  with_server(() => {
-    _ = run_client([:upload(:beach, 0), :open(:beach, :square), bad, bad, :move(:beach, 1), bad])
-  })
-}
-
-test "a malformed upload is passed over exactly, wherever the network splits it" {
-  request = Step.malformed(:beach, :negative_place, 40, 2).request()
-  text = request + Step.open(:beach, :square).request()
-  with_server(() => {
-    expect exchange(requests([:upload(:beach, 0)])) == ["uploaded"]
-    for at in 0..text.size {
-      expect exchange(text[..at]) + exchange(text[at..]) == ["refused", "opened", "done"]
-    }
-  })
-}
 
 // Runs the server's listener with a limit or a handler that main doesn't offer.
 fn with_listener(
@@ -275,9 +47,6 @@ fn handle_slowly(edit connection: listener.Connection, delay: Duration) {
     )
   }
 }
-
-// Sends the text on connection "a", and returns the type of each line that comes back.
-fn exchange(text: Str) -> List<Text> { send("a", [text]).map(line => type_of(line)) }
 
 // The idle time counts from the last request, so a long wait leaves none of it.
 test "however long a call or its successor takes, it ends before its client counts as idle" {

@@ -15,6 +15,9 @@ pub fn send(connection: Str, requests: [Str]) -> List<Text> {
   lines_in(write_bytes(connection, requests.join(""), 1s).bytes())
 }
 
+// Sends the text on connection "a", and returns the type of each line that comes back.
+pub fn exchange(text: Str) -> List<Text> { send("a", [text]).map(line => type_of(line)) }
+
 // Sends the text on a new connection, and reads nothing yet.
 pub fn connect(text: Str) -> net.Conn {
   socket = net.connect("127.0.0.1", scenarios.port)

@@ -5,9 +5,10 @@ import /test/wire {
   extent, flat_grid, forget, move, object, open, rect, square, subject, upload, upload_line,
 }
 import ./helpers {
-  bye, done, done_wide, lines_in, moved, open_wide, opened, opened_wide, refusal, refused, send,
-  send_and_close, uploaded, with_server,
+  bye, done, done_wide, exchange, lines_in, moved, open_wide, opened, opened_wide, refusal, refused,
+  send, send_and_close, uploaded, with_server,
 }
+import ./steps { Flaw, Step, requests, run_client }
 
 with scenarios
 
@@ -138,5 +139,23 @@ test "a client that stalls in a malformed upload's grid is refused, and later to
     if reason == "shutting_down" { send_sigterm() }
     wait(61s)
     expect send("a", []) == [bye(reason)]
+  })
+}
+
+test "no flaw in an upload costs a picture, a call or the next request" {
+  bad = Step.malformed(:beach, each(Flaw.all), each(1, 36, 37), each(1, 40))
+  with_server(() => {
+    _ = run_client([:upload(:beach, 0), :open(:beach, :square), bad, bad, :move(:beach, 1), bad])
+  })
+}
+
+test "a malformed upload is passed over exactly, wherever the network splits it" {
+  request = Step.malformed(:beach, :negative_place, 40, 2).request()
+  text = request + Step.open(:beach, :square).request()
+  with_server(() => {
+    expect exchange(requests([:upload(:beach, 0)])) == ["uploaded"]
+    for at in 0..text.size {
+      expect exchange(text[..at]) + exchange(text[at..]) == ["refused", "opened", "done"]
+    }
   })
 }
