@@ -33,7 +33,7 @@ pub fn handle_connection(edit connection: listener.Connection) {
   }
 }
 
-fn converse(edit connection: listener.Connection) {
+pub fn converse(edit connection: listener.Connection) {
   // Wherever the client's input ends, stalls or is too slow, what it's owed is sent first.
   claim if fails :closed or fails :idle or fails :full {
     send_remaining returned _ and last is_client_waiting returned false

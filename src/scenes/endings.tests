@@ -1,10 +1,13 @@
 // How a connection ends, and that its calls get their notices first.
-import server/scenarios { checkpoint, send_sigterm, wait }
+import tasks
+import server/scenarios { checkpoint, send_sigterm, wait, write_bytes }
 import /test/wire { extent, flat_grid, forget, open, rect, square, subject, upload, upload_line }
+import ../talk
 import ./helpers {
-  bye, connect, done, done_wide, open_wide, opened, opened_wide, read_to_end, refused, send,
-  send_and_close, uploaded, with_server,
+  bye, connect, done, done_wide, exchange, lines_in, open_wide, opened, opened_wide, read_to_end,
+  refused, send, send_and_close, type_of, uploaded, with_listener, with_server, with_slow_server,
 }
+import ./steps { Step, Steps, check_messages, requests }
 
 with scenarios
 
@@ -45,6 +48,35 @@ test "a client whose upload stalls gets its earlier calls' notices, and then goo
   })
 }
 
+// The last request stops in its line or its grid, with 20 bytes or more to go. If it trickles, it
+// never pauses for a minute, but is still unfinished after ten.
+test "wherever a request stalls or is too slow, each call before it ends before the goodbye" (
+  earlier: Steps,
+  cut: u8,
+  trickles: Bool,
+  minutes_of_work: u8,
+) {
+  steps: List<Step> = earlier + [:upload(:beach, 0), :open(:beach, :square)]
+  last = Step.upload(:park, 0).request()
+  sent = 1 + Int(cut) % (last.size - 20)
+  with_slow_server(1m * Int(minutes_of_work), () => {
+    socket = connect(requests(steps) + last[..sent])
+    received = tasks.cancel_when(
+      () => read_to_end(socket),
+      () => {
+        for at in sent..if trickles { sent + 19 } else { sent } {
+          if tasks.sleep(50s) is :woke { _ = Net.write(socket, last[at..at + 1]) }
+        }
+
+        _ = tasks.sleep(forever)
+      },
+    )
+
+    expect received.last() == bye("idle")
+    _ = check_messages(steps, received[..received.size - 1])
+  })
+}
+
 test "a client may be silent for half an hour" {
   with_server(() => {
     expect send("a", [upload("beach")]) == [uploaded("beach")]
@@ -52,6 +84,28 @@ test "a client may be silent for half an hour" {
     expect send("a", []).is_empty()
     wait(2m)
     expect send("a", []) == [bye("idle")]
+  })
+}
+
+// The idle time counts from the last request, so a long wait leaves none of it.
+test "however long a call or its successor takes, it ends before its client counts as idle" {
+  delay = each(1m, 28m, 31m, 45m, 10h)
+  is_replaced = each(false, true)
+  with_slow_server(delay, () => {
+    expect exchange(requests([:upload(:beach, 0), :open(:beach, :square)]))
+      == ["uploaded", "opened"]
+    if is_replaced {
+      expect exchange(requests([:move(:beach, 1)])) == ["replaced", "moved"]
+    }
+
+    wait(delay + 1m)
+    if delay > 30m {
+      expect exchange("") == ["done", "bye"]
+    } else {
+      expect exchange("") == ["done"]
+      wait(30m)
+      expect exchange("") == ["bye"]
+    }
   })
 }
 
@@ -63,5 +117,48 @@ test "a shutdown says goodbye, and doesn't wait for an idle client" {
     expect since.exit_codes() == [0]
     expect checkpoint().at - since.at < 1000
     expect send("a", []) == [bye("shutting_down")]
+  })
+}
+
+test "a shutdown says goodbye to a client that has stalled and is waiting for a notice" {
+  last = Step.upload(:park, 0).request()
+  sent = each(10, last.size - 10)
+  with_slow_server(10m, () => {
+    expect exchange(requests([:upload(:beach, 0), :open(:beach, :square)]))
+      == ["uploaded", "opened"]
+    expect exchange(last[..sent]).is_empty()
+    wait(2m)
+    send_sigterm()
+    expect lines_in(write_bytes("a", "", 5s).bytes()) == [bye("shutting_down")]
+  })
+}
+
+test "a full server turns a newcomer away, and keeps the client that it has" {
+  with_listener(
+    1,
+    connection => talk.handle_connection(edit connection),
+    () => {
+      expect exchange(requests([:upload(:beach, 0)])) == ["uploaded"]
+      reply = write_bytes("newcomer", Step.upload(:beach, 0).request(), 10s)
+      expect lines_in(reply.bytes()) == [bye("server_full")] and reply.is_closed()
+      expect exchange(requests([:open(:beach, :square)])) == ["opened", "done"]
+    },
+  )
+}
+
+test "a slow sender that a full server drops for a newcomer gets its notices first" {
+  with_slow_server(3m, max_connections: 1, () => {
+    expect exchange(requests([:upload(:beach, 0), :open(:beach, :square)]))
+      == ["uploaded", "opened"]
+    expect exchange(upload_line("park", [], extent(12, 8))).is_empty()
+    for _ in 0..3 {
+      wait(40s)
+      expect exchange("#").is_empty()
+    }
+
+    _ = write_bytes("newcomer", Step.upload(:beach, 0).request(), 1s)
+    wait(2m)
+    [notice, last] = send("a", []) else panic("two lines")
+    expect type_of(notice) == "done" and last == bye("server_full")
   })
 }

@@ -2,12 +2,53 @@
 // clock, and test/wire.stet writes its requests.
 import json
 import net
+import tasks
+import server/listener
 import server/scenarios { write_bytes }
 import /test/wire { extent, forget, object, open, rect, subject, upload_line }
 import ../main
+import ../session
+import ../talk
+import ../workers
+import ./steps { requests }
 
 pub fn with_server(scene: fn()) {
   scenarios.run(main.main, settings: ["--listen", "127.0.0.1:8090"], scene)
+}
+
+// Runs the server's listener with a limit or a handler that main doesn't offer.
+pub fn with_listener(
+  max_connections: Int?,
+  handle: concurrent fn(edit listener.Connection) fails listener.EndReason,
+  scene: fn(),
+) {
+  scenarios.run(() => {
+    has_listened = listener.serve(
+      "127.0.0.1",
+      scenarios.port,
+      listener.Options { ..talk.options, max_connections },
+      _ => {},
+      handle,
+      talk.send_goodbye,
+    )
+    if has_listened { 0 } else { 1 }
+  }, scene)
+}
+
+// Work takes no time in a scene, so this stands in for a server that's far behind with its calls.
+pub fn with_slow_server(delay: Duration, max_connections: Int? = none, scene: fn()) {
+  with_listener(max_connections, connection => handle_slowly(edit connection, delay), scene)
+}
+
+fn handle_slowly(edit connection: listener.Connection, delay: Duration) {
+  with session.Shared = session.new() {
+    tasks.cancel_when(
+      () => talk.converse(edit connection),
+      () => {
+        if tasks.sleep(delay) is :woke { workers.run() }
+      },
+    )
+  }
 }
 
 // Sends the requests at once on the named connection, and returns the lines that come back.
