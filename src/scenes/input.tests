@@ -1,7 +1,11 @@
 // How input is split into lines and grids, and how large a request may be.
+import json
 import server/scenarios { write_bytes }
-import /test/wire { extent, forget, list, open, rect, subject, upload, upload_line }
-import ./helpers { bye, send, send_and_close, type_of, uploaded, with_server }
+import /test/wire { extent, forget, list, open, rect, square, subject, upload, upload_line }
+import ./helpers {
+  bye, cropping, done, opened, refusal, send, send_and_close, type_of, uploaded, with_server,
+}
+import ./steps { requests }
 
 with scenarios
 
@@ -57,5 +61,25 @@ test "a request at each limit is accepted, and one just past it isn't" {
 test "a line that's too long ends the connection" {
   with_server(() => {
     expect send("a", [" ".repeat(65_537) + "\n"]) == [bye("line_too_long")]
+  })
+}
+
+test "a name's limit is in bytes, and a label comes back unchanged on one line" {
+  (name, label) = ("é".repeat(50), "a \"b\nc 🌊")
+  with_server(() => {
+    expect refusal("a", upload("é".repeat(51), [], 120, 80)) == "bad_request"
+    expect send("a", [upload(name, [], 120, 80)]) == [uploaded(name)]
+    lines = send("a", [open(name, label, square)])
+    expect lines.map(line => type_of(line)) == ["opened", "done"]
+    expect lines.all(line => json.parse(line).at("label").text() == label)
+    expect lines[1].ends_with(cropping(rect(20, 0, 80, 80)))
+  })
+}
+
+test "lines may end with a carriage return too, and blank ones are skipped" {
+  text = "\n" + upload("beach", [], 120, 80) + "\n" + open("beach", "s", square)
+  with_server(() => {
+    expect send_and_close(text.replace("\n", "\r\n"))
+      == [uploaded("beach"), opened(1, "s"), done(1, "s", 1, rect(20, 0, 80, 80))]
   })
 }

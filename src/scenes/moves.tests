@@ -2,8 +2,11 @@
 import json
 import tasks
 import server/scenarios { write_bytes_until }
-import /test/wire { extent, move, open, rect, subject, upload }
-import ./helpers { lines_in, message, refusal, send, with_server }
+import /test/wire { extent, forget, move, open, rect, square, subject, upload }
+import ./helpers {
+  answer, done, exchange, lines_in, message, moved, refusal, send, uploaded, with_server,
+}
+import ./steps { requests }
 
 with scenarios
 
@@ -83,5 +86,17 @@ test "a bad move is refused, and changes nothing" {
     expect refusal("a", move("beach", "ann", rect(0, 8, 1, 1))) == "outside_picture"
     expect send("a", [open("beach", "square", extent(8, 8))])[1]
       .contains(`"revision":1,"crop":{"x":4,`)
+  })
+}
+
+test "a move to the same box counts, and a new upload restarts the revisions but not the calls" {
+  box = rect(50, 30, 20, 30)
+  beach = upload("beach", [subject("ann", box)], 120, 80)
+  with_server(() => {
+    expect send("a", [beach, move("beach", "ann", box)]) == [uploaded("beach"), moved("beach", 2)]
+    expect answer(square) == done(1, "s", 2, rect(20, 0, 80, 80))
+    expect exchange(forget("beach")) == ["forgotten"]
+    expect send("a", [beach]) == [uploaded("beach")]
+    expect answer(square) == done(2, "s", 1, rect(20, 0, 80, 80))
   })
 }

@@ -1,9 +1,12 @@
 // Views with bars, and the `pad` that allows them.
 import json
 import server/scenarios
-import /test/wire { extent, list, move, open, optional_subject, rect, square, story, subject }
+import /test/wire {
+  banner, extent, list, move, open, optional_subject, rect, square, story, subject,
+}
 import ./helpers {
-  answer, hindrance, padding, pair, refusal, send, upload_beach, with_server, would_be_cut,
+  answer, done, hindrance, padding, pair, refusal, send, type_of, upload_beach, with_server,
+  would_be_cut,
 }
 
 with scenarios
@@ -115,5 +118,25 @@ test "a successor keeps its predecessor's pad" {
         `{"type":"moved","picture":"beach","revision":2}`,
         `{"type":"padded","call":2,"label":"s","revision":2,"view":{"x":20,"y":-24,"width":72,"height":128},"lost":[],"bars":38}`,
       ]
+  })
+}
+
+test "a tall picture gets side bars in a banner, if its pad is enough" {
+  with_server(() => {
+    upload_beach([subject("ann", rect(30, 0, 20, 120))], 80, 120)
+    expect answer(banner, [("pad", "78")]).ends_with(padding(rect(-140, 0, 360, 120), 78))
+    expect answer(banner, [("pad", "77")]).ends_with(would_be_cut + `,"needs":78}`)
+  })
+}
+
+test "a picture of one cell can be cropped or padded to a square, but not to a story" {
+  with_server(() => {
+    upload_beach([subject("ann", rect(0, 0, 1, 1))], 1, 1)
+    expect answer(square, [("headroom", "100")]) == done(1, "s", 1, rect(0, 0, 1, 1))
+    coarse = answer(story, [("pad", "90")])
+    expect hindrance(coarse) == "picture_too_small" and not coarse.contains("needs")
+    wordy = answer(square, [("caption", extent(1080, 200)), ("pad", "75")])
+    expect type_of(wordy) == "padded" and wordy.contains(`"view":` + rect(0, 0, 2, 2))
+    expect wordy.ends_with(`"bars":75}`)
   })
 }

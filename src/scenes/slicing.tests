@@ -1,8 +1,8 @@
 // Crops that leave a lost subject cleanly out, and don't slice through it.
 import json
 import server/scenarios
-import /test/wire { extent, optional_subject, rect, story, subject }
-import ./helpers { answer, cropping, upload_beach, with_server }
+import /test/wire { extent, list, move, optional_subject, rect, story, subject }
+import ./helpers { answer, cropping, done, moved, padding, send, upload_beach, with_server }
 
 with scenarios
 
@@ -63,5 +63,26 @@ test "a subject that every crop slices doesn't move the crop" {
   with_server(() => {
     upload_beach(friends)
     expect crop_x(story, 45, 80, `["bob"]`) == 37
+  })
+}
+
+test "a view slides to leave a lost subject wholly out" {
+  friends = [subject("ann", rect(20, 30, 16, 30)), subject("bob", rect(64, 30, 16, 30))]
+  with_server(() => {
+    upload_beach(friends)
+    expect answer(story, [("pad", "40")]).ends_with(padding(rect(18, -16, 63, 112), 29))
+    upload_beach(friends + [optional_subject("cat", rect(80, 30, 10, 10))])
+    expect answer(story, [("pad", "40")]).ends_with(padding(rect(17, -16, 63, 112), 29, `["cat"]`))
+  })
+}
+
+test "a subject that's whole but under a button is lost, and isn't sliced" {
+  friends = [subject("ann", rect(50, 30, 20, 30)), optional_subject("dog", rect(72, 70, 8, 10))]
+  buttons = list([rect(0, 1600, 1080, 320)])
+  with_server(() => {
+    upload_beach(friends)
+    expect answer(story, [("buttons", buttons)]) == done(1, "s", 1, rect(37, 0, 45, 80), `["dog"]`)
+    expect send("a", [move("beach", "dog", rect(76, 70, 8, 10))]) == [moved("beach", 2)]
+    expect answer(story, [("buttons", buttons)]) == done(2, "s", 2, rect(39, 0, 45, 80), `["dog"]`)
   })
 }
