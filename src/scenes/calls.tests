@@ -1,7 +1,8 @@
 // Opening a call, and the crop or the reason that it ends with.
 import server/scenarios
 import /test/wire { extent, list, open, optional_subject, rect, subject, upload }
-import ./helpers { answer, hindrance, refusal, send, uploaded, with_server }
+import ./expected { uploaded }
+import ./helpers { answer, hindrance, refusal, send, with_server }
 
 with scenarios
 

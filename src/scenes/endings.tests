@@ -3,13 +3,16 @@ import tasks
 import server/scenarios { checkpoint, send_sigterm, wait, write_bytes }
 import /test/wire { extent, flat_grid, forget, open, rect, square, subject, upload, upload_line }
 import ../talk
+import ./expected { bye, done, done_wide, open_wide, opened, opened_wide, refused, uploaded }
 import ./helpers {
-  bye, connect, done, done_wide, exchange, lines_in, open_wide, opened, opened_wide, read_to_end,
-  refused, send, send_and_close, type_of, uploaded, with_listener, with_server, with_slow_server,
+  connect, exchange, lines_in, read_to_end, send, send_and_close, type_of, with_listener,
+  with_server, with_slow_server,
 }
 import ./steps { Step, Steps, check_messages, requests }
 
 with scenarios
+
+const upload_and_open = requests([:upload(:beach, 0), :open(:beach, :square)])
 
 test "a client that closes its sending side gets its answers, and half a line is ignored" {
   with_server(() => simulate(only: [], () => {
@@ -92,8 +95,7 @@ test "however long a call or its successor takes, it ends before its client coun
   delay = each(1m, 28m, 31m, 45m, 10h)
   is_replaced = each(false, true)
   with_slow_server(delay, () => {
-    expect exchange(requests([:upload(:beach, 0), :open(:beach, :square)]))
-      == ["uploaded", "opened"]
+    expect exchange(upload_and_open) == ["uploaded", "opened"]
     if is_replaced {
       expect exchange(requests([:move(:beach, 1)])) == ["replaced", "moved"]
     }
@@ -124,8 +126,7 @@ test "a shutdown says goodbye to a client that has stalled and is waiting for a 
   last = Step.upload(:park, 0).request()
   sent = each(10, last.size - 10)
   with_slow_server(10m, () => {
-    expect exchange(requests([:upload(:beach, 0), :open(:beach, :square)]))
-      == ["uploaded", "opened"]
+    expect exchange(upload_and_open) == ["uploaded", "opened"]
     expect exchange(last[..sent]).is_empty()
     wait(2m)
     send_sigterm()
@@ -148,8 +149,7 @@ test "a full server turns a newcomer away, and keeps the client that it has" {
 
 test "a slow sender that a full server drops for a newcomer gets its notices first" {
   with_slow_server(3m, max_connections: 1, () => {
-    expect exchange(requests([:upload(:beach, 0), :open(:beach, :square)]))
-      == ["uploaded", "opened"]
+    expect exchange(upload_and_open) == ["uploaded", "opened"]
     expect exchange(upload_line("park", [], extent(12, 8))).is_empty()
     for _ in 0..3 {
       wait(40s)

@@ -4,9 +4,8 @@ import server/scenarios
 import /test/wire {
   banner, extent, list, move, open, optional_subject, rect, square, story, subject,
 }
-import ./helpers {
-  answer, cropping, padding, pair, refusal, send, upload_beach, with_server, would_be_cut,
-}
+import ./expected { cropping, padding, would_be_cut }
+import ./helpers { answer, pair, refusal, send, upload_beach, with_server }
 
 with scenarios
 

@@ -2,10 +2,8 @@
 import json
 import server/scenarios { write_bytes }
 import /test/wire { extent, forget, list, open, rect, square, subject, upload, upload_line }
-import ./helpers {
-  bye, cropping, done, opened, refusal, send, send_and_close, type_of, uploaded, with_server,
-}
-import ./steps { requests }
+import ./expected { bye, cropping, done, opened, uploaded }
+import ./helpers { refusal, send, send_and_close, type_of, with_server }
 
 with scenarios
 

@@ -4,10 +4,8 @@ import server/scenarios { send_sigterm, wait, write_bytes }
 import /test/wire {
   extent, flat_grid, forget, move, object, open, rect, square, subject, upload, upload_line,
 }
-import ./helpers {
-  bye, done, done_wide, exchange, lines_in, moved, open_wide, opened, opened_wide, refusal, refused,
-  send, send_and_close, uploaded, with_server,
-}
+import ./expected { bye, done, done_wide, moved, open_wide, opened, opened_wide, refused, uploaded }
+import ./helpers { exchange, lines_in, refusal, send, send_and_close, with_server }
 import ./steps { Flaw, Step, requests, run_client }
 
 with scenarios

@@ -2,7 +2,8 @@
 import runtime
 import server/scenarios { write_bytes }
 import /test/wire { extent, flat_grid, open, rect, square, upload, upload_line }
-import ./helpers { done_wide, open_wide, opened_wide, send, send_and_close, uploaded, with_server }
+import ./expected { done_wide, open_wide, opened_wide, uploaded }
+import ./helpers { send, send_and_close, with_server }
 
 with scenarios
 

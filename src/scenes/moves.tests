@@ -3,10 +3,8 @@ import json
 import tasks
 import server/scenarios { write_bytes_until }
 import /test/wire { extent, forget, move, open, rect, square, subject, upload }
-import ./helpers {
-  answer, done, exchange, lines_in, message, moved, refusal, send, uploaded, with_server,
-}
-import ./steps { requests }
+import ./expected { done, moved, uploaded }
+import ./helpers { answer, exchange, lines_in, refusal, send, with_server }
 
 with scenarios
 

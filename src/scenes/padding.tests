@@ -4,10 +4,8 @@ import server/scenarios
 import /test/wire {
   banner, extent, list, move, open, optional_subject, rect, square, story, subject,
 }
-import ./helpers {
-  answer, done, hindrance, padding, pair, refusal, send, type_of, upload_beach, with_server,
-  would_be_cut,
-}
+import ./expected { done, padding, would_be_cut }
+import ./helpers { answer, hindrance, pair, refusal, send, type_of, upload_beach, with_server }
 
 with scenarios
 

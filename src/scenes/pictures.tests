@@ -1,7 +1,8 @@
 // Uploading and forgetting pictures.
 import server/scenarios
 import /test/wire { extent, forget, open, rect, subject, upload }
-import ./helpers { refusal, send, uploaded, with_server }
+import ./expected { uploaded }
+import ./helpers { refusal, send, with_server }
 
 with scenarios
 

@@ -1,7 +1,8 @@
 // Clients that are slow to read their output, which have a minute to take some of it.
-import server/scenarios
+import server/scenarios { wait }
 import /test/wire { extent, upload_line, wordy_calls }
-import ./helpers { bye, connect, read_to_end, type_of, with_slow_server }
+import ./expected { bye }
+import ./helpers { connect, read_to_end, type_of, with_slow_server }
 
 with scenarios
 
@@ -13,7 +14,7 @@ test "a client that closes its sending side may wait 50 seconds before it reads"
   with_slow_server(1s, () => {
     socket = connect(wordy_calls(256))
     Net.shutdown(socket)
-    scenarios.wait(50s)
+    wait(50s)
     kinds = read_to_end(socket).map(line => type_of(line))
     expect kinds.count(kind => kind == "opened") == 256
     expect kinds.count(kind => kind == "done") == 256
@@ -33,14 +34,14 @@ test "a client that reads now and then is never reset, whatever has become of it
       :closes => Net.shutdown(socket)
       :stalls => socket.add(upload_line("park", [], extent(12, 8)))
       :sends_long_line => {
-        scenarios.wait(2s)
+        wait(2s)
         socket.add(" ".repeat(65_537) + "\n")
       }
     }
 
     var bytes = List<u8>()
     loop {
-      scenarios.wait(pause)
+      wait(pause)
       match Net.read(socket, edit bytes, 64 << 10) {
         :ok(_) => {}
         :closed => break
@@ -63,7 +64,7 @@ test "a client that takes none of its output for a minute is reset, however its 
   with_slow_server(1s, () => {
     socket = connect(wordy_calls(60))
     if is_closed { Net.shutdown(socket) }
-    scenarios.wait(70s)
+    wait(70s)
     expect read_to_end(socket) fails _
   })
 }

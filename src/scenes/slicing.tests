@@ -2,7 +2,8 @@
 import json
 import server/scenarios
 import /test/wire { extent, list, move, optional_subject, rect, story, subject }
-import ./helpers { answer, cropping, done, moved, padding, send, upload_beach, with_server }
+import ./expected { cropping, done, moved, padding }
+import ./helpers { answer, send, upload_beach, with_server }
 
 with scenarios
 

@@ -1,11 +1,10 @@
 // Requests that a test can generate, and a model of the lines that they're due. The model knows
 // only one client's requests, so nothing that another client does may show in those lines.
 import json
-import /test/wire { extent, forget, list, move, object, open, rect, square, subject, upload }
+import /test/wire { extent, forget, list, move, object, open, rect, subject, upload }
 import ../protocol
-import ./helpers {
-  answer, done, message, moved, opened, refused, send_and_close, type_of, uploaded, would_be_cut,
-}
+import ./expected { done, message, moved, opened, refused, uploaded, would_be_cut }
+import ./helpers { send_and_close, type_of }
 
 pub type Photo = beach | park
 
