@@ -6,6 +6,7 @@ import net
 import tasks
 import server/listener
 import ./detail
+import ./output
 import ./session { Session }
 import ./talk
 import ./workers
@@ -16,7 +17,7 @@ claim never uses workers.analyze except [talk.run]
 claim never uses Session.finish except [workers.answer]
 
 // Only one function takes messages from the outbox.
-claim never uses Session.take_outbox except [talk.take_output]
+claim never uses Session.take_outbox except [output.take_queued]
 
 // These wait for memory, or keep a part of a request in the listener's buffer. Either way, it may
 // end the connection when memory is short, where the client should only be refused.

@@ -3,15 +3,12 @@ import net
 import tasks
 import server/listener
 import ./grid { Grid }
+import ./output
 import ./protocol { Bye, ByeReason, Message, Refusal, Refused, Request }
 import ./session { Session, Shared }
 import ./workers
 
 const max_batch_size = 32  // After this many requests, other tasks get a turn.
-
-// How much a client may send before it reads. That's room for all the cells that a connection may
-// hold, and for the requests about them.
-const max_sent_ahead = 80 << 20
 
 // How much of a grid is read at once. Each client that's sending one holds a few times this much,
 // even when the server has no memory to spare.
@@ -21,7 +18,7 @@ pub const options: listener.Options = listener.Options {
   idle_timeout: 30m,  // A person may look at the crops for a while before moving a box.
   read_timeout: 60s,
   request_read_timeout: 10m,  // A grid holds memory for as long as it takes to arrive.
-  write_timeout: 60s,
+  write_timeout: output.write_timeout,
   shutdown_timeout: 4s,
   files_per_connection: 0,
   memory_per_connection: 28 << 10,  // as measured while idle, with its workers
@@ -36,18 +33,23 @@ pub fn handle_connection(edit connection: listener.Connection) {
 pub fn converse(edit connection: listener.Connection) {
   // Wherever the client's input ends, stalls or is too slow, what it's owed is sent first.
   claim if fails :closed or fails :idle or fails :full {
-    send_remaining returned _ and last is_client_waiting returned false
+    output.send_all_owed returned _ and last output.is_any_owed returned false
   }
 
   take_requests(edit connection) catch end {
     match end {
       :closed => {
+        // The input may have closed partway through a request. This tells the listener that no
+        // reply is half sent, or a shutdown could reset the connection instead of saying goodbye.
         connection.mark_idle()
-        send_remaining(connection.socket)
+        output.send_all_owed(connection.socket)
       }
       :idle | :full => {
-        send_remaining(connection.socket)
-        wait_for_delivery(connection.socket)
+        output.send_all_owed(connection.socket)
+
+        // Unlike one that has closed, this client may start sending again. After the goodbye that
+        // resets the connection, and loses whatever hasn't reached the client yet.
+        output.wait_for_delivery(connection.socket)
       }
       :draining | :too_long | :stopped(_) | :aborted => {}
     }
@@ -58,13 +60,17 @@ pub fn converse(edit connection: listener.Connection) {
 
 fn take_requests(edit connection: listener.Connection) {
   loop {
-    send_outbox(edit connection)
+    output.send_queued(edit connection)
     connection.mark_idle()
-    connection.idle_timeout = if is_client_waiting() { forever } else { options.idle_timeout }
-    line = connection.read_line_or(protocol.max_line_size, session.changed(), () => has_output())
+    connection.idle_timeout = if output.is_any_owed() { forever } else { options.idle_timeout }
+    line = connection.read_line_or(
+      protocol.max_line_size,
+      session.changed(),
+      () => output.is_any_queued(),
+    )
     handle_batch(edit connection, line else continue) catch Unreadable {} {
-      send_outbox(edit connection)
-      return connection.send_while_reading(goodbye(:unreadable), max_sent_ahead)
+      output.send_queued(edit connection)
+      return output.send(edit connection, goodbye(:unreadable))
     }
   }
 }
@@ -82,63 +88,6 @@ fn handle_batch(edit connection: listener.Connection, first_line: [u8]) {
   }
 }
 
-fn has_output() -> Bool { session.check_calls(calls => not calls.outbox.is_empty()) }
-
-fn is_client_waiting() -> Bool {
-  has_output() or session.check_calls(calls => not calls.unfinished.is_empty())
-}
-
-fn take_output() -> Text {
-  claim last Session.take_outbox returned messages
-    and result == messages.map(message => message.line()).join("")
-
-  session.change(state => state.take_outbox()).map(message => message.line()).join("")
-}
-
-fn send_outbox(edit connection: listener.Connection) {
-  claim before listener.Connection.send_while_reading(_, bytes, _) {
-    last take_output returned taken and bytes == taken.bytes
-  }
-
-  claim if succeeds {
-    last take_output returned taken
-      and (taken.is_empty() or listener.Connection.send_while_reading returned _)
-  }
-
-  output = take_output()
-  if output.is_empty() { return }
-  connection.send_while_reading(output, max_sent_ahead)
-}
-
-// A client that's no longer being read from still gets its answers. They go straight to the socket,
-// since a Connection may send nothing more once a read has failed.
-fn send_remaining(socket: net.ConnId) {
-  claim before Net.write(_, bytes) { last take_output returned taken and bytes == taken.bytes }
-
-  while is_client_waiting() {
-    if not session.changed().wait_until(forever, () => has_output()) {
-      fail listener.EndReason.draining
-    }
-
-    // By itself, a write would give the client only 30 seconds for each 64 KB.
-    outcome =
-      tasks.idle_write_timeout(options.write_timeout, () => Net.write(socket, take_output()))
-    if outcome is not :sent { fail listener.EndReason.aborted }
-  }
-}
-
-// A stalled client may start sending again. After the goodbye that resets the connection, and loses
-// whatever hasn't reached the client yet. So this waits for as long as it goes on reading.
-fn wait_for_delivery(socket: net.ConnId) {
-  var undelivered = Net.unacked_bytes(socket), last_progress = Clock.monotonic()
-  while undelivered > 0
-      and Clock.monotonic() - last_progress < options.write_timeout
-      and tasks.sleep(100ms) is :woke {
-    earlier = replace(edit undelivered, Net.unacked_bytes(socket))
-    if undelivered < earlier { last_progress = Clock.monotonic() }
-  }
-}
-
 // There's no telling where the next request starts, so this ends the connection.
 data Unreadable {}
 
@@ -147,7 +96,7 @@ fn handle_line(edit connection: listener.Connection, line: [u8]) {
   claim if fails Unreadable(_) { protocol.grid_size(line) is none }
 
   // A malformed line leads to nothing but one refusal, and the skipping of any grid.
-  claim never uses session.change except [run, refuse, send_outbox]
+  claim never uses session.change except [run, refuse, output.send_queued]
   claim before run(_, request) { protocol.parse(line: line) returned request }
   claim if not line.trim().is_empty() and run never called {
     refuse(reason: :bad_request) called
@@ -161,7 +110,7 @@ fn handle_line(edit connection: listener.Connection, line: [u8]) {
   request = protocol.parse(line) catch e {
     refuse(:bad_request, e.public_message())
     if protocol.grid_size(line) is some(size) {
-      send_outbox(edit connection)  // Replies shouldn't wait for the grid to arrive.
+      output.send_queued(edit connection)  // Replies shouldn't wait for the grid to arrive.
       return skip_grid(edit connection, size.area())
     }
 
@@ -219,7 +168,7 @@ fn run(edit connection: listener.Connection, request: Request) {
 
   match request {
     :upload(upload) => {
-      send_outbox(edit connection)  // Earlier replies shouldn't wait for the grid to arrive.
+      output.send_queued(edit connection)  // Earlier replies shouldn't wait for the grid to arrive.
       grid = read_grid(edit connection, upload.size.area()) catch listener.EndReason.closed {
         refuse(:bad_request, "the grid was cut short")
         fail listener.EndReason.closed
