@@ -9,11 +9,12 @@ import ./detail
 import ./output
 import ./session { Session }
 import ./talk
+import ./uploads
 import ./workers
 
 // Nothing but an upload leads to an analysis, and only a worker's report can answer a call.
-claim never uses detail.analyze except [workers.analyze]
-claim never uses workers.analyze except [talk.run]
+claim never uses detail.analyze except [uploads.analyze]
+claim never uses uploads.analyze except [talk.run]
 claim never uses Session.finish except [workers.answer]
 
 // Only one function takes messages from the outbox.

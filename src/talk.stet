@@ -2,17 +2,13 @@
 import net
 import tasks
 import server/listener
-import ./grid { Grid }
 import ./output
 import ./protocol { Bye, ByeReason, Message, Refusal, Refused, Request }
 import ./session { Session, Shared }
+import ./uploads { has_taken }
 import ./workers
 
 const max_batch_size = 32  // After this many requests, other tasks get a turn.
-
-// How much of a grid is read at once. Each client that's sending one holds a few times this much,
-// even when the server has no memory to spare.
-const piece_size = 8 << 10
 
 pub const options: listener.Options = listener.Options {
   idle_timeout: 30m,  // A person may look at the crops for a while before moving a box.
@@ -111,7 +107,7 @@ fn handle_line(edit connection: listener.Connection, line: [u8]) {
     refuse(:bad_request, e.public_message())
     if protocol.grid_size(line) is some(size) {
       output.send_queued(edit connection)  // Replies shouldn't wait for the grid to arrive.
-      return skip_grid(edit connection, size.area())
+      return uploads.skip_grid(edit connection, size.area())
     }
 
     if protocol.is_whole_request(line) { return }
@@ -119,11 +115,6 @@ fn handle_line(edit connection: listener.Connection, line: [u8]) {
   }
 
   run(edit connection, request) catch Refusal(reason) { refuse(reason, reason.message) }
-}
-
-// Whether just `count` more bytes of the client's input have been used up.
-spec fn has_taken(now: listener.Connection, before: listener.Connection, count: Int) -> Bool {
-  now.consumed.size == before.consumed.size + count
 }
 
 fn refuse(reason: Refusal, message: Str) {
@@ -139,8 +130,8 @@ fn run(edit connection: listener.Connection, request: Request) {
   claim before Session.open(_, open) { request == :open(open) }
   claim before Session.move(_, move) { request == :move(move) }
   claim before Session.forget(_, name) { request is :forget(named) and name == named.picture }
-  claim before workers.analyze(upload, _) { request == :upload(upload) }
-  claim workers.analyze.calls.size <= 1
+  claim before uploads.analyze(upload, _) { request == :upload(upload) }
+  claim uploads.analyze.calls.size <= 1
 
   // Whether it's accepted or refused, an upload takes its whole grid from the input, and no more.
   claim if succeeds or fails Refusal(_) {
@@ -169,68 +160,20 @@ fn run(edit connection: listener.Connection, request: Request) {
   match request {
     :upload(upload) => {
       output.send_queued(edit connection)  // Earlier replies shouldn't wait for the grid to arrive.
-      grid = read_grid(edit connection, upload.size.area()) catch listener.EndReason.closed {
+      grid = uploads.read_grid(
+        edit connection,
+        upload.size.area(),
+      ) catch listener.EndReason.closed {
         refuse(:bad_request, "the grid was cut short")
         fail listener.EndReason.closed
       }
 
-      added = workers.analyze(upload, grid)
+      added = uploads.analyze(upload, grid)
       session.change(state => state.add_picture(upload.picture, added))
     }
     :open(open) => session.change(state => state.open(open))
     :move(move) => session.change(state => state.move(move))
     :forget(named) => session.change(state => state.forget(named.picture))
-  }
-}
-
-// If memory runs short at any point, what has arrived is dropped, and the rest is skipped.
-fn read_grid(edit connection: listener.Connection, cells: Size) -> Grid {
-  claim if succeeds {
-    connection.consumed == (old connection).consumed + result.cells()
-      and result.cells().size == cells
-  }
-
-  claim if fails Refusal(_) { has_taken(connection, old connection, cells) }
-
-  var grid = Grid(), unread: Int = cells
-  while unread > 0 {
-    invariant unread >= 0 and grid.cells().size == cells - unread
-
-    if not workers.has_memory_for(cells) {
-      grid = Grid()
-      skip_grid(edit connection, unread)
-      fail Refusal.server_busy
-    }
-
-    piece = read_piece(edit connection, min(unread, piece_size))
-    unread -= piece.size
-    grid.add(piece)
-  }
-
-  grid
-}
-
-// However finely the network splits a grid, its pieces are whole, so there are never many.
-fn read_piece(edit connection: listener.Connection, size: Size) -> List<u8> {
-  claim if succeeds {
-    connection.consumed == (old connection).consumed + result and result.size == size
-  }
-
-  var piece = List<u8>()
-  while piece.size < size { piece.append(connection.read_some(size - piece.size)) }
-
-  piece
-}
-
-// It goes a piece at a time, so that a grid of any size takes little memory.
-fn skip_grid(edit connection: listener.Connection, cells: Size) {
-  claim if succeeds { has_taken(connection, old connection, cells) }
-
-  var unread: Int = cells
-  while unread > 0 {
-    invariant unread >= 0 and has_taken(connection, old connection, cells - unread)
-
-    unread -= connection.read_some(min(unread, piece_size)).size
   }
 }
 

@@ -1,61 +1,12 @@
-// The long computations, which run on other cores than the one that talks to clients.
+// Works out the answers to calls, on other cores than the one that talks to clients.
 import cores
-import runtime
 import tasks
-import server/config
-import server/slots
 import ./calls { Call, Report }
-import ./detail
-import ./grid { Grid }
-import ./picture { Picture }
 import ./plan
-import ./protocol { Refusal, Upload }
 import ./session { Session }
 
 const max_workers = 4
 const call_limits: tasks.Limits = tasks.Limits { cpu: :total(10s) }
-
-// An analysis has four bytes for each cell, and freezing it makes a copy.
-pub fn has_memory_for(cells: Size) -> Bool {
-  config.has_memory_for_growth(8 * cells) and not would_crowd_connections(cells)
-}
-
-// The room for growth leaves out what connections hold, such as input that was sent ahead. The
-// runtime starts to stop them when all the memory in use nears seven eighths of its limit.
-fn would_crowd_connections(bytes: Size) -> Bool {
-  runtime.read(:memory_limit) is some(limit)
-    and runtime.read(:memory) is some(in_use)
-    and in_use + bytes > limit / 5 * 4
-}
-
-// How many cells the whole server analyzes at a time, though a larger picture may go alone.
-// Otherwise uploads that arrive together could each find enough memory free, and then run out of it
-// between them. Their analyses come to about 3% of the memory at most.
-fn max_cells_at_once() -> Size {
-  limit = runtime.read(:memory_limit) else return detail.max_cells
-  min(limit / 128, detail.max_cells)
-}
-
-pub fn analyze(upload: Upload, grid: Grid) -> Frozen<Picture> fails Refusal {
-  claim if succeeds {
-    result.is_from(upload)
-      and identical(result.detail.value, detail.analyze(upload.size, grid.cells()))
-  }
-
-  cells = upload.size.area()
-  slots.run_when_free_by_size("analysis", cells, max_cells_at_once(), 30s, () => {
-    if not has_memory_for(cells) { fail Refusal.server_busy }
-    analyzed = tasks.isolated(
-      () => cores.compute(() => Frozen.of(Picture(upload, grid.joined())))
-    ) catch tasks.StopReport(stop) {
-      fail if stop.reason is :panic { Refusal.internal_error } else { Refusal.server_busy }
-    }
-
-    // Grids may have arrived meanwhile, and a session panics if it grows with 75% of memory in use.
-    if not config.has_memory_for_growth() { fail Refusal.server_busy }
-    analyzed else fail Refusal.server_busy
-  }) else fail Refusal.server_busy
-}
 
 // Works on one connection's calls, several at a time, until it's canceled. If a worker is stopped,
 // as it may be when memory runs out, so is the connection. `tasks.workers` would carry on, and the

@@ -1,7 +1,8 @@
 import json
 import sim
 import ./geometry { Extent, Rect }
-import ./protocol { Move, Open, Subject }
+import ./picture { Picture }
+import ./protocol { Open, Subject, Upload }
 import ./rules { Shape }
 import ./session { Shared }
 
@@ -18,12 +19,6 @@ const large: Shape = Shape { frame, caption: Extent { width: 10, height: 10 } }
 // No crop of the picture has these proportions, which takes almost no work to show.
 const easy: Shape = Shape { frame: Extent { width: 1, height: 8192 } }
 
-fn blank(cells: Size) -> Grid {
-  var grid = Grid()
-  grid.add(List.filled(cells, u8(0)))
-  grid
-}
-
 fn add_crowd() {
   size = Extent { width: 200, height: 200 }
   subjects = List.filled_by(32, i => Subject {
@@ -31,8 +26,8 @@ fn add_crowd() {
     box: Rect { x: 80 + i, y: 80 + i * 13 % 32, width: 1, height: 1 },
   })
 
-  crowd = analyze(Upload { picture: "crowd", size, subjects }, blank(size.area()))
-  session.change(state => state.add_picture("crowd", crowd))
+  crowd = Picture(Upload { picture: "crowd", size, subjects }, List.filled(size.area(), u8(0)))
+  session.change(state => state.add_picture("crowd", Frozen.of(crowd)))
 }
 
 // Returns the line that ends each shape's call, in the order of the calls.
@@ -75,12 +70,4 @@ test "a call that runs out of time or memory fails, and its worker goes on to th
 
 test "under the usual limits, the same call is answered" {
   expect notices([slow], call_limits)[0].contains("no_room_for_caption")
-}
-
-// Reading a request always gives a whole grid, so this stands in for a bug.
-test "a panic in an analysis only refuses that upload" {
-  sim.allow_panics(1)
-  upload = Upload { picture: "beach", size: Extent { width: 2, height: 2 } }
-  expect analyze(upload, blank(1)) fails :internal_error
-  expect analyze(upload, blank(4)).cells() == 4
 }
