@@ -7,6 +7,7 @@ import tasks
 import server/listener
 import ./detail
 import ./output
+import ./requests
 import ./session { Session }
 import ./talk
 import ./uploads
@@ -14,7 +15,7 @@ import ./workers
 
 // Nothing but an upload leads to an analysis, and only a worker's report can answer a call.
 claim never uses detail.analyze except [uploads.analyze]
-claim never uses uploads.analyze except [talk.run]
+claim never uses uploads.analyze except [requests.run]
 claim never uses Session.finish except [workers.answer]
 
 // Only one function takes messages from the outbox.
