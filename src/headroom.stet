@@ -1,31 +1,31 @@
 // Moves a crop up, to leave room above the required subjects.
 import ./area { Area, Span }
-import ./geometry { Extent, Rect, View }
-import ./rules { Layout, Shape, has_room_above, is_crop, is_safe, is_straight_up }
+import ./geometry { Extent, View }
+import ./picture { required_boxes }
+import ./promises { has_headroom, is_acceptable }
+import ./protocol { Subject }
+import ./rules { Layout, Shape, is_crop, is_straight_up }
 import ./search
-
-// Whether a box would have too little room above it, with the view's top at this row.
-spec fn is_cramped(row: Int, view: View, shape: Shape, boxes: [Rect]) -> Bool {
-  any box in boxes { not has_room_above(box, row, view, shape) }
-}
 
 // Returns a safe layout whose crop has moved straight up, by as much of what `headroom` needs as
 // the rules allow.
-pub fn raise(start: Layout, picture: Extent, shape: Shape, required: [Rect]) -> Layout {
-  proved require is_safe(start, picture, shape, required) and is_crop(start.view, picture)
-  claim is_safe(result, picture, shape, required) and is_straight_up(result.view, start.view)
+pub fn raise(start: Layout, picture: Extent, shape: Shape, subjects: [Subject]) -> Layout {
+  proved require is_acceptable(start, picture, shape, subjects) and is_crop(start.view, picture)
+  claim is_acceptable(result, picture, shape, subjects) and is_straight_up(result.view, start.view)
   claim is_crop(result.view, picture)
-  claim result.view == start.view or is_cramped(start.view.y, start.view, shape, required)
-  claim result.view == start.view or is_cramped(result.view.y + 1, result.view, shape, required)
+  claim result.view == start.view or not has_headroom(start.view.y, start.view, shape, subjects)
+  claim result.view == start.view
+    or not has_headroom(result.view.y + 1, result.view, shape, subjects)
   claim every other: Layout {
-    if is_safe(other, picture, shape, required)
+    if is_acceptable(other, picture, shape, subjects)
         and is_straight_up(other.view, start.view)
-        and is_cramped(other.view.y + 1, other.view, shape, required) {
+        and not has_headroom(other.view.y + 1, other.view, shape, subjects) {
       result.view.y <= other.view.y
     }
   }
 
   headroom = shape.headroom else return start
+  required = required_boxes(subjects)
   top = required.map(box => box.y).min() else return start
   View { x, height, .. } = start.view
 
@@ -36,7 +36,7 @@ pub fn raise(start: Layout, picture: Extent, shape: Shape, required: [Rect]) -> 
   while highest < best.view.y {
     invariant wanted <= highest and (best.view == start.view or wanted <= best.view.y)
     invariant every other: Layout {
-      if is_safe(other, picture, shape, required)
+      if is_acceptable(other, picture, shape, subjects)
           and is_straight_up(other.view, start.view)
           and wanted <= other.view.y {
         highest <= other.view.y

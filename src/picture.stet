@@ -30,6 +30,18 @@ pub spec fn Picture.is_from(self, upload: Upload) -> Bool {
   @subjects == upload.subjects and @detail.size == upload.size and @revision == 1
 }
 
+pub fn required_boxes(subjects: [Subject]) -> List<Rect> {
+  claim every subject in subjects {
+    if subject.required { result.has(subject.box) }
+  }
+
+  claim every box in result {
+    any subject in subjects { subject.required and subject.box == box }
+  }
+
+  subjects.filter_map(subject => if subject.required { subject.box } else { none })
+}
+
 // Checks an upload and analyzes it. The grid itself isn't kept.
 pub fn Picture.new(upload: Upload, brightness: [u8]) -> Picture fails Refusal {
   claim succeeds == (are_inside(upload.subjects, upload.size) and have_own_names(upload.subjects))

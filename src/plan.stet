@@ -5,6 +5,7 @@ import ./compose
 import ./detail { DetailMap }
 import ./geometry { Extent, Rect }
 import ./headroom
+import ./picture { required_boxes }
 import ./promises {
   has_headroom, is_acceptable, is_enough, is_least_pad, is_to_blame, names_losses, spares_subjects,
   uses_bars_well, wants_bars,
@@ -67,11 +68,13 @@ pub fn answer(map: DetailMap, shape: Shape, subjects: [Subject]) -> Outcome {
 
   usual = choose(map, Shape { ..shape, headroom: none }, subjects)
   :placed(start, _) = usual else return usual
-  required = subjects.filter(subject => subject.required).map(subject => subject.box)
-  raised = headroom.raise(start, map.size, shape, required)
+  raised = headroom.raise(start, map.size, shape, subjects)
   if raised.view == start.view { return usual }
-  (layout, lost) = arrange_in_place(raised, map, shape, subjects, required)
-  :placed(layout, lost)
+
+  // The crop is held where it is now, and its optional subjects and caption are chosen afresh.
+  in_place = Area.point(raised.view.x, raised.view.y)
+  (layout, kept, lost) = add_optional(raised, in_place, map.size, shape, subjects)
+  :placed(compose.with_best_caption(layout, map, shape, kept), lost)
 }
 
 // Finds the best crop, or else a padded view. It pays no attention to `headroom`.
@@ -123,9 +126,9 @@ fn choose(map: DetailMap, shape: Shape, subjects: [Subject]) -> Outcome {
     }
   }
 
-  required = subjects.filter(subject => subject.required).map(subject => subject.box)
+  required = required_boxes(subjects)
   if search.largest(map.size, shape, required) is some(largest) {
-    (layout, lost) = arrange(largest, map, shape, subjects, required)
+    (layout, lost) = arrange(largest, map, shape, subjects)
     return :placed(layout, lost)
   }
 
@@ -147,7 +150,7 @@ fn choose(map: DetailMap, shape: Shape, subjects: [Subject]) -> Outcome {
 
   percent = bars.share(smallest.view.size(), map.size)
   if percent > pad { return :impossible(reason, percent) }
-  (layout, lost) = arrange(smallest, map, shape, subjects, required)
+  (layout, lost) = arrange(smallest, map, shape, subjects)
   :padded(layout, lost, percent)
 }
 
@@ -158,46 +161,16 @@ fn arrange(
   map: DetailMap,
   shape: Shape,
   subjects: [Subject],
-  take required: List<Rect>,
 ) -> (Layout, List<Name>) {
-  proved require required
-    == subjects.filter(subject => subject.required).map(subject => subject.box)
-  proved require is_safe(start, map.size, shape, required)
+  proved require is_acceptable(start, map.size, shape, subjects)
   claim result.0.view.size() == start.view.size()
   claim is_acceptable(result.0, map.size, shape, subjects)
   claim names_losses(result.1, result.0, anywhere, map.size, shape, subjects)
   claim uses_bars_well(result.0, map.size, shape, subjects)
   claim spares_subjects(result.0, map.size, shape, subjects)
 
-  (layout, kept, lost) = add_optional(start, anywhere, map.size, shape, subjects, required)
+  (layout, kept, lost) = add_optional(start, anywhere, map.size, shape, subjects)
   (compose.improve(layout, map, shape, kept, subjects.map(subject => subject.box)), lost)
-}
-
-// Does the same for a view that may not move.
-fn arrange_in_place(
-  start: Layout,
-  map: DetailMap,
-  shape: Shape,
-  subjects: [Subject],
-  take required: List<Rect>,
-) -> (Layout, List<Name>) {
-  proved require required
-    == subjects.filter(subject => subject.required).map(subject => subject.box)
-  proved require is_safe(start, map.size, shape, required)
-  claim result.0.view == start.view
-  claim is_acceptable(result.0, map.size, shape, subjects)
-  claim names_losses(
-    result.1,
-    result.0,
-    Area.point(start.view.x, start.view.y),
-    map.size,
-    shape,
-    subjects,
-  )
-
-  in_place = Area.point(start.view.x, start.view.y)
-  (layout, kept, lost) = add_optional(start, in_place, map.size, shape, subjects, required)
-  (compose.with_best_caption(layout, map, shape, kept), lost)
 }
 
 // Adds each optional subject that still fits in a view of this size, at an allowed position.
@@ -208,14 +181,27 @@ fn add_optional(
   picture: Extent,
   shape: Shape,
   subjects: [Subject],
-  take required: List<Rect>,
 ) -> (Layout, List<Rect>, List<Name>) {
-  proved require required
-    == subjects.filter(subject => subject.required).map(subject => subject.box)
-  proved require is_safe(start, picture, shape, required)
+  proved require is_acceptable(start, picture, shape, subjects)
     and allowed.has(start.view.x, start.view.y)
+  claim is_safe(result.0, picture, shape, result.1)
+    and result.0.view.size() == start.view.size()
+    and allowed.has(result.0.view.x, result.0.view.y)
+  claim every box in result.1 {
+    any subject in subjects { subject.box == box }
+  }
 
-  var layout = start, kept = required, lost = List<Name>()
+  // The losses are the same for any layout that keeps those boxes.
+  claim every other: Layout {
+    if is_safe(other, picture, shape, result.1)
+        and other.view.size() == start.view.size()
+        and allowed.has(other.view.x, other.view.y) {
+      is_acceptable(other, picture, shape, subjects)
+        and names_losses(result.2, other, allowed, picture, shape, subjects)
+    }
+  }
+
+  var layout = start, kept = required_boxes(subjects), lost = List<Name>()
   for at, subject in subjects {
     invariant is_safe(layout, picture, shape, kept) and layout.view.size() == start.view.size()
     invariant allowed.has(layout.view.x, layout.view.y)
