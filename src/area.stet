@@ -21,10 +21,6 @@ pub fn Span.solve(self, base: Int, step: Int) -> Span {
 
 pub data Area { xs: Span, ys: Span }
 
-pub fn Area.point(x: Int, y: Int) -> Area {
-  Area { xs: Span { first: x, last: x }, ys: Span { first: y, last: y } }
-}
-
 pub fn Area.has(self, x: Int, y: Int) -> Bool { @xs.has(x) and @ys.has(y) }
 
 pub fn Area.is_empty(self) -> Bool { @xs.is_empty() or @ys.is_empty() }
@@ -43,6 +39,25 @@ pub fn Area.shifted(self, distance: Int) -> Area {
 
 pub spec fn is_in(areas: [Area], x: Int, y: Int) -> Bool {
   any area in areas { area.has(x, y) }
+}
+
+// Where a view may go: the positions in `bounds` that aren't in any of the `holes`.
+pub data Region { bounds: Area, holes: List<Area> = [] }
+
+pub fn Region.point(x: Int, y: Int) -> Region {
+  Region { bounds: Area { xs: Span { first: x, last: x }, ys: Span { first: y, last: y } } }
+}
+
+pub spec fn Region.has(self, x: Int, y: Int) -> Bool {
+  @bounds.has(x, y) and not is_in(@holes, x, y)
+}
+
+pub fn Region.within(self, area: Area) -> Region {
+  Region { bounds: @bounds.common(area), holes: @holes }
+}
+
+pub fn Region.outside(self, areas: [Area]) -> Region {
+  Region { bounds: @bounds, holes: @holes + areas }
 }
 
 pub fn only(area: Area) -> List<Area> {

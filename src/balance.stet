@@ -1,5 +1,5 @@
 // Makes the bars on opposite sides of a view as nearly equal as they can be.
-import ./area { Area, Span }
+import ./area { Area, Region, Span }
 import ./geometry { Extent, Rect, View }
 import ./rules { Layout, Shape, is_as_even, is_safe }
 import ./search
@@ -17,20 +17,18 @@ pub fn even_out(start: Layout, picture: Extent, shape: Shape, kept: [Rect]) -> L
   }
 
   level = most_even(:down, start, anywhere, picture, shape, kept)
-  rows = Area { xs: any_offset, ys: with_same_bars(level.view, picture).ys }
+  rows = Region {
+    bounds: Area { xs: any_offset, ys: with_same_bars(level.view, picture).bounds.ys },
+  }
+
   most_even(:across, level, rows, picture, shape, kept)
 }
 
 // Returns the positions that a view can slide to without changing its bars.
-pub fn with_same_bars(view: View, picture: Extent) -> Area {
-  Area {
-    xs: if view.width > picture.width { Span { first: view.x, last: view.x } } else { any_offset },
-    ys: if view.height > picture.height {
-      Span { first: view.y, last: view.y }
-    } else {
-      any_offset
-    },
-  }
+pub fn with_same_bars(view: View, picture: Extent) -> Region {
+  xs = if view.width > picture.width { Span { first: view.x, last: view.x } } else { any_offset }
+  ys = if view.height > picture.height { Span { first: view.y, last: view.y } } else { any_offset }
+  Region { bounds: Area { xs, ys } }
 }
 
 type Axis = across | down
@@ -39,7 +37,7 @@ type Axis = across | down
 fn most_even(
   axis: Axis,
   start: Layout,
-  allowed: Area,
+  allowed: Region,
   picture: Extent,
   shape: Shape,
   kept: [Rect],
@@ -68,7 +66,7 @@ fn most_even(
     }
 
     limit = (lowest + axis.lean(best.view, picture) - 1) / 2
-    better = allowed.common(axis.leaning_up_to(limit, size, picture))
+    better = allowed.within(axis.leaning_up_to(limit, size, picture))
     if search.of_size(size, picture, shape, kept, better) is some(found) {
       best = found
     } else {
@@ -94,7 +92,7 @@ fn Axis.lean(self, view: View, picture: Extent) -> Int {
 fn Axis.leaning_up_to(self, limit: Int, size: Extent, picture: Extent) -> Area {
   leans = Span { first: -limit, last: limit }
   match self {
-    :across => Area { ..anywhere, xs: leans.solve(2 * (size.width - picture.width) - 1, 4) }
-    :down => Area { ..anywhere, ys: leans.solve(2 * (size.height - picture.height) - 1, 4) }
+    :across => Area { xs: leans.solve(2 * (size.width - picture.width) - 1, 4), ys: any_offset }
+    :down => Area { xs: any_offset, ys: leans.solve(2 * (size.height - picture.height) - 1, 4) }
   }
 }

@@ -1,6 +1,6 @@
 // Chooses the best-looking of the safe layouts. The costs here are a matter of taste, and can be
 // changed freely, since only safe layouts are ever compared.
-import ./area { Area, is_in }
+import ./area { Area, Region }
 import ./balance
 import ./detail { DetailMap }
 import ./geometry { Extent, Length, Rect, View }
@@ -49,38 +49,31 @@ pub fn improve(
   slide = balance.with_same_bars(even.view, map.size)  // only along a direction that has no bars
 
   // A large picture's places are only sampled, so ruling some out could move a view that was fine.
-  favorite = with_best_view(even, slide, [], map, shape, kept)
-  (clean, slicing) = spare.in_order(favorite, slide, map.size, shape, kept, marked)
-  best = if clean == favorite {
-    clean
-  } else {
-    with_best_view(clean, slide, slicing, map, shape, kept)
-  }
+  favorite = with_best_view(even, slide, map, shape, kept)
+  (clean, sparing) = spare.in_order(favorite, slide, map.size, shape, kept, marked)
+  best = if clean == favorite { clean } else { with_best_view(clean, sparing, map, shape, kept) }
 
   with_best_caption(best, map, shape, kept)
 }
 
-// Moves the view to the best of the allowed positions that aren't ruled out.
+// Moves the view to the best of the allowed positions.
 fn with_best_view(
   start: Layout,
-  allowed: Area,
-  ruled_out: [Area],
+  allowed: Region,
   map: DetailMap,
   shape: Shape,
   kept: [Rect],
 ) -> Layout {
   proved require is_safe(start, map.size, shape, kept) and allowed.has(start.view.x, start.view.y)
-  proved require not is_in(ruled_out, start.view.x, start.view.y)
   claim is_safe(result, map.size, shape, kept) and result.view.size() == start.view.size()
   claim allowed.has(result.view.x, result.view.y)
-  claim not is_in(ruled_out, result.view.x, result.view.y)
 
   size = start.view.size()
   positions =
     Zoom { view: size, frame: shape.frame }.view_positions(map.size, shape.buttons, kept, allowed)
   focus = geometry.bounds(kept)
   var best = start, lowest = view_cost(start.view, map, focus)
-  for (x, y) in area.samples(area.without(positions, ruled_out)) {
+  for (x, y) in area.samples(positions) {
     invariant is_safe(best, map.size, shape, kept) and best.view.size() == size
 
     view = size.view_at(x, y)

@@ -1,5 +1,5 @@
 // Moves a crop up, to leave room above the required subjects.
-import ./area { Area, Span }
+import ./area { Area, Region, Span }
 import ./geometry { Extent, View }
 import ./picture { required_boxes }
 import ./promises { has_headroom, is_acceptable }
@@ -44,7 +44,8 @@ pub fn raise(start: Layout, picture: Extent, shape: Shape, subjects: [Subject]) 
     }
 
     limit = highest + (best.view.y - 1 - highest) / 2
-    higher = Area { xs: Span { first: x, last: x }, ys: Span { first: highest, last: limit } }
+    rows = Span { first: highest, last: limit }
+    higher = Region { bounds: Area { xs: Span { first: x, last: x }, ys: rows } }
     if search.of_size(start.view.size(), picture, shape, required, higher) is some(found) {
       best = found
     } else {

@@ -1,5 +1,5 @@
 // Answers one call: it gives a layout for a shape, or says why there can't be one.
-import ./area { Area }
+import ./area { Region }
 import ./bars
 import ./compose
 import ./detail { DetailMap }
@@ -50,7 +50,7 @@ pub fn answer(map: DetailMap, shape: Shape, subjects: [Subject]) -> Outcome {
       and names_losses(
         lost,
         layout,
-        Area.point(layout.view.x, layout.view.y),
+        Region.point(layout.view.x, layout.view.y),
         map.size,
         shape,
         subjects,
@@ -72,7 +72,7 @@ pub fn answer(map: DetailMap, shape: Shape, subjects: [Subject]) -> Outcome {
   if raised.view == start.view { return usual }
 
   // The crop is held where it is now, and its optional subjects and caption are chosen afresh.
-  in_place = Area.point(raised.view.x, raised.view.y)
+  in_place = Region.point(raised.view.x, raised.view.y)
   (layout, kept, lost) = add_optional(raised, in_place, map.size, shape, subjects)
   :placed(compose.with_best_caption(layout, map, shape, kept), lost)
 }
@@ -177,7 +177,7 @@ fn arrange(
 // Returns a layout, the boxes that it keeps, and the subjects that didn't fit.
 fn add_optional(
   start: Layout,
-  allowed: Area,
+  allowed: Region,
   picture: Extent,
   shape: Shape,
   subjects: [Subject],

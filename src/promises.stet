@@ -1,6 +1,6 @@
 // What an answer promises about a picture's subjects, in terms of the rules in rules.stet. These
 // functions only state the promises for claims, so keep them apart from the code that answers.
-import ./area { Area }
+import ./area { Region }
 import ./geometry { Extent, View }
 import ./picture { are_inside }
 import ./protocol { Hindrance, Name, Subject }
@@ -67,7 +67,7 @@ pub spec fn is_to_blame(
 pub spec fn names_losses(
   lost: [Name],
   layout: Layout,
-  allowed: Area,
+  allowed: Region,
   picture: Extent,
   shape: Shape,
   subjects: [Subject],

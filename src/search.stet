@@ -1,5 +1,5 @@
 // Finds a safe layout whenever there is one, with no regard to how it looks.
-import ./area { Area, Span, is_in }
+import ./area { Area, Region, Span, is_in }
 import ./bars
 import ./geometry { Extent, Length, Offset, Rect, SignedOffset }
 import ./rules { Layout, Shape, has_bars_up_to, is_crop, is_safe }
@@ -83,34 +83,31 @@ fn in_proportion(width: Length, frame: Extent) -> Extent? {
   Extent { width, height: try Length.of(width * frame.height / frame.width) }
 }
 
-// Returns a safe layout whose view has this size, and an allowed position that isn't ruled out.
+// Returns a safe layout whose view has this size and an allowed position.
 pub fn of_size(
   size: Extent,
   picture: Extent,
   shape: Shape,
   boxes: [Rect],
-  allowed: Area = zoom.anywhere,
-  ruled_out: [Area] = [],
+  allowed: Region = zoom.anywhere,
 ) -> Layout? {
   proved require size.width * shape.frame.height == size.height * shape.frame.width
   claim if result is some(found) {
     is_safe(found, picture, shape, boxes)
       and found.view.size() == size
       and allowed.has(found.view.x, found.view.y)
-      and not is_in(ruled_out, found.view.x, found.view.y)
   }
 
   claim every other: Layout {
     if is_safe(other, picture, shape, boxes)
         and other.view.size() == size
-        and allowed.has(other.view.x, other.view.y)
-        and not is_in(ruled_out, other.view.x, other.view.y) {
+        and allowed.has(other.view.x, other.view.y) {
       result is not none
     }
   }
 
   scale = Zoom { view: size, frame: shape.frame }
-  views = area.without(scale.view_positions(picture, shape.buttons, boxes, allowed), ruled_out)
+  views = scale.view_positions(picture, shape.buttons, boxes, allowed)
   first = try views.first_where(positions => not positions.is_empty())
   caption = shape.caption
     else return Layout { view: size.view_at(first.xs.first, first.ys.first), caption: none }
@@ -122,8 +119,7 @@ pub fn of_size(
   prove every other: Layout {
     if is_safe(other, picture, shape, boxes)
         and other.view.size() == size
-        and allowed.has(other.view.x, other.view.y)
-        and not is_in(ruled_out, other.view.x, other.view.y) {
+        and allowed.has(other.view.x, other.view.y) {
       other.caption is some(drawn)
         and are_paired(
           Offsets { cell: other.view.x, pixel: drawn.x },

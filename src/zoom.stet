@@ -2,13 +2,13 @@
 //
 // A cell seldom covers a whole number of pixels. So the two are compared in *ticks*, a unit that's
 // small enough for both to be whole, and nothing is ever rounded.
-import ./area { Area, Span, is_in }
+import ./area { Area, Region, Span, is_in }
 import ./geometry { Extent, Rect, View }
 import ./rules { Shape, covers, is_framed, is_inside, is_sliced, is_whole, overlaps }
 
 // Every position that a view can have.
 pub const any_offset = Span { first: -geometry.max_side, last: geometry.max_side }
-pub const anywhere = Area { xs: any_offset, ys: any_offset }
+pub const anywhere: Region = Region { bounds: Area { xs: any_offset, ys: any_offset } }
 
 // A view's size in cells, and the size in pixels of the frame that it fills. Across, a cell is
 // `frame.width` ticks and a pixel is `view.width` ticks. Down, they're the heights.
@@ -60,7 +60,7 @@ pub fn Zoom.view_positions(
   picture: Extent,
   buttons: [Rect],
   boxes: [Rect],
-  allowed: Area = anywhere,
+  allowed: Region = anywhere,
 ) -> List<Area> {
   claim every x: Int, y: Int {
     if is_in(result, x, y) { framing(@view, picture).has(x, y) }
@@ -75,7 +75,7 @@ pub fn Zoom.view_positions(
     }
   }
 
-  bounds = holding(@view, picture, boxes).common(allowed)
+  bounds = holding(@view, picture, boxes).common(allowed.bounds)
   var free = area.only(bounds)
   for at, box in boxes {
     invariant every x: Int, y: Int {
@@ -95,7 +95,7 @@ pub fn Zoom.view_positions(
     free = area.without(free, buttons.map(button => @views_hiding(button, box)))
   }
 
-  free
+  area.without(free, allowed.holes)
 }
 
 fn Zoom.views_hiding(self, button: Rect, box: Rect) -> Area {
