@@ -1,7 +1,7 @@
 // Makes the bars on opposite sides of a view as nearly equal as they can be.
 import ./area { Area, Region, Span }
 import ./geometry { Extent, Rect, View }
-import ./rules { Layout, Shape, is_as_even, is_safe }
+import ./rules { Layout, Shape, is_as_even, is_candidate, is_safe }
 import ./search
 import ./zoom { any_offset, anywhere }
 
@@ -43,12 +43,9 @@ fn most_even(
   kept: [Rect],
 ) -> Layout {
   proved require is_safe(start, picture, shape, kept) and allowed.has(start.view.x, start.view.y)
-  claim is_safe(result, picture, shape, kept) and result.view.size() == start.view.size()
-  claim allowed.has(result.view.x, result.view.y)
+  claim is_candidate(result, start.view.size(), allowed, picture, shape, kept)
   claim every other: Layout {
-    if is_safe(other, picture, shape, kept)
-        and other.view.size() == start.view.size()
-        and allowed.has(other.view.x, other.view.y) {
+    if is_candidate(other, start.view.size(), allowed, picture, shape, kept) {
       axis.lean(result.view, picture) <= axis.lean(other.view, picture)
     }
   }
@@ -58,9 +55,7 @@ fn most_even(
   while lowest < axis.lean(best.view, picture) {
     invariant lowest >= 0 and is_safe(best, picture, shape, kept) and best.view.size() == size
     invariant every other: Layout {
-      if is_safe(other, picture, shape, kept)
-          and other.view.size() == size
-          and allowed.has(other.view.x, other.view.y) {
+      if is_candidate(other, size, allowed, picture, shape, kept) {
         lowest <= axis.lean(other.view, picture)
       }
     }

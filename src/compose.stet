@@ -5,7 +5,8 @@ import ./balance
 import ./detail { DetailMap }
 import ./geometry { Extent, Length, Rect, View }
 import ./rules {
-  Layout, Shape, has_same_bars, is_as_even, is_inside, is_safe, prefers_bars, spares_as_well,
+  Layout, Shape, has_same_bars, is_as_even, is_candidate, is_inside, is_safe, prefers_bars,
+  spares_as_well,
 }
 import ./spare
 import ./zoom { Zoom }
@@ -65,8 +66,7 @@ fn with_best_view(
   kept: [Rect],
 ) -> Layout {
   proved require is_safe(start, map.size, shape, kept) and allowed.has(start.view.x, start.view.y)
-  claim is_safe(result, map.size, shape, kept) and result.view.size() == start.view.size()
-  claim allowed.has(result.view.x, result.view.y)
+  claim is_candidate(result, start.view.size(), allowed, map.size, shape, kept)
 
   size = start.view.size()
   positions =

@@ -11,7 +11,7 @@ import ./promises {
   uses_bars_well, wants_bars,
 }
 import ./protocol { Hindrance, Name, Subject }
-import ./rules { Layout, Pad, Shape, has_bars_up_to, is_crop, is_safe, is_straight_up, keeps }
+import ./rules { Layout, Pad, Shape, has_bars_up_to, is_candidate, is_crop, is_straight_up, keeps }
 import ./search
 import ./zoom { anywhere }
 
@@ -184,18 +184,14 @@ fn add_optional(
 ) -> (Layout, List<Rect>, List<Name>) {
   proved require is_acceptable(start, picture, shape, subjects)
     and allowed.has(start.view.x, start.view.y)
-  claim is_safe(result.0, picture, shape, result.1)
-    and result.0.view.size() == start.view.size()
-    and allowed.has(result.0.view.x, result.0.view.y)
+  claim is_candidate(result.0, start.view.size(), allowed, picture, shape, result.1)
   claim every box in result.1 {
     any subject in subjects { subject.box == box }
   }
 
   // The losses are the same for any layout that keeps those boxes.
   claim every other: Layout {
-    if is_safe(other, picture, shape, result.1)
-        and other.view.size() == start.view.size()
-        and allowed.has(other.view.x, other.view.y) {
+    if is_candidate(other, start.view.size(), allowed, picture, shape, result.1) {
       is_acceptable(other, picture, shape, subjects)
         and names_losses(result.2, other, allowed, picture, shape, subjects)
     }
@@ -203,8 +199,7 @@ fn add_optional(
 
   var layout = start, kept = required_boxes(subjects), lost = List<Name>()
   for at, subject in subjects {
-    invariant is_safe(layout, picture, shape, kept) and layout.view.size() == start.view.size()
-    invariant allowed.has(layout.view.x, layout.view.y)
+    invariant is_candidate(layout, start.view.size(), allowed, picture, shape, kept)
     invariant every each in subjects {
       if each.required { kept.has(each.box) }
     }
@@ -219,9 +214,7 @@ fn add_optional(
     invariant every name in lost {
       any done in subjects[..at] {
         done.name == name and not done.required and every other: Layout {
-          if is_safe(other, picture, shape, kept)
-              and other.view.size() == start.view.size()
-              and allowed.has(other.view.x, other.view.y) {
+          if is_candidate(other, start.view.size(), allowed, picture, shape, kept) {
             not keeps(other, shape, done.box)
           }
         }

@@ -1,6 +1,7 @@
 // What it means for a layout to be safe. The spec functions only state the rules for claims, so
 // keep them apart from the code that finds a layout.
 import json { Json }
+import ./area { Region }
 import ./geometry { Extent, Rect, View }
 
 const max_buttons = 16
@@ -32,6 +33,21 @@ pub spec fn is_safe(layout: Layout, picture: Extent, shape: Shape, boxes: [Rect]
     and layout.view.width * shape.frame.height == layout.view.height * shape.frame.width
     and has_readable_caption(layout, shape)
     and every box in boxes { keeps(layout, shape, box) }
+}
+
+// Whether a layout is one that a search may choose: it's safe, and its view has this size and an
+// allowed position.
+pub spec fn is_candidate(
+  layout: Layout,
+  size: Extent,
+  allowed: Region,
+  picture: Extent,
+  shape: Shape,
+  boxes: [Rect],
+) -> Bool {
+  is_safe(layout, picture, shape, boxes)
+    and layout.view.size() == size
+    and allowed.has(layout.view.x, layout.view.y)
 }
 
 pub spec fn has_readable_caption(layout: Layout, shape: Shape) -> Bool {

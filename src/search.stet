@@ -2,7 +2,7 @@
 import ./area { Area, Region, Span, is_in }
 import ./bars
 import ./geometry { Extent, Length, Offset, Rect, SignedOffset }
-import ./rules { Layout, Shape, has_bars_up_to, is_crop, is_safe }
+import ./rules { Layout, Shape, has_bars_up_to, is_candidate, is_crop, is_safe }
 import ./zoom { Zoom }
 
 // Returns a safe layout with the largest crop that any has.
@@ -92,18 +92,10 @@ pub fn of_size(
   allowed: Region = zoom.anywhere,
 ) -> Layout? {
   proved require size.width * shape.frame.height == size.height * shape.frame.width
-  claim if result is some(found) {
-    is_safe(found, picture, shape, boxes)
-      and found.view.size() == size
-      and allowed.has(found.view.x, found.view.y)
-  }
+  claim if result is some(found) { is_candidate(found, size, allowed, picture, shape, boxes) }
 
   claim every other: Layout {
-    if is_safe(other, picture, shape, boxes)
-        and other.view.size() == size
-        and allowed.has(other.view.x, other.view.y) {
-      result is not none
-    }
+    if is_candidate(other, size, allowed, picture, shape, boxes) { result is not none }
   }
 
   scale = Zoom { view: size, frame: shape.frame }
@@ -117,9 +109,7 @@ pub fn of_size(
 
   // Every safe layout is among the pairs that are searched.
   prove every other: Layout {
-    if is_safe(other, picture, shape, boxes)
-        and other.view.size() == size
-        and allowed.has(other.view.x, other.view.y) {
+    if is_candidate(other, size, allowed, picture, shape, boxes) {
       other.caption is some(drawn)
         and are_paired(
           Offsets { cell: other.view.x, pixel: drawn.x },

@@ -1,7 +1,7 @@
 // Keeps a view's edges from running through the subjects that it can't keep.
 import ./area { Region }
 import ./geometry { Extent, Rect, View }
-import ./rules { Layout, Shape, is_safe, is_sliced, spares_as_well }
+import ./rules { Layout, Shape, is_candidate, is_safe, is_sliced, spares_as_well }
 import ./search
 import ./zoom
 
@@ -17,7 +17,7 @@ pub fn in_order(
   marked: [Rect],
 ) -> (Layout, Region) {
   proved require is_safe(start, picture, shape, kept) and allowed.has(start.view.x, start.view.y)
-  claim is_rival(result.0, start, result.1, picture, shape, kept)
+  claim is_candidate(result.0, start.view.size(), result.1, picture, shape, kept)
   claim every x: Int, y: Int {
     if result.1.has(x, y) { allowed.has(x, y) }
   }
@@ -26,7 +26,7 @@ pub fn in_order(
   claim every clean: Layout, other: Layout {
     if clean.view.size() == start.view.size()
         and result.1.has(clean.view.x, clean.view.y)
-        and is_rival(other, start, allowed, picture, shape, kept) {
+        and is_candidate(other, start.view.size(), allowed, picture, shape, kept) {
       spares_as_well(clean.view, other.view, marked)
     }
   }
@@ -56,18 +56,4 @@ pub fn in_order(
   }
 
   (best, remaining)
-}
-
-// Whether `other` is safe, and has a view of the same size at an allowed position.
-pub spec fn is_rival(
-  other: Layout,
-  layout: Layout,
-  allowed: Region,
-  picture: Extent,
-  shape: Shape,
-  kept: [Rect],
-) -> Bool {
-  is_safe(other, picture, shape, kept)
-    and other.view.size() == layout.view.size()
-    and allowed.has(other.view.x, other.view.y)
 }
