@@ -1,3 +1,4 @@
+import ./geometry { Extent, View }
 import ./search
 
 const wide = Extent { width: 300, height: 100 }
