@@ -48,8 +48,9 @@ pub fn improve(
   (clean, sparing) = spare.in_order(favorite, slide, map.size, shape, kept, marked)
 
   // 4. Taste again, if step 3 had to move the view, since that took the first place that would do.
-  // A favorite that it left alone stays. Taste only samples a large picture's places, so a second
-  // choice among fewer of them could pass over it for a worse one.
+  // Taste comes before the rule as well because it only samples a large picture's places. Ruling
+  // some out changes the samples, so a single choice after the rule could move a view that was
+  // fine.
   best = if clean == favorite {
     favorite
   } else {
