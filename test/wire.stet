@@ -56,6 +56,29 @@ pub fn wordy_calls(count: Int) -> Text {
   upload("beach", subjects, 120, 80) + open("beach", "square", square).repeat(count)
 }
 
+// The most subjects that a picture may have, each one cell, scattered so that no two line up.
+pub fn crowd(corner: Int, spacing: Int) -> List<Text> {
+  List.filled_by(
+    32,
+    i => subject("{i}", rect(corner + i * spacing, corner + i * 13 % 32 * spacing, 1, 1)),
+  )
+}
+
+// The most buttons that a shape may have, scattered in the same way along the top of a wide frame.
+pub const most_buttons = list(List.filled_by(16, i => rect(400 + 480 * i, i * 7 % 16 * 30, 9, 9)))
+
+// A slow call on a picture of a crowd. Its caption leaves the crowd too little of the largest
+// frame, which takes trying every size of crop to show.
+pub fn open_slow(picture: Str, label: Str = "slow", extras: [(Str, Str)] = []) -> Text {
+  caption = extent(8192, 7700)
+  open(
+    picture,
+    label,
+    extent(8192, 8192),
+    [("caption", caption), ("buttons", most_buttons)] + extras,
+  )
+}
+
 fn request(kind: Str, picture: Str, members: [(Str, Str)]) -> Text {
   object([("type", json.quote(kind)), ("picture", json.quote(picture))] + members) + "\n"
 }
