@@ -40,6 +40,12 @@ test "a client may send a whole album before it reads anything" {
   })
 }
 
+test "an upload may leave its subjects out" {
+  request = upload("beach").replace(`,"subjects":[]`, "")
+  expect not request.contains("subjects")
+  with_server(() => { expect send("a", [request]) == [uploaded("beach")] })
+}
+
 test "a request at each limit is accepted, and one just past it isn't" {
   with_server(() => {
     for extra in 0..=1 {
