@@ -26,7 +26,7 @@
 ### Requests
 - A `pad` of 0 allows no bars, but still asks for `needs`. A `pad` of `null` is the same as none.
 - A whole number that's written as `40.0` or `4e1` is a `bad_request`.
-- A move leaves finished calls alone. A move to the place where the box already is still counts as a move.
+- A move to the place where the box already is still counts as a move.
 - A picture's name can't be reused until it's forgotten, and its revisions then start again at 1. A call's number is never reused on its connection.
 - A connection's calls start in order, four at a time, and a successor takes its predecessor's place in the queue. Quick calls get no priority over other clients' slow ones.
 - Notices wait while a grid is arriving or being analyzed.
