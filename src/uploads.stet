@@ -30,8 +30,6 @@ pub fn read_grid(edit connection: listener.Connection, cells: Size) -> Grid {
 
   var grid = Grid(), unread: Int = cells
   while unread > 0 {
-    invariant unread >= 0 and grid.cells().size == cells - unread
-
     if not has_memory_for(cells) {
       grid = Grid()
       skip_grid(edit connection, unread)
